@@ -1,0 +1,14 @@
+# Notes
+
+## Open questions
+- **Should unknown bases count as matches?** The spec doesn't mention N or the other ambiguity codes. Here a code matches every base that it may stand for, since nobody can rule out that a primer binds there. So a genome with a long run of N has no unique primers.
+- **Is one unique primer enough?** A pair with one primer in the inverted repeat can still give a single product, and people use that to amplify a junction. Here both primers have to be unique.
+
+## Rules that must always hold
+1. A primer is only called unique after both strands of the whole circle have been searched, including across the point where the file begins and ends.
+2. Every primer is printed as I'd order it, 5' to 3'. A reverse primer is the reverse complement of the file's bases at its position.
+3. Every pair meets all of my limits. They're never loosened.
+4. A pair's primers face each other from either side of my region, and the product length is what they'd amplify.
+5. No unwanted match is closer than the one that's shown.
+6. No position from the Go index is believed until it's been confirmed against the sequence.
+7. If my region is inside the inverted repeat, or no pair meets my limits, I'm told so, and why.
