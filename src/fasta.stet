@@ -1,0 +1,37 @@
+// Reads a genome from a FASTA file with one record, or from bare letters.
+import ./dna
+import ./genome { Genome }
+
+pub type FastaError = no_bases | second_record(line: Int) | not_a_base(line: Int, column: Int)
+
+pub fn FastaError.message(self) -> Text {
+  match self {
+    :no_bases => "there's no sequence in it"
+    :second_record(line) => "line {line} begins a second sequence, and a genome is one circle"
+    :not_a_base(line, column) =>
+      "line {line}, column {column} isn't a base or an IUPAC code (the file has to be FASTA)"
+  }
+}
+
+const byte_order_mark: [u8] = [0xef, 0xbb, 0xbf]
+
+pub fn parse(file: [u8]) -> Genome {
+  var name: Text? = none
+  var bases = List<dna.Base>(), line_number = 0
+  for line in (file.strip_prefix(byte_order_mark) else file).split('\n') {
+    line_number += 1
+    if line.strip_prefix(">") is some(header) {
+      if name is not none or not bases.is_empty() { fail FastaError.second_record(line_number) }
+      name = header.words().first()?.utf8_lossy() else "unnamed"
+      continue
+    }
+
+    for index, letter in line {
+      if letter.is_space() { continue }
+      bases.push(dna.from_letter(letter) else fail FastaError.not_a_base(line_number, index + 1))
+    }
+  }
+
+  if bases.is_empty() { fail FastaError.no_bases }
+  Genome { name: name else "unnamed", bases }
+}

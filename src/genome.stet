@@ -1,0 +1,70 @@
+// A circular genome, and places on it. Positions count from 0 here, and from 1 when they're
+// printed. A position before or after the file's ends goes on around the circle.
+import ./dna { Base, complement }
+
+// `size` bases in the file's order. A span may run across the point where the file ends and begins.
+pub data Span { start: Int, size: Size }
+
+pub fn Span.end(self) -> Int { @start + @size }
+
+// The file holds the plus strand.
+pub type Strand = plus | minus
+
+// A span as it's read on one strand.
+pub data Site { span: Span, strand: Strand }
+
+pub type Bases = List<Base> where it.size > 0
+pub data Genome { name: Text, bases: Bases }
+
+pub fn Genome.size(self) -> Size { @bases.size }
+
+// The position inside the file that is the same place on the circle.
+pub fn Genome.wrap(self, position: Int) -> Size {
+  claim result == position.floor_mod(@bases.size)
+
+  // Searches call this for every base, so it avoids dividing where it can.
+  if 0 <= position < @bases.size { position } else { position.floor_mod(@bases.size) }
+}
+
+pub fn Genome.at(self, position: Int) -> Base { @bases[@wrap(position)] }
+
+// The base that is `offset` from the site's 5' end.
+pub fn Genome.base_in(self, site: Site, offset: Int) -> Base {
+  match site.strand {
+    :plus => @at(site.span.start + offset)
+    :minus => complement(@at(site.span.end() - 1 - offset))
+  }
+}
+
+// The site's bases from 5' to 3', which is how a primer for that site is ordered.
+pub fn Genome.bases_at(self, site: Site) -> List<Base> {
+  claim result.size == site.span.size
+  claim if site.strand == :plus {
+    every i in 0..result.size {
+      result[i] == @bases[(site.span.start + i).floor_mod(@bases.size)]
+    }
+  }
+
+  claim if site.strand == :minus {
+    every i in 0..result.size {
+      result[i] == complement(@bases[(site.span.end() - 1 - i).floor_mod(@bases.size)])
+    }
+  }
+
+  List.filled_by(site.span.size, offset => @base_in(site, offset))
+}
+
+// Whether all of `inner` is within `outer`.
+pub fn Genome.encloses(self, outer: Span, inner: Span) -> Bool {
+  @wrap(inner.start - outer.start) + inner.size <= outer.size
+}
+
+pub fn Genome.overlaps(self, one: Span, other: Span) -> Bool {
+  @wrap(other.start - one.start) < one.size or @wrap(one.start - other.start) < other.size
+}
+
+// The span's first and last positions, counted from 1. The first is the larger if the span runs
+// across the file's ends.
+pub fn Genome.coordinates(self, span: Span) -> Text {
+  "{@wrap(span.start) + 1}-{@wrap(span.end() - 1) + 1}"
+}

@@ -1,0 +1,11 @@
+// Short ways to write sequences and places in tests.
+import ./dna { Base }
+import ./genome { Genome, Site, Span }
+
+pub fn bases(letters: Str) -> List<Base> {
+  letters.bytes.map(letter => dna.from_letter(letter) else panic("not a base"))
+}
+
+pub fn circle(letters: Str) -> Genome { Genome { name: "test", bases: bases(letters) } }
+pub fn plus(start: Int, size: Size) -> Site { Site { span: Span { start, size }, strand: :plus } }
+pub fn minus(start: Int, size: Size) -> Site { Site { span: Span { start, size }, strand: :minus } }
