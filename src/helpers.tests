@@ -2,6 +2,8 @@
 import ./dna { Base }
 import ./genome { Genome, Site, Span }
 
+pub type Known = Base where it.is_known()
+
 pub fn bases(letters: Str) -> List<Base> {
   letters.bytes.map(letter => dna.from_letter(letter) else panic("not a base"))
 }

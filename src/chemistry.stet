@@ -1,0 +1,83 @@
+// Estimates of how a primer behaves in a tube, from its bases alone.
+import ./dna { Base, complement }
+
+// Temperatures are rounded once, so that limits apply to the very number that's printed.
+pub type Celsius = Decimal(1)
+
+pub const formula =
+  "nearest neighbor (SantaLucia 1998), 50 nM primer, 50 mM K+, 1.5 mM Mg2+, 0.6 mM dNTP"
+
+const primer_molar = 50e-9
+const gas_constant = 1.987  // in cal/(K mol)
+
+// Magnesium that isn't bound to dNTPs counts as sodium, by von Ahsen and others (2001).
+const sodium_molar = (50.0 + 120.0 * F64(1.5 - 0.6).sqrt()) / 1000.0
+
+// The enthalpy in kcal/mol and the entropy in cal/(K mol) of two neighbors, from 5' to 3'.
+table stacking(first: Base, second: Base) -> (F64, F64) {
+  :a | :a => (-7.9, -22.2)
+  :a | :c => (-8.4, -22.4)
+  :a | :g => (-7.8, -21.0)
+  :a | :t => (-7.2, -20.4)
+  :c | :a => (-8.5, -22.7)
+  :c | :c => (-8.0, -19.9)
+  :c | :g => (-10.6, -27.2)
+  :c | :t => (-7.8, -21.0)
+  :g | :a => (-8.2, -22.2)
+  :g | :c => (-9.8, -24.4)
+  :g | :g => (-8.0, -19.9)
+  :g | :t => (-8.4, -22.4)
+  :t | :a => (-7.2, -21.3)
+  :t | :c => (-8.2, -22.2)
+  :t | :g => (-8.5, -22.7)
+  :t | :t => (-7.9, -22.2)
+  _  | _  => panic("a primer has no ambiguous bases")
+}
+
+// The same, for each of a duplex's two ends.
+fn initiation(base: Base) -> (F64, F64) {
+  if base is :g | :c { (0.1, -2.8) } else { (2.3, 4.1) }
+}
+
+pub fn melting_temperature(bases: [Base]) -> Celsius {
+  require bases.size >= 2, bases.all(base => base.is_known())
+
+  var terms: List<(F64, F64)> = [initiation(bases[0]), initiation(bases[bases.size - 1])]
+  for i in 1..bases.size { terms.push(stacking(bases[i - 1], bases[i])) }
+
+  // A palindrome is its own partner, which changes both the entropy and the concentration.
+  (symmetry, molar) = if bases == dna.reverse_complement(bases) {
+    (-1.4, primer_molar)
+  } else {
+    (0.0, primer_molar / 4.0)
+  }
+
+  salt = 0.368 * F64(bases.size - 1) * sodium_molar.ln()
+  enthalpy = 1000.0 * terms.sum(term => term.0)
+  entropy = terms.sum(term => term.1) + symmetry + salt
+  kelvin = enthalpy / (entropy + gas_constant * molar.ln())
+  Celsius.from_float(kelvin - 273.15, :half_up) else panic("the divisor is well below zero")
+}
+
+pub fn gc_count(bases: [Base]) -> Size { bases.count(base => base is :g | :c) }
+
+// The longest runs of consecutive base pairs that two primers can form. A run that includes a 3'
+// end matters more, since the polymerase can extend it into a primer dimer.
+pub data Pairing { anywhere: Size, at_end: Size }
+
+// For a primer with itself, this covers the stem of any hairpin too.
+pub fn pairing(one: [Base], other: [Base]) -> Pairing {
+  var anywhere: Size = 0, at_end: Size = 0
+
+  // The strands are antiparallel, so in each alignment, `one[i]` faces `other[sum - i]`.
+  for sum in 0..one.size + other.size - 1 {
+    var run: Size = 0
+    for i in max(0, sum - other.size + 1)..min(one.size, sum + 1) {
+      run = if one[i] == complement(other[sum - i]) { run + 1 } else { 0 }
+      anywhere = max(anywhere, run)
+      if i == one.size - 1 or sum - i + run == other.size { at_end = max(at_end, run) }
+    }
+  }
+
+  Pairing { anywhere, at_end }
+}
