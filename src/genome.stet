@@ -10,6 +10,10 @@ pub fn Span.end(self) -> Int { @start + @size }
 // The file holds the plus strand.
 pub type Strand = plus | minus
 
+pub fn Strand.other(self) -> Strand {
+  if self == :plus { :minus } else { :plus }
+}
+
 // A span as it's read on one strand.
 pub data Site { span: Span, strand: Strand }
 
