@@ -1,0 +1,56 @@
+import random
+import ./helpers { bases, circle, minus, plus }
+import ./invented { invented_genome, plant, random_bases }
+import ./suffix_array { SuffixArrays }
+
+test "a stretch is found once at each place, also across the file's ends" {
+  index = Index(circle("ACGTTACGGA"))
+  expect index.find(bases("ACG")).sorted() == [0, 5]
+  expect index.find(bases("GAACG")) == [8]
+  expect index.find(bases("CCC")).is_empty()
+  expect index.find(bases("A"), limit: 2).size <= 2
+}
+
+test "the longest stretch is found from the file's last base" {
+  index = Index(invented_genome())
+  expect index.find(index.genome.bases_at(plus(11_999, longest_stretch))).sorted() == [3149, 11_999]
+}
+
+test "a position that doesn't hold the stretch is refused" {
+  index = Index(circle("ACGTTACGGA"))
+  SuffixArrays.lookup.answer_next([0, each(1, -10, 40, Int.max_value())])
+  expect index.find(bases("ACG")) fails WrongIndex {}
+}
+
+test "a hit is extended to a near match on the other strand" {
+  index = Index(invented_genome())
+  own = minus(2180, 20)
+  expect index.other_site(index.genome.bases_at(own), own, 2)
+    == Match { strand: :plus, start: 5100, mismatches: 2, is_anchored: false }
+  expect index.other_site(index.genome.bases_at(own), own, 1) is none
+}
+
+// Each trial plants a damaged copy of the primer on a small circle, often across the file's ends.
+test "the index finds another site just when a search of every position does" {
+  var rng = random.new(7), unique_count = 0
+  for trial in 0..3000 {
+    var letters = random_bases(trial, 120)
+    size = rng.between(12, 30)
+    tolerance = rng.below(6)
+    own = if rng.chance(0.5) { plus(40, size) } else { minus(40, size) }
+    var damaged = copy letters[40..40 + size]
+    for _ in 0..rng.below(10) {
+      damaged[rng.below(size)] = Base.all[rng.below(if trial % 3 == 0 { 15 } else { 4 })]
+    }
+
+    if rng.chance(0.5) { damaged = dna.reverse_complement(damaged) }
+    plant(edit letters, rng.between(70, 130), damaged)
+    index = Index(Genome { name: "", bases: letters })
+    primer = index.genome.bases_at(own)
+    is_unique = binding.search_circle(index.genome, primer, own, tolerance) is :unique(_)
+    expect (index.other_site(primer, own, tolerance) is none) == is_unique
+    if is_unique { unique_count += 1 }
+  }
+
+  expect 500 < unique_count < 2500
+}
