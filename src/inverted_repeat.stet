@@ -1,0 +1,105 @@
+// Finds the genome's inverted repeat, by extending the index's hits on the other strand. It's only
+// used to explain results. Whether a primer is unique never depends on it.
+import ./dna { complement }
+import ./genome { Genome, Site, Span }
+import ./index { Index, longest_stretch }
+
+// A chloroplast's is usually over 20,000 bases. Shorter repeats are just other places to bind.
+pub const shortest_repeat = 1000
+
+const seed_spacing = 100
+
+// A seed that occurs more often than this is in simple sequence, so a later seed is a better lead.
+const hits_per_seed = 8
+
+// The copies in a published genome often differ here and there. The repeat goes on past a
+// difference of up to `longest_difference` bases if `rejoin_size` bases match after it.
+const longest_difference = 100
+const rejoin_size = 20
+
+pub data InvertedRepeat { first: Span, second: Span }
+
+fn InvertedRepeat.size(self) -> Size { min(@first.size, @second.size) }
+
+pub type Placement = inside | partly_inside | outside
+
+pub fn InvertedRepeat.placement(self, genome: Genome, span: Span) -> Placement {
+  if genome.encloses(@first, span) or genome.encloses(@second, span) { return :inside }
+  if genome.overlaps(@first, span) or genome.overlaps(@second, span) {
+    :partly_inside
+  } else {
+    :outside
+  }
+}
+
+// Whether `count` bases going up from `low` mirror those going down from `high`, without meeting.
+fn mirrors(genome: Genome, low: Int, high: Int, count: Size) -> Bool {
+  if high - low + 1 < 2 * count { return false }
+  for i in 0..count {
+    base = genome.at(low + i)
+    if not base.is_known() or base != complement(genome.at(high - i)) { return false }
+  }
+
+  true
+}
+
+// The nearest positions at which the copies match again, after a difference.
+fn rejoin(genome: Genome, low: Int, high: Int) -> (Int, Int)? {
+  for skipped in 1..=2 * longest_difference {
+    for up in max(0, skipped - longest_difference)..=min(skipped, longest_difference) {
+      down = skipped - up
+      if mirrors(genome, low + up, high - down, rejoin_size) { return (low + up, high - down) }
+    }
+  }
+
+  none
+}
+
+// Grows both copies into the gap between them, and returns the gap that's left.
+fn narrow(genome: Genome, gap: Span) -> Span {
+  var low = gap.start, high = gap.end() - 1
+  loop {
+    while mirrors(genome, low, high, 1) {
+      low += 1
+      high -= 1
+    }
+
+    rejoined = rejoin(genome, low, high) else return between(low, high + 1)
+    low = rejoined.0
+    high = rejoined.1
+  }
+}
+
+fn between(start: Int, end: Int) -> Span { Span { start, size: end - start } }
+
+// The whole repeat around `seed`, whose mirror image starts at `hit`. It's none if those overlap.
+fn extend(genome: Genome, seed: Span, hit: Int) -> InvertedRepeat? {
+  mirror = Span { start: seed.start + genome.wrap(hit - seed.start), size: seed.size }
+  if genome.overlaps(seed, mirror) { return none }
+
+  inner = narrow(genome, between(seed.end(), mirror.start))
+  outer = narrow(genome, between(mirror.end(), seed.start + genome.size()))
+  InvertedRepeat {
+    first: between(outer.end() - genome.size(), inner.start),
+    second: between(inner.end(), outer.start),
+  }
+}
+
+// The longest inverted repeat, if there's one of at least `shortest_repeat` bases.
+pub fn find(index: Index) -> InvertedRepeat? {
+  genome = index.genome
+  var longest: InvertedRepeat? = none
+  for start in 0..genome.size() by seed_spacing {
+    seed = Span { start, size: longest_stretch }
+    if longest is some(known) and known.placement(genome, seed) == :inside { continue }
+    mirror_image = genome.bases_at(Site { span: seed, strand: :minus })
+    if not mirror_image.all(base => base.is_known()) { continue }
+
+    for hit in index.find(mirror_image, limit: hits_per_seed) {
+      found = extend(genome, seed, hit) else continue
+      if found.size() > (longest?.size() else shortest_repeat - 1) { longest = found }
+    }
+  }
+
+  longest
+}

@@ -1,0 +1,46 @@
+import ./dna { Base }
+import ./helpers { circle }
+import ./invented { invented_genome, plant, random_bases, rotated }
+
+fn copies(ring: Genome) -> List<Text> {
+  repeat = find(Index(ring)) else return []
+  [ring.coordinates(repeat.first), ring.coordinates(repeat.second)]
+}
+
+test "the planted repeat is found, wherever the file begins" {
+  expect copies(invented_genome()) == ["7001-9000", "9501-11500"]
+  expect copies(rotated(invented_genome(), 8000)) == ["11001-1000", "1501-3500"]
+  expect copies(rotated(invented_genome(), 9200)) == ["301-2300", "9801-11800"]
+  expect copies(rotated(invented_genome(), 11_500)) == ["7501-9500", "10001-12000"]
+}
+
+test "the copies may differ by substitutions, insertions and unknown bases" {
+  var bases = copy invented_genome().bases
+  bases[7400] = complement(bases[7400])
+  bases[10_300] = :n
+  longer = bases[..8500] + random_bases(3, 40) + bases[8500..]
+  expect copies(Genome { name: "", bases: longer }) == ["7001-9040", "9541-11540"]
+}
+
+test "a repeat has to be inverted, and long enough" {
+  var bases: List<Base> = random_bases(4, 6000)
+  plant(edit bases, 4000, copy bases[..1500])
+  plant(edit bases, 3000, dna.reverse_complement(bases[2000..2900]))
+  expect copies(Genome { name: "", bases }).is_empty()
+}
+
+test "tiny and simple genomes" {
+  expect copies(circle(each("A", "AT", "N", "ACGT"))).is_empty()
+  expect copies(circle("A".repeat(3000))).is_empty()
+  expect copies(circle("AT".repeat(1500))).size == 2
+}
+
+test "a span is inside only if all of it is" {
+  ring = invented_genome()
+  repeat = find(Index(ring)) else panic("it was planted")
+  expect repeat.placement(ring, between(7000, 9000)) == :inside
+  expect repeat.placement(ring, between(11_499, 11_500)) == :inside
+  expect repeat.placement(ring, between(6999, 7100)) == :partly_inside
+  expect repeat.placement(ring, between(6000, 9200)) == :partly_inside
+  expect repeat.placement(ring, between(9000, 9500)) == :outside
+}
