@@ -1,0 +1,31 @@
+// What the user asks of a pair. Every limit includes its own value.
+import ./chemistry { Celsius }
+
+// A primer has to hold the 3' anchor, and the temperature formula isn't meant for longer ones.
+pub type Length = Int where 12 <= it <= 60
+pub type Temperature = Celsius where 0 <= it <= 100
+pub type Percent = Int where 0 <= it <= 100
+
+// The index needs a base that matches, even in the shortest primer.
+pub type Tolerance = Int where 0 <= it <= 11
+
+pub data Limits {
+  min_length: Length = 18,             // the shortest primer, in bases
+  max_length: Length = 26,             // the longest primer
+  min_tm: Temperature = 57,            // the lowest melting temperature, in degrees C
+  max_tm: Temperature = 63,            // the highest melting temperature
+  max_tm_difference: Temperature = 3,  // how far apart a pair's temperatures may be
+  min_gc: Percent = 35,                // the lowest GC content, in percent
+  max_gc: Percent = 65,                // the highest GC content
+  min_product: Size = 100,             // the shortest product, with both primers, in bases
+  max_product: Size = 1000,            // the longest product
+  // the most base pairs in a row that a primer may form with itself or its partner
+  max_pairing: Size = 7,
+  max_end_pairing: Size = 4,  // the same, for a run that includes a 3' end
+  // a primer isn't unique if another site has this many mismatches or fewer
+  mismatches: Tolerance = 3,
+}
+  where min_length <= max_length, "--min-length is above --max-length",
+    min_tm <= max_tm, "--min-tm is above --max-tm",
+    min_gc <= max_gc, "--min-gc is above --max-gc",
+    min_product <= max_product, "--min-product is above --max-product"

@@ -1,0 +1,123 @@
+// Single primers: which sites beside a region meet the limits, and how good each is.
+import ./binding { Match }
+import ./chemistry { Celsius, Pairing }
+import ./dna { Base }
+import ./genome { Genome, Site, Span, Strand }
+import ./index { Index }
+import ./limits { Limits }
+
+// Lower is better. One point is as bad as being a degree off.
+pub type Penalty = Decimal(2)
+
+pub type Tenths = Decimal(1)
+
+// `bases` run from 5' to 3'.
+pub data Primer { site: Site, bases: List<Base>, tm: Celsius, pairing: Pairing }
+
+// The limits on a single primer, in the order that they're tried.
+pub type Flaw = ambiguous | tm | gc | self_pairing | not_unique
+
+// The primer is the sequence at its site, its figures are its own, and they're within the limits.
+pub spec fn is_sound(primer: Primer, genome: Genome, limits: Limits) -> Bool {
+  size = primer.bases.size
+  primer.bases == genome.bases_at(primer.site)
+    and size == primer.site.span.size
+    and limits.min_length <= size <= limits.max_length
+    and primer.bases.all(base => base.is_known())
+    and primer.tm == chemistry.melting_temperature(primer.bases)
+    and limits.min_tm <= primer.tm <= limits.max_tm
+    and limits.min_gc * size
+      <= 100 * primer.bases.count(base => base is :g | :c)
+      <= limits.max_gc * size
+    and primer.pairing == chemistry.pairing(primer.bases, primer.bases)
+    and primer.pairing.anywhere <= limits.max_pairing
+    and primer.pairing.at_end <= limits.max_end_pairing
+}
+
+pub fn allows(limits: Limits, pairing: Pairing) -> Bool {
+  pairing.anywhere <= limits.max_pairing and pairing.at_end <= limits.max_end_pairing
+}
+
+// Applies every limit that needs no search.
+fn measure(genome: Genome, site: Site, limits: Limits) -> Primer fails Flaw {
+  require limits.min_length <= site.span.size <= limits.max_length
+  claim if succeeds { result.site == site and is_sound(result, genome, limits) }
+
+  bases = genome.bases_at(site)
+  if not bases.all(base => base.is_known()) { fail Flaw.ambiguous }
+  tm = chemistry.melting_temperature(bases)
+  if not (limits.min_tm <= tm <= limits.max_tm) { fail Flaw.tm }
+  gc = 100 * chemistry.gc_count(bases)
+  if not (limits.min_gc * bases.size <= gc <= limits.max_gc * bases.size) { fail Flaw.gc }
+  pairing = chemistry.pairing(bases, bases)
+  if not allows(limits, pairing) { fail Flaw.self_pairing }
+  Primer { site, bases, tm, pairing }
+}
+
+pub fn Primer.gc_percent(self) -> Tenths {
+  Tenths.from_ratio(100 * chemistry.gc_count(@bases), @bases.size, :half_up)
+    else panic("a primer has bases")
+}
+
+pub fn pairing_penalty(pairing: Pairing) -> Penalty {
+  Penalty.units(20 * pairing.anywhere + 30 * pairing.at_end)
+}
+
+// The ideal temperature and GC content are the middles of their limits.
+pub fn Primer.penalty(self, limits: Limits) -> Penalty {
+  tm_off = (10 * @tm.units - 5 * (limits.min_tm.units + limits.max_tm.units)).abs()
+  gc_off = (@gc_percent().units - 5 * (limits.min_gc + limits.max_gc)).abs()
+  Penalty.units(tm_off + gc_off) + pairing_penalty(@pairing)
+}
+
+// A product can't go around the circle more than once.
+pub fn longest_product(genome: Genome, limits: Limits) -> Size {
+  min(limits.max_product, genome.size())
+}
+
+// What became of the sites on one side of the region.
+pub data Flank {
+  usable: List<Primer> = [],
+  flaws: Map<Flaw, Int> = Map(),
+  nearest_not_unique: (Primer, Match)? = none,
+}
+
+// Tries every site that leaves room for a partner, working outward from the region. Forward primers
+// are on the plus strand before it, and reverse primers are on the minus strand after it.
+pub fn survey(index: Index, region: Span, strand: Strand, limits: Limits) -> Flank {
+  claim if succeeds {
+    every primer in result.usable {
+      is_beside(primer.site, region, strand) and is_sound(primer, index.genome, limits)
+    }
+  }
+
+  room = longest_product(index.genome, limits) - region.size - limits.min_length
+  var flank = Flank {}
+  for gap in 0..room {
+    for size in limits.min_length..=min(limits.max_length, room - gap) {
+      start = if strand == :plus { region.start - gap - size } else { region.end() + gap }
+      site = Site { span: Span { start, size }, strand }
+      primer = measure(index.genome, site, limits) catch flaw {
+        flank.flaws.increment(flaw)
+        continue
+      }
+
+      if index.other_site(primer.bases, site, limits.mismatches) is some(other) {
+        flank.flaws.increment(:not_unique)
+        if flank.nearest_not_unique is none { flank.nearest_not_unique = (primer, other) }
+      } else {
+        flank.usable.push(primer)
+      }
+    }
+  }
+
+  flank
+}
+
+// The site is on `strand`, clear of the region, with its 3' end toward it.
+pub spec fn is_beside(site: Site, region: Span, strand: Strand) -> Bool {
+  site.strand == strand and match strand {
+    :plus => site.span.start + site.span.size <= region.start
+    :minus => site.span.start >= region.start + region.size
+  }
+}
