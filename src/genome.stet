@@ -17,6 +17,10 @@ pub fn Strand.other(self) -> Strand {
 // A span as it's read on one strand.
 pub data Site { span: Span, strand: Strand }
 
+pub fn Site.three_prime_end(self) -> Int {
+  if @strand == :plus { @span.end() - 1 } else { @span.start }
+}
+
 pub type Bases = List<Base> where it.size > 0
 pub data Genome { name: Text, bases: Bases }
 

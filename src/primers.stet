@@ -12,7 +12,7 @@ pub type Penalty = Decimal(2)
 pub type Tenths = Decimal(1)
 
 // `bases` run from 5' to 3'.
-pub data Primer { site: Site, bases: List<Base>, tm: Celsius, pairing: Pairing }
+pub data Primer { site: Site, bases: List<Base>, tm: Celsius, pairing: Pairing, penalty: Penalty }
 
 // The limits on a single primer, in the order that they're tried.
 pub type Flaw = ambiguous | tm | gc | self_pairing | not_unique
@@ -51,11 +51,17 @@ fn measure(genome: Genome, site: Site, limits: Limits) -> Primer fails Flaw {
   if not (limits.min_gc * bases.size <= gc <= limits.max_gc * bases.size) { fail Flaw.gc }
   pairing = chemistry.pairing(bases, bases)
   if not allows(limits, pairing) { fail Flaw.self_pairing }
-  Primer { site, bases, tm, pairing }
+  Primer {
+    site,
+    bases,
+    tm,
+    pairing,
+    penalty: distance_from_ideal(bases, tm, limits) + pairing_penalty(pairing),
+  }
 }
 
-pub fn Primer.gc_percent(self) -> Tenths {
-  Tenths.from_ratio(100 * chemistry.gc_count(@bases), @bases.size, :half_up)
+pub fn gc_percent(bases: [Base]) -> Tenths {
+  Tenths.from_ratio(100 * chemistry.gc_count(bases), bases.size, :half_up)
     else panic("a primer has bases")
 }
 
@@ -64,10 +70,10 @@ pub fn pairing_penalty(pairing: Pairing) -> Penalty {
 }
 
 // The ideal temperature and GC content are the middles of their limits.
-pub fn Primer.penalty(self, limits: Limits) -> Penalty {
-  tm_off = (10 * @tm.units - 5 * (limits.min_tm.units + limits.max_tm.units)).abs()
-  gc_off = (@gc_percent().units - 5 * (limits.min_gc + limits.max_gc)).abs()
-  Penalty.units(tm_off + gc_off) + pairing_penalty(@pairing)
+fn distance_from_ideal(bases: [Base], tm: Celsius, limits: Limits) -> Penalty {
+  tm_off = (10 * tm.units - 5 * (limits.min_tm.units + limits.max_tm.units)).abs()
+  gc_off = (gc_percent(bases).units - 5 * (limits.min_gc + limits.max_gc)).abs()
+  Penalty.units(tm_off + gc_off)
 }
 
 // A product can't go around the circle more than once.

@@ -30,7 +30,8 @@ test "a limit includes its own value, and nothing past it" {
 
 test "the penalty adds up temperature, GC content and pairing" {
   // That's 5.3 degrees from 60, 2.9 points from 50%, and runs of 4 and 2.
-  expect measured(exact).penalty(Limits {}) == Penalty.units(530 + 29 + 4 * 20 + 2 * 30)
+  expect measured(Limits { ..exact, min_tm: 50, max_tm: 70, min_gc: 35, max_gc: 65 }).penalty
+    == Penalty.units(530 + 29 + 4 * 20 + 2 * 30)
 }
 
 test "every site that leaves room for a partner is accounted for" {

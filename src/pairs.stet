@@ -1,0 +1,108 @@
+// Matches forward primers with reverse primers, and ranks the pairs.
+import ./chemistry { Pairing }
+import ./genome { Span }
+import ./limits { Limits }
+import ./primers { Penalty, Primer }
+
+// A primer whose 3' end is nearer than this to a listed one's is the same primer for most purposes,
+// and would fail with it.
+pub const spacing = 10
+
+pub data Pair { forward: Primer, reverse: Primer, pairing: Pairing, penalty: Penalty }
+
+pub fn product(forward: Primer, reverse: Primer) -> Span {
+  Span { start: forward.site.span.start, size: reverse.site.span.end() - forward.site.span.start }
+}
+
+pub spec fn is_compatible(pair: Pair, limits: Limits, longest_product: Int) -> Bool {
+  length = pair.reverse.site.span.start + pair.reverse.site.span.size - pair.forward.site.span.start
+  limits.min_product <= length <= longest_product
+    and -limits.max_tm_difference <= pair.forward.tm - pair.reverse.tm <= limits.max_tm_difference
+    and pair.pairing == chemistry.pairing(pair.forward.bases, pair.reverse.bases)
+    and pair.pairing.anywhere <= limits.max_pairing
+    and pair.pairing.at_end <= limits.max_end_pairing
+}
+
+// How many combinations broke each limit, by the first that they broke.
+pub data Misfits { product: Int = 0, tm_difference: Int = 0, pairing: Int = 0 }
+
+// The pair with the lowest penalty. Each list has to be sorted by penalty. If there's no pair,
+// every combination has been tried.
+fn best_pair(forwards: [Primer], reverses: [Primer], limits: Limits, longest_product: Int) -> Pair
+    fails Misfits {
+  claim if succeeds {
+    forwards.has(result.forward)
+      and reverses.has(result.reverse)
+      and is_compatible(result, limits, longest_product)
+  }
+
+  var best: Pair? = none
+  var misfits = Misfits {}
+  for forward in forwards {
+    for reverse in reverses {
+      if best is some(known) and forward.penalty + reverse.penalty >= known.penalty { break }
+      if not (limits.min_product <= product(forward, reverse).size <= longest_product) {
+        misfits.product += 1
+        continue
+      }
+
+      difference = (forward.tm - reverse.tm).abs()
+      if difference > limits.max_tm_difference {
+        misfits.tm_difference += 1
+        continue
+      }
+
+      pairing = chemistry.pairing(forward.bases, reverse.bases)
+      if not primers.allows(limits, pairing) {
+        misfits.pairing += 1
+        continue
+      }
+
+      penalty = forward.penalty
+        + reverse.penalty
+        + Penalty.units(10 * difference.units)
+        + primers.pairing_penalty(pairing)
+      if best is some(known) and penalty >= known.penalty { continue }
+      best = Pair { forward, reverse, pairing, penalty }
+    }
+  }
+
+  best else fail misfits
+}
+
+fn is_apart(one: Primer, other: Primer) -> Bool {
+  (one.site.three_prime_end() - other.site.three_prime_end()).abs() >= spacing
+}
+
+// Up to `count` pairs, each the best whose primers are apart from those above it.
+pub fn rank(
+  forwards: [Primer],
+  reverses: [Primer],
+  limits: Limits,
+  longest_product: Int,
+  count: Int,
+) -> List<Pair> fails Misfits {
+  claim if succeeds {
+    every pair in result {
+      forwards.has(pair.forward)
+        and reverses.has(pair.reverse)
+        and is_compatible(pair, limits, longest_product)
+    }
+  }
+
+  var forwards_left = forwards.sorted_by(primer => primer.penalty)
+  var reverses_left = reverses.sorted_by(primer => primer.penalty)
+  var ranked = List<Pair>()
+  while ranked.size < count {
+    pair = best_pair(forwards_left, reverses_left, limits, longest_product) catch misfits {
+      if ranked.is_empty() { fail misfits }
+      break
+    }
+
+    forwards_left.retain(primer => is_apart(primer, pair.forward))
+    reverses_left.retain(primer => is_apart(primer, pair.reverse))
+    ranked.push(pair)
+  }
+
+  ranked
+}
