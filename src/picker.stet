@@ -1,0 +1,74 @@
+// The whole job, from a genome and a region to suggestions.
+import ./binding { Match }
+import ./genome { Genome, Span }
+import ./index { Index, WrongIndex }
+import ./inverted_repeat { InvertedRepeat }
+import ./limits { Limits }
+import ./pairs { Misfits, Pair }
+import ./primers { Flank, Primer }
+
+// A pair, with each primer's closest unwanted match.
+pub data Suggestion { pair: Pair, forward_match: Match, reverse_match: Match }
+
+// `misfits` is only counted if there are no suggestions.
+pub data Outcome {
+  repeat: InvertedRepeat?,
+  forward: Flank,
+  reverse: Flank,
+  suggestions: List<Suggestion> = [],
+  misfits: Misfits = Misfits {},
+}
+
+// The index has passed this primer, but confirming its hits can't show that it left none out. So a
+// primer is searched for at every position before it's suggested. That also finds the closest
+// match, which is beyond what the index was asked for.
+fn closest_match(genome: Genome, primer: Primer, limits: Limits) -> Match {
+  claim if succeeds {
+    binding.is_unique(genome, primer.bases, primer.site, limits.mismatches, result)
+  }
+
+  match binding.search_circle(genome, primer.bases, primer.site, limits.mismatches) {
+    :unique(closest) => closest
+    :also_binds(_) => fail WrongIndex {}
+  }
+}
+
+spec fn is_right(suggestion: Suggestion, genome: Genome, region: Span, limits: Limits) -> Bool {
+  forward = suggestion.pair.forward
+  backward = suggestion.pair.reverse
+  primers.is_beside(forward.site, region, :plus)
+    and primers.is_beside(backward.site, region, :minus)
+    and primers.is_sound(forward, genome, limits)
+    and primers.is_sound(backward, genome, limits)
+    and pairs.is_compatible(suggestion.pair, limits, min(limits.max_product, genome.bases.size))
+    and binding.is_unique(
+      genome, forward.bases, forward.site, limits.mismatches, suggestion.forward_match,
+    )
+    and binding.is_unique(
+      genome, backward.bases, backward.site, limits.mismatches, suggestion.reverse_match,
+    )
+}
+
+pub fn pick(index: Index, region: Span, limits: Limits, count: Int) -> Outcome {
+  claim if succeeds {
+    every suggestion in result.suggestions { is_right(suggestion, index.genome, region, limits) }
+  }
+
+  genome = index.genome
+  repeat = inverted_repeat.find(index)
+  forward = primers.survey(index, region, :plus, limits)
+  backward = primers.survey(index, region, :minus, limits)
+  longest = primers.longest_product(genome, limits)
+  ranked = pairs.rank(forward.usable, backward.usable, limits, longest, count) catch misfits {
+    return Outcome { repeat, forward, reverse: backward, misfits }
+  }
+
+  var suggestions = List<Suggestion>()
+  for pair in ranked {
+    forward_match = closest_match(genome, pair.forward, limits)
+    reverse_match = closest_match(genome, pair.reverse, limits)
+    suggestions.push(Suggestion { pair, forward_match, reverse_match })
+  }
+
+  Outcome { repeat, forward, reverse: backward, suggestions }
+}
