@@ -1,4 +1,5 @@
 // What the user asks of a pair. Every limit includes its own value.
+import cli
 import ./chemistry { Celsius }
 
 // A primer has to hold the 3' anchor, and the temperature formula isn't meant for longer ones.
@@ -29,3 +30,5 @@ pub data Limits {
     min_tm <= max_tm, "--min-tm is above --max-tm",
     min_gc <= max_gc, "--min-gc is above --max-gc",
     min_product <= max_product, "--min-product is above --max-product"
+
+pub Limits is cli.Cli

@@ -1,0 +1,104 @@
+// Words an outcome for the user.
+import unicode
+import ./binding { Match, anchor_size }
+import ./chemistry { Pairing }
+import ./dna
+import ./genome { Genome, Site, Span }
+import ./inverted_repeat { InvertedRepeat }
+import ./limits { Limits }
+import ./pairs
+import ./picker { Outcome, Suggestion }
+import ./primers { Primer }
+
+pub fn write(genome: Genome, region: Span, limits: Limits, outcome: Outcome) -> Text {
+  var sections: List<Text> = [heading(genome, region, limits, outcome.repeat)]
+  for index, suggestion in outcome.suggestions {
+    sections.push(describe(genome, index + 1, suggestion))
+  }
+
+  if outcome.suggestions.is_empty() { sections.push("No pair meets your limits.\n") }
+  sections.join("\n")
+}
+
+// Every report states the limits and the formula, so that it can go in a lab book as it is.
+fn heading(genome: Genome, region: Span, limits: Limits, repeat: InvertedRepeat?) -> Text {
+  copies: Text = if repeat is some(found) {
+    "{genome.coordinates(found.first)} and {genome.coordinates(found.second)}"
+  } else {
+    "none of {inverted_repeat.shortest_repeat} bases or more"
+  }
+
+  across = if region.end() > genome.size() { ", across the file's ends" } else { "" }
+  tolerated = limits.mismatches.with_noun("mismatch", "mismatches")
+  rows: List<List<Text>> = [
+    ["Genome", "{genome.name}, a circle of {bases(genome.size())}"],
+    ["Inverted repeat", copies],
+    ["Region", "{genome.coordinates(region)}, {bases(region.size)}{across}"],
+    [
+      "Primers",
+      "{limits.min_length}-{limits.max_length} bases, Tm {limits.min_tm}-{limits.max_tm} C, GC {limits.min_gc}-{limits.max_gc}%",
+    ],
+    [
+      "Pairs",
+      "product {limits.min_product}-{limits.max_product} bases, Tm within {limits.max_tm_difference} C",
+    ],
+    [
+      "Pairing",
+      "at most {limits.max_pairing}/{limits.max_end_pairing} base pairs in a row (anywhere/at a 3' end)",
+    ],
+    [
+      "Unique",
+      "no other site on either strand matches within {tolerated}, or in all of the last {anchor_size} bases",
+    ],
+    ["Tm formula", chemistry.formula],
+  ]
+
+  unicode.format_table(rows, [])
+}
+
+fn bases(count: Int) -> Text {
+  if count == 1 { "1 base" } else { "{count} bases" }
+}
+
+fn runs(pairing: Pairing) -> Text { "{pairing.anywhere}/{pairing.at_end}" }
+
+fn place(genome: Genome, site: Site) -> Text {
+  "{genome.coordinates(site.span)} ({if site.strand == :plus { "+" } else { "-" }})"
+}
+
+fn describe(genome: Genome, rank: Int, suggestion: Suggestion) -> Text {
+  pair = suggestion.pair
+  product = pairs.product(pair.forward, pair.reverse)
+  rows = primer_rows(genome, "Forward", pair.forward, suggestion.forward_match)
+    + primer_rows(genome, "Reverse", pair.reverse, suggestion.reverse_match)
+  "Pair {rank}: product of {bases(product.size)} at {genome.coordinates(product)}, pairing {runs(pair.pairing)}, penalty {pair.penalty}\n"
+    + unicode.format_table(rows, [])
+}
+
+fn primer_rows(genome: Genome, label: Str, primer: Primer, closest: Match) -> List<List<Text>> {
+  other = closest.site(primer.bases.size)
+  [
+    [
+      "  {label}",
+      "5'-{dna.spell(primer.bases)}-3'",
+      place(genome, primer.site),
+      "Tm {primer.tm} C, GC {primers.gc_percent(primer.bases)}%, self-pairing {runs(primer.pairing)}",
+    ],
+    [
+      "    closest unwanted",
+      "   {differences(primer.bases, genome.bases_at(other))}",
+      place(genome, other),
+      closest.mismatches.with_noun("mismatch", "mismatches"),
+    ],
+  ]
+}
+
+// The other site with a dot for each base that matches, so that it can't be mistaken for a primer.
+fn differences(primer: [dna.Base], other: [dna.Base]) -> Text {
+  var text = ""
+  for i, base in other {
+    text.push_char(if dna.may_match(primer[i], base) { '.' } else { Char(base.letter) })
+  }
+
+  text
+}
