@@ -76,3 +76,7 @@ pub fn Genome.overlaps(self, one: Span, other: Span) -> Bool {
 pub fn Genome.coordinates(self, span: Span) -> Text {
   "{@wrap(span.start) + 1}-{@wrap(span.end() - 1) + 1}"
 }
+
+pub fn Genome.place(self, site: Site) -> Text {
+  "{@coordinates(site.span)} ({if site.strand == :plus { "+" } else { "-" }})"
+}

@@ -54,7 +54,7 @@ fn run(options: Options) -> Exit fails Stop {
     }
   }
 
-  io.write_stdout(report.write(genome, span, options.limits, outcome)) catch e {
+  io.write_stdout(report.write(genome, span, options.limits, options.count, outcome)) catch e {
     fail Stop { exit: :broken, message: "the output is incomplete: {e.text()}" }
   }
 

@@ -5,6 +5,7 @@ import ./suffix_array { SuffixArrays }
 
 const example: [u8] = embed "../examples/invented.fasta"
 const two_pairs: [u8] = embed "../testdata/two_pairs.txt"
+const inside_repeat: [u8] = embed "../testdata/inside_repeat.txt"
 
 fn with_tool(scene: fn()) {
   scenarios.run(main, autostart: false, files: [("genome", example.utf8_lossy())], scene)
@@ -21,6 +22,13 @@ test "a whole report, from a file or from standard input" with scenarios {
     expected = CommandResult { stdout: two_pairs.utf8_lossy() }
     expect run_command("genome 501-600 -n 2") == expected
     expect run_command("- 501-600 -n 2", input: example.utf8_lossy()) == expected
+  })
+}
+
+test "a region inside the inverted repeat gets an explanation, and exit code 1" with scenarios {
+  with_tool(() => {
+    expect run_command("genome 7901-8000")
+      == CommandResult { exit_code: 1, stdout: inside_repeat.utf8_lossy() }
   })
 }
 

@@ -3,6 +3,7 @@ import unicode
 import ./binding { Match, anchor_size }
 import ./chemistry { Pairing }
 import ./dna
+import ./explain
 import ./genome { Genome, Site, Span }
 import ./inverted_repeat { InvertedRepeat }
 import ./limits { Limits }
@@ -10,13 +11,21 @@ import ./pairs
 import ./picker { Outcome, Suggestion }
 import ./primers { Primer }
 
-pub fn write(genome: Genome, region: Span, limits: Limits, outcome: Outcome) -> Text {
+pub fn write(genome: Genome, region: Span, limits: Limits, count: Int, outcome: Outcome) -> Text {
   var sections: List<Text> = [heading(genome, region, limits, outcome.repeat)]
+  if explain.repeat_note(genome, region, outcome) is some(note) { sections.push(note) }
   for index, suggestion in outcome.suggestions {
     sections.push(describe(genome, index + 1, suggestion))
   }
 
-  if outcome.suggestions.is_empty() { sections.push("No pair meets your limits.\n") }
+  if outcome.suggestions.is_empty() {
+    sections.push(explain.why_no_pair(genome, region, limits, outcome))
+  } else if outcome.suggestions.size < count {
+    sections.push(
+      "Any other pair within your limits has a 3' end less than {pairs.spacing} bases from one above.\n"
+    )
+  }
+
   sections.join("\n")
 }
 
@@ -62,10 +71,6 @@ fn bases(count: Int) -> Text {
 
 fn runs(pairing: Pairing) -> Text { "{pairing.anywhere}/{pairing.at_end}" }
 
-fn place(genome: Genome, site: Site) -> Text {
-  "{genome.coordinates(site.span)} ({if site.strand == :plus { "+" } else { "-" }})"
-}
-
 fn describe(genome: Genome, rank: Int, suggestion: Suggestion) -> Text {
   pair = suggestion.pair
   product = pairs.product(pair.forward, pair.reverse)
@@ -81,13 +86,13 @@ fn primer_rows(genome: Genome, label: Str, primer: Primer, closest: Match) -> Li
     [
       "  {label}",
       "5'-{dna.spell(primer.bases)}-3'",
-      place(genome, primer.site),
+      genome.place(primer.site),
       "Tm {primer.tm} C, GC {primers.gc_percent(primer.bases)}%, self-pairing {runs(primer.pairing)}",
     ],
     [
       "    closest unwanted",
       "   {differences(primer.bases, genome.bases_at(other))}",
-      place(genome, other),
+      genome.place(other),
       closest.mismatches.with_noun("mismatch", "mismatches"),
     ],
   ]

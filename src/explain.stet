@@ -1,0 +1,143 @@
+// Says why there are no pairs, and what the inverted repeat has to do with a region.
+import unicode
+import ./binding
+import ./genome { Genome, Span }
+import ./inverted_repeat { InvertedRepeat }
+import ./limits { Limits }
+import ./picker { Outcome }
+import ./primers { Flank, Flaw }
+
+// It's none if the region is clear of the repeat.
+pub fn repeat_note(genome: Genome, region: Span, outcome: Outcome) -> Text? {
+  repeat = try outcome.repeat
+  copies = "{genome.coordinates(repeat.first)} and {genome.coordinates(repeat.second)}"
+  lines: List<Text> = match repeat.placement(genome, region) {
+    :outside => return none
+    :partly_inside => [
+      "Part of your region lies in the inverted repeat ({copies}).",
+      "A primer within the repeat binds both copies, unless they differ there.",
+    ]
+    :inside => [
+      "Your region lies inside the inverted repeat ({copies}), so the genome has it twice.",
+      "A primer within the repeat binds both copies, unless they differ there.",
+      if outcome.suggestions.is_empty() {
+        "To amplify just this copy from outside, the product has to span all {enclosing_size(genome, repeat, region)} of its bases."
+      } else {
+        "The primers below are unique all the same, so each pair has only the product that's shown."
+      },
+    ]
+  }
+
+  paragraph(lines)
+}
+
+fn enclosing_size(genome: Genome, repeat: InvertedRepeat, region: Span) -> Size {
+  if genome.encloses(repeat.first, region) { repeat.first.size } else { repeat.second.size }
+}
+
+fn paragraph(lines: [Text]) -> Text { lines.join("\n") + "\n" }
+
+pub fn why_no_pair(genome: Genome, region: Span, limits: Limits, outcome: Outcome) -> Text {
+  verdict = "No pair meets your limits, and none of them was loosened.\n"
+  if lack_of_room(genome, region, limits) is some(reason) { return verdict + reason }
+
+  var sections: List<Text> = [verdict, flaw_table(outcome)]
+  for (side, flank) in [("forward", outcome.forward), ("reverse", outcome.reverse)] {
+    if flank.usable.is_empty() {
+      sections.push(why_no_primer(genome, side, flank, outcome.repeat))
+    }
+  }
+
+  if not outcome.forward.usable.is_empty() and not outcome.reverse.usable.is_empty() {
+    sections.push(misfit_table(outcome))
+  }
+
+  sections.join("\n")
+}
+
+fn lack_of_room(genome: Genome, region: Span, limits: Limits) -> Text? {
+  if limits.min_product > genome.size() { return "--min-product is more than the whole genome.\n" }
+  shortest = region.size + 2 * limits.min_length
+  if shortest <= primers.longest_product(genome, limits) { return none }
+
+  obstacle: Text = if shortest > genome.size() {
+    "that's more than the whole genome"
+  } else {
+    "--max-product is {limits.max_product}"
+  }
+
+  var lines: List<Text> = [
+    "Your region and two primers of {limits.min_length} bases make a product of at least {shortest} bases, but {obstacle}.",
+  ]
+  if region.end() > genome.size() {
+    lines.push(
+      "The region runs across the file's ends. If you didn't mean that, put its lower position first."
+    )
+  }
+
+  paragraph(lines)
+}
+
+table flaw_label(flaw: Flaw) -> Str {
+  :ambiguous    => "have an ambiguous base"
+  :tm           => "are outside --min-tm to --max-tm"
+  :gc           => "are outside --min-gc to --max-gc"
+  :self_pairing => "pair with themselves (--max-pairing, --max-end-pairing)"
+  :not_unique   => "could bind elsewhere (--mismatches)"
+}
+
+fn flaw_table(outcome: Outcome) -> Text {
+  flanks = [outcome.forward, outcome.reverse]
+  var rows: List<List<Text>> = [
+    ["Forward", "Reverse", "Primer sites within --max-product, by the first limit that they break"],
+  ]
+  for flaw in Flaw.all {
+    rows.push(flanks.map(flank => "{flank.flaws.get(flaw) else 0}") + [Text(flaw_label(flaw))])
+  }
+
+  rows.push(flanks.map(flank => "{flank.usable.size}") + ["are usable"])
+  unicode.format_table(rows, [:right, :right])
+}
+
+fn why_no_primer(genome: Genome, side: Str, flank: Flank, repeat: InvertedRepeat?) -> Text {
+  (primer, other) = flank.nearest_not_unique
+    else return "No {side} primer meets the limits on its own bases, so none was searched for elsewhere.\n"
+
+  site = other.site(primer.bases.size)
+  mismatches = other.mismatches.with_noun("mismatch", "mismatches")
+  var lines: List<Text> = [
+    "Every {side} primer that meets your other limits could bind elsewhere.",
+    "The nearest, at {genome.place(primer.site)}, also matches {genome.place(site)} with {mismatches}.",
+  ]
+
+  if other.mismatches > 0 and other.is_anchored {
+    lines.push("Its last {binding.anchor_size} bases match there, which is enough to prime.")
+  }
+
+  if repeat is some(found) and found.placement(genome, site.span) != :outside {
+    lines.push("That match is in the inverted repeat.")
+  }
+
+  if not genome.bases_at(site).all(base => base.is_known()) {
+    lines.push(
+      "That site has ambiguous bases, which count as matching whatever they may stand for."
+    )
+  }
+
+  paragraph(lines)
+}
+
+fn misfit_table(outcome: Outcome) -> Text {
+  misfits = outcome.misfits
+  rows: List<List<Text>> = [
+    ["Pairs", "Combinations of usable primers, by the first limit that they break"],
+    [
+      "{misfits.product}",
+      "make a product outside --min-product to --max-product, or longer than the genome",
+    ],
+    ["{misfits.tm_difference}", "differ by more than --max-tm-difference"],
+    ["{misfits.pairing}", "pair with each other (--max-pairing, --max-end-pairing)"],
+  ]
+
+  unicode.format_table(rows, [:right])
+}

@@ -1,0 +1,72 @@
+import ./dna { Base }
+import ./index { Index }
+import ./invented { invented_genome, plant, rotated }
+import ./report
+
+const short = Limits { max_product: 300 }
+
+fn told(start: Int, size: Size, limits: Limits = short, ring: Genome = invented_genome()) -> Text {
+  region = Span { start, size }
+  report.write(ring, region, limits, 5, picker.pick(Index(ring), region, limits, 5))
+}
+
+test "a region in either copy of the inverted repeat is explained" {
+  expect told(each(7000, 8900, 10_000), 100).contains("Your region lies inside the inverted repeat")
+  expect told(11_950, 100, short, rotated(invented_genome(), 8000))
+    .contains("Your region lies inside the inverted repeat (11001-1000 and 1501-3500)")
+}
+
+test "it's still explained if the product may reach out of the repeat" {
+  text = told(7900, 100, Limits { max_product: 2200, min_length: 22, max_length: 22 })
+  expect text.contains("lies inside the inverted repeat") and text.contains("Pair 1:")
+}
+
+test "a region at the repeat's edge, or just beside it" {
+  across = told(6950, 100)
+  expect across.contains("Part of your region lies in the inverted repeat")
+  expect across.contains("Every reverse primer") and not across.contains("Every forward primer")
+  beside = told(6900, 100)
+  expect beside.contains("That match is in the inverted repeat")
+    and not beside.contains("our region")
+}
+
+test "another repeat isn't blamed on the inverted repeat" {
+  text = told(1125, 50, Limits { max_product: 180 })
+  expect text.contains("also matches 41") and not text.contains("the inverted repeat")
+}
+
+test "a lack of room is explained" {
+  expect told(500, 265).contains("at least 301 bases, but --max-product is 300.")
+  expect told(599, 11_901).contains("put its lower position first")
+  expect told(0, 12_000).contains("at least 12036 bases, but that's more than the whole genome.")
+  expect told(500, 10, Limits { min_product: 12_001, max_product: 12_001, min_tm: 99, max_tm: 99 })
+    .contains("--min-product is more than the whole genome.")
+}
+
+test "flanks with only A and T fail on temperature" {
+  text = told(6100, 100, Limits { max_product: 200 })
+  expect text.contains("    549      549  are outside --min-tm to --max-tm")
+  expect text.contains("No forward primer meets") and text.contains("No reverse primer meets")
+}
+
+test "usable primers that don't fit together" {
+  text = told(500, 100, Limits {
+    min_product: 170,
+    max_product: 170,
+    max_tm_difference: 0,
+    min_length: 26,
+  })
+
+  expect text.contains("No pair meets") and text.contains("Combinations of usable primers")
+}
+
+test "a run of unknown bases is named as the cause" {
+  var bases = copy invented_genome().bases
+  plant(edit bases, 3500, List.filled(50, Base.n))
+  expect told(500, 100, short, Genome { name: "", bases }).contains("That site has ambiguous bases")
+}
+
+test "a short list says why it's short" {
+  expect told(500, 100, Limits { max_product: 170 }).contains("Any other pair")
+  expect not told(500, 100).contains("Any other pair")
+}

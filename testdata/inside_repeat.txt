@@ -1,0 +1,30 @@
+Genome           invented, a circle of 12000 bases
+Inverted repeat  7001-9000 and 9501-11500
+Region           7901-8000, 100 bases
+Primers          18-26 bases, Tm 57.0-63.0 C, GC 35-65%
+Pairs            product 100-1000 bases, Tm within 3.0 C
+Pairing          at most 7/4 base pairs in a row (anywhere/at a 3' end)
+Unique           no other site on either strand matches within 3 mismatches, or in all of the last 12 bases
+Tm formula       nearest neighbor (SantaLucia 1998), 50 nM primer, 50 mM K+, 1.5 mM Mg2+, 0.6 mM dNTP
+
+Your region lies inside the inverted repeat (7001-9000 and 9501-11500), so the genome has it twice.
+A primer within the repeat binds both copies, unless they differ there.
+To amplify just this copy from outside, the product has to span all 2000 of its bases.
+
+No pair meets your limits, and none of them was loosened.
+
+Forward  Reverse  Primer sites within --max-product, by the first limit that they break
+      0        0  have an ambiguous base
+   5388     5337  are outside --min-tm to --max-tm
+    105      155  are outside --min-gc to --max-gc
+    147      180  pair with themselves (--max-pairing, --max-end-pairing)
+   2109     2077  could bind elsewhere (--mismatches)
+      0        0  are usable
+
+Every forward primer that meets your other limits could bind elsewhere.
+The nearest, at 7878-7900 (+), also matches 10601-10623 (-) with 0 mismatches.
+That match is in the inverted repeat.
+
+Every reverse primer that meets your other limits could bind elsewhere.
+The nearest, at 8032-8056 (-), also matches 10445-10469 (+) with 0 mismatches.
+That match is in the inverted repeat.
