@@ -1,0 +1,92 @@
+#!/usr/bin/env python3
+"""Runs the built program on an invented genome of the size and layout of rice's chloroplast, and
+checks what it prints against the sequence, with none of the program's code."""
+import os
+import random
+import re
+import subprocess
+
+LARGE_COPY, REPEAT, SMALL_COPY = 80_592, 20_799, 12_335
+rng = random.Random(1)
+
+
+def invent(size):
+    return "".join(rng.choices("ACGT", [305, 195, 195, 305], k=size))
+
+
+def other_strand(letters):
+    return letters[::-1].translate(str.maketrans("ACGT", "TGCA"))
+
+
+# The A at each end of the single-copy regions keeps the repeat from running on by chance.
+repeat = invent(REPEAT)
+genome = f"A{invent(LARGE_COPY - 2)}A{repeat}A{invent(SMALL_COPY - 2)}A{other_strand(repeat)}"
+size = len(genome)
+laps = genome * 2
+
+
+def run(region, *options, exit_code=0):
+    done = subprocess.run([os.environ["PROGRAM"], "-", region, *options],
+                          input=f">full_size\n{genome}\n", capture_output=True, text=True)
+    assert done.returncode == exit_code, done
+    assert "Inverted repeat  80593-101391 and 113727-134525\n" in done.stdout, done.stdout
+    return done.stdout
+
+
+def stretch(first, last):
+    return laps[first - 1:first + (last - first) % size]
+
+
+def mismatches_by_start(letters):
+    """Counts mismatches at every start of the circle at once, with a byte of one number for each."""
+    differs = {base: laps.encode().translate(bytes(code != ord(base) for code in range(256)))
+               for base in "ACGT"}
+    total = sum(int.from_bytes(differs[base][i:i + size], "big") for i, base in enumerate(letters))
+    return total.to_bytes(size, "big")
+
+
+PRIMER = (r" +5'-(\w+)-3' +(\d+)-(\d+) \((.)\) +Tm (\S+) C, GC (\S+)%.*\n"
+          r" +closest unwanted +(\S+) +(\d+)-(\d+) \((.)\) +(\d+) mismatches\n")
+
+
+def read(first, last, strand):
+    letters = stretch(int(first), int(last))
+    return letters if strand == "+" else other_strand(letters)
+
+
+def check_primer(primer, first, last, strand, tm, gc, dots, *closest):
+    assert primer == read(first, last, strand)
+    assert 18 <= len(primer) <= 26 and 57 <= float(tm) <= 63 and 35 <= float(gc) <= 65
+    assert abs(float(gc) - 100 * sum(base in "GC" for base in primer) / len(primer)) <= 0.0501
+
+    counts = sorted(mismatches_by_start(primer) + mismatches_by_start(other_strand(primer)))
+    assert counts[0] == 0 and counts[1] == int(closest[3]) > 3
+    assert dots == "".join("." if a == b else b for a, b in zip(primer, read(*closest[:3])))
+    assert len(dots) - dots.count(".") == counts[1]
+    circle, anchor = laps[:size + 11], primer[-12:]
+    assert circle.count(anchor) + circle.count(other_strand(anchor)) == 1
+
+
+def check_pairs(first, last, *options, longest=1000):
+    report = run(f"{first}-{last}", *options)
+    headings = re.findall(r"Pair \d: product of (\d+) bases at (\d+)-(\d+).*penalty (\S+)", report)
+    forwards, reverses = re.findall("Forward" + PRIMER, report), re.findall("Reverse" + PRIMER, report)
+    assert len(headings) == len(forwards) == len(reverses) == 5, report
+    assert headings == sorted(headings, key=lambda heading: float(heading[3]))
+    for (length, start, end, _), forward, reverse in zip(headings, forwards, reverses):
+        check_primer(*forward)
+        check_primer(*reverse)
+        product = stretch(int(start), int(end))
+        assert 100 <= len(product) == int(length) <= longest
+        assert product.startswith(forward[0]) and product.endswith(other_strand(reverse[0]))
+        assert stretch(first, last) in product[len(forward[0]):-len(reverse[0])]
+        assert abs(float(forward[4]) - float(reverse[4])) < 3.05
+
+
+check_pairs(54_095, 54_600)
+check_pairs(107_000, 107_000)
+assert "lies inside the inverted repeat" in run("90000-90400", exit_code=1)
+assert "Part of your region lies in the inverted repeat" in run("134500-100", exit_code=1)
+
+# A product that spans the second copy of the repeat, and so the file's ends too.
+check_pairs(113_700, 50, "--max-product", "23000", longest=23_000)
