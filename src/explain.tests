@@ -39,7 +39,7 @@ test "a lack of room is explained" {
   expect told(500, 265).contains("at least 301 bases, but --max-product is 300.")
   expect told(599, 11_901).contains("put its lower position first")
   expect told(0, 12_000).contains("at least 12036 bases, but that's more than the whole genome.")
-  expect told(500, 10, Limits { min_product: 12_001, max_product: 12_001, min_tm: 99, max_tm: 99 })
+  expect told(500, 10, Limits { min_product: 12_001, max_product: 12_001 })
     .contains("--min-product is more than the whole genome.")
 }
 

@@ -97,8 +97,9 @@ pub fn survey(index: Index, region: Span, strand: Strand, limits: Limits) -> Fla
     }
   }
 
-  room = longest_product(index.genome, limits) - region.size - limits.min_length
   var flank = Flank {}
+  if limits.min_product > index.genome.size() { return flank }
+  room = longest_product(index.genome, limits) - region.size - limits.min_length
   for gap in 0..room {
     for size in limits.min_length..=min(limits.max_length, room - gap) {
       start = if strand == :plus { region.start - gap - size } else { region.end() + gap }

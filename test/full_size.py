@@ -87,6 +87,8 @@ check_pairs(54_095, 54_600)
 check_pairs(107_000, 107_000)
 assert "lies inside the inverted repeat" in run("90000-90400", exit_code=1)
 assert "Part of your region lies in the inverted repeat" in run("134500-100", exit_code=1)
+assert "more than the whole genome" in run(
+    "500-600", "--min-product", "200000", "--max-product", "200000", exit_code=1)
 
 # A product that spans the second copy of the repeat, and so the file's ends too.
 check_pairs(113_700, 50, "--max-product", "23000", longest=23_000)
