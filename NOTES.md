@@ -12,3 +12,14 @@
 5. No unwanted match is closer than the one that's shown.
 6. No position from the Go index is believed until it's been confirmed against the sequence.
 7. If my region is inside the inverted repeat, or no pair meets my limits, I'm told so, and why.
+
+## Other rules
+- Primers lie wholly outside the region.
+- Each listed pair is the best whose 3' ends are both at least 10 bases from those of the pairs above it, so the list has real alternatives. It has 5 pairs unless `--count` says otherwise, and says so if it runs out.
+- The inverted repeat is found from the sequence: it's the longest one of at least 1,000 bases. Its copies may differ, by up to 100 bases at a time.
+- A region inside the inverted repeat is still searched. If the limits allow unique primers, as when the product may span the whole copy, they're listed after the explanation.
+- A primer never has an ambiguous base.
+- The Tm limits apply to the temperature as it's printed, to a tenth of a degree. The GC limits apply before rounding.
+- If several unwanted matches are equally close, one of them is shown.
+- A file may have bare letters with no header, in either case. A second sequence, a gap or any other character is refused.
+- Primers may be 12 to 60 bases long, and the tolerance may be 0 to 11.
