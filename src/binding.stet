@@ -135,10 +135,11 @@ pub fn search_circle(genome: Genome, primer: [Base], own: Site, tolerance: Int) 
   var closest = compare(genome, primer, own.strand.other(), own_start)
   for start in 0..genome.size() {
     invariant is_unwanted(genome, primer, own, closest)
+
+    // Every earlier position has been searched, on both strands.
     invariant is_clear(genome, primer, own, tolerance, closest.mismatches, start)
 
     for done, strand in Strand.all {
-      invariant is_unwanted(genome, primer, own, closest)
       invariant is_clear(genome, primer, own, tolerance, closest.mismatches, start)
       invariant every searched in Strand.all[..done] {
         if is_elsewhere(genome, own, searched, start) {
