@@ -1,0 +1,188 @@
+// A slow, plain picker, written from README.md. It works on letters and on positions counted
+// from 1. It takes temperatures and pairings from chemistry.stet, which has its own checks, and
+// shares nothing else with the program.
+import ./chemistry { Celsius, Pairing }
+import ./helpers { bases }
+import ./limits { Limits }
+
+// What the user gives the program.
+pub data Job { letters: Text, first: Int, last: Int, limits: Limits, count: Int }
+
+pub data Place { first: Int, last: Int, strand: Text }
+
+pub fn Place.label(self) -> Text { "{@first}-{@last} ({@strand})" }
+
+pub fn Job.position(self, unwrapped: Int) -> Int { (unwrapped - 1).floor_mod(@letters.size) + 1 }
+
+pub fn Job.length(self, first: Int, last: Int) -> Int {
+  if first <= last { last - first + 1 } else { @letters.size - first + 1 + last }
+}
+
+fn Job.place(self, first: Int, size: Int, strand: Str) -> Place {
+  Place { first: @position(first), last: @position(first + size - 1), strand }
+}
+
+// The letters at a place, from 5' to 3'.
+pub fn Job.read(self, place: Place) -> List<u8> {
+  laps = @letters.repeat(2)
+  plus = laps.bytes[place.first - 1..place.first - 1 + @length(place.first, place.last)]
+  if place.strand == "+" { return plus }
+  plus.reversed().map(letter => "TGCAN"["ACGTN".find(letter) else panic("not a letter")])
+}
+
+// A place as a primer meets it. `dots` has a dot for each base that matches.
+pub data Alignment { place: Place, dots: Text, mismatches: Int }
+
+data Stretch { place: Place, letters: List<u8> }
+
+fn Job.stretches(self, size: Int) -> List<Stretch> {
+  var all = List<Stretch>()
+  for first in 1..=@letters.size {
+    for strand in ["+", "-"] {
+      place = @place(first, size, strand)
+      all.push(Stretch { place, letters: @read(place) })
+    }
+  }
+
+  all
+}
+
+fn align(primer: [u8], other: Stretch) -> Alignment {
+  var dots = "", mismatches = 0
+  for i, letter in other.letters {
+    is_match = letter == primer[i] or letter == 'N'
+    dots.push_char(if is_match { '.' } else { Char(letter) })
+    if not is_match { mismatches += 1 }
+  }
+
+  Alignment { place: other.place, dots, mismatches }
+}
+
+pub fn Job.binds(self, other: Alignment) -> Bool {
+  other.mismatches <= @limits.mismatches or other.dots.ends_with("............")
+}
+
+// Every place but the primer's own.
+pub fn Job.elsewhere(self, own: Place) -> List<Alignment> {
+  primer = @read(own)
+  @stretches(primer.size).filter(other => other.place != own).map(other => align(primer, other))
+}
+
+// `gap` is the number of bases between the primer and the region. `gc` is in tenths of a percent,
+// and `penalty` in hundredths.
+pub data Candidate {
+  place: Place,
+  gap: Int,
+  letters: Text,
+  tm: Celsius,
+  gc: Int,
+  pairing: Pairing,
+  penalty: Int,
+}
+
+// The sites on one side of the region, by the first limit that they break.
+pub data Side {
+  ambiguous: Int = 0,
+  tm: Int = 0,
+  gc: Int = 0,
+  self_pairing: Int = 0,
+  not_unique: List<Candidate> = [],
+  usable: List<Candidate> = [],
+}
+
+fn Job.pairs_too_well(self, pairing: Pairing) -> Bool {
+  pairing.anywhere > @limits.max_pairing or pairing.at_end > @limits.max_end_pairing
+}
+
+fn Job.is_too_long(self, product: Int) -> Bool {
+  product > @limits.max_product or product > @letters.size
+}
+
+pub fn Job.side(self, strand: Str) -> Side {
+  limits = @limits
+  var side = Side {}
+  for size in limits.min_length..=limits.max_length {
+    stretches = @stretches(size)
+    for gap in 0..@letters.size {
+      if @is_too_long(size + gap + @length(@first, @last) + limits.min_length) { break }
+      place =
+        @place(if strand == "+" { @first - gap - size } else { @last + 1 + gap }, size, strand)
+      letters = Text(@read(place).utf8_lossy())
+      if letters.has('N') {
+        side.ambiguous += 1
+        continue
+      }
+
+      tm = chemistry.melting_temperature(bases(letters))
+      pairing = chemistry.pairing(bases(letters), bases(letters))
+      strong = letters.count("G") + letters.count("C")
+      gc = (2000 * strong + size) / (2 * size)
+      penalty = 5 * (2 * tm.units - limits.min_tm.units - limits.max_tm.units).abs()
+        + (gc - 5 * (limits.min_gc + limits.max_gc)).abs()
+        + 20 * pairing.anywhere
+        + 30 * pairing.at_end
+      candidate = Candidate { place, gap, letters, tm, gc, pairing, penalty }
+      if tm < limits.min_tm or tm > limits.max_tm {
+        side.tm += 1
+      } else if 100 * strong < limits.min_gc * size or 100 * strong > limits.max_gc * size {
+        side.gc += 1
+      } else if @pairs_too_well(pairing) {
+        side.self_pairing += 1
+      } else if stretches.any(other => other.place != place and @binds(align(letters, other))) {
+        side.not_unique.push(candidate)
+      } else {
+        side.usable.push(candidate)
+      }
+    }
+  }
+
+  side
+}
+
+pub data Couple { forward: Candidate, reverse: Candidate, pairing: Pairing, penalty: Int }
+
+// The combinations of usable primers, by the first limit that they break.
+pub data Couples {
+  product: Int = 0,
+  tm_difference: Int = 0,
+  pairing: Int = 0,
+  fitting: List<Couple> = [],
+}
+
+pub fn Job.couples(self, forwards: [Candidate], reverses: [Candidate]) -> Couples {
+  var couples = Couples {}
+  for forward in forwards {
+    for backward in reverses {
+      product = forward.letters.size
+        + forward.gap
+        + @length(@first, @last)
+        + backward.gap
+        + backward.letters.size
+      tenths = (forward.tm.units - backward.tm.units).abs()
+      if product < @limits.min_product or @is_too_long(product) {
+        couples.product += 1
+        continue
+      }
+
+      if tenths > @limits.max_tm_difference.units {
+        couples.tm_difference += 1
+        continue
+      }
+
+      pairing = chemistry.pairing(bases(forward.letters), bases(backward.letters))
+      if @pairs_too_well(pairing) {
+        couples.pairing += 1
+        continue
+      }
+
+      penalty = forward.penalty
+        + backward.penalty
+        + 10 * tenths
+        + 20 * pairing.anywhere
+        + 30 * pairing.at_end
+      couples.fitting.push(Couple { forward, reverse: backward, pairing, penalty })
+    }
+  }
+
+  couples
+}
