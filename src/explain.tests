@@ -1,6 +1,6 @@
 import ./dna { Base }
 import ./index { Index }
-import ./invented { invented_genome, plant, rotated }
+import ./invented { invented_genome, plant, random_bases, rotated }
 import ./report
 
 const short = Limits { max_product: 300 }
@@ -16,9 +16,17 @@ test "a region in either copy of the inverted repeat is explained" {
     .contains("Your region lies inside the inverted repeat (11001-1000 and 1501-3500)")
 }
 
+test "the size to span is that of the copy with the region in it" {
+  bases = invented_genome().bases
+  longer_first = Genome { name: "", bases: bases[..8500] + random_bases(3, 40) + bases[8500..] }
+  expect told(7900, 100, short, longer_first).contains("span all 2040 of its bases")
+  expect told(10_500, 100, short, longer_first).contains("span all 2000 of its bases")
+}
+
 test "it's still explained if the product may reach out of the repeat" {
   text = told(7900, 100, Limits { max_product: 2200, min_length: 22, max_length: 22 })
   expect text.contains("lies inside the inverted repeat") and text.contains("Pair 1:")
+  expect text.contains("unique all the same") and not text.contains("has to span")
 }
 
 test "a region at the repeat's edge, or just beside it" {

@@ -5,21 +5,19 @@ import server/scenarios { run_command }
 import ./chemistry { Celsius }
 import ./invented { plant, random_bases }
 import ./main
-import ./plain { Candidate, Couple, Job }
+import ./plain { Candidate, Couple, Couples, Job, Side }
 
-// A small circle with a repeat and perhaps an N. Each limit falls on either side of its default.
+// A small circle with a repeat, which may have an N. The limits fall on both sides of their
+// defaults.
 fn random_job(seed: Int) -> Job {
   var rng = random.new(seed)
   size = rng.between(110, 170)
   var letters = random_bases(seed, size)
-  repeated = copy letters[..rng.between(10, 30)]
-  plant(
-    edit letters,
-    rng.between(30, size),
-    if rng.chance(0.5) { dna.reverse_complement(repeated) } else { repeated },
-  )
+  var repeated = copy letters[..rng.between(10, 45)]
+  if rng.chance(0.5) { repeated = dna.reverse_complement(repeated) }
+  if rng.chance(0.4) { repeated[repeated.size / 2] = :n }
+  plant(edit letters, rng.between(45, size), repeated)
 
-  if rng.chance(0.3) { letters[rng.below(size)] = :n }
   min_length = rng.between(14, 28)
   min_tm = 150 + 15 * min_length + rng.below(60)
   min_product = rng.between(40, 115)
@@ -38,7 +36,7 @@ fn random_job(seed: Int) -> Job {
     mismatches: rng.below(min_length / 2 - 2),
   }
 
-  first = rng.between(1, size)
+  first = if rng.chance(0.2) { size - rng.below(5) } else { rng.between(1, size) }
   last = (first - 1 + rng.below(25)) % size + 1
   Job { letters: dna.spell(letters), first, last, limits, count: rng.between(1, 7) }
 }
@@ -128,16 +126,103 @@ fn check_list(job: Job, shown: [List<Text>], fitting: [Couple]) {
   }
 }
 
+fn expected_flaws(forward: Side, backward: Side) -> List<Text> {
+  [
+    "Forward Reverse Primer sites within --max-product, by the first limit that they break",
+    "{forward.ambiguous} {backward.ambiguous} have an ambiguous base",
+    "{forward.tm} {backward.tm} are outside --min-tm to --max-tm",
+    "{forward.gc} {backward.gc} are outside --min-gc to --max-gc",
+    "{forward.self_pairing} {backward.self_pairing} pair with themselves (--max-pairing, --max-end-pairing)",
+    "{forward.not_unique.size} {backward.not_unique.size} could bind elsewhere (--mismatches)",
+    "{forward.usable.size} {backward.usable.size} are usable",
+  ]
+}
+
+fn expected_misfits(couples: Couples) -> List<Text> {
+  [
+    "Pairs Combinations of usable primers, by the first limit that they break",
+    "{couples.product} make a product outside --min-product to --max-product, or longer than the genome",
+    "{couples.tm_difference} differ by more than --max-tm-difference",
+    "{couples.pairing} pair with each other (--max-pairing, --max-end-pairing)",
+  ]
+}
+
+// Each true way to say why a side has no usable primer. Any place that binds may be named.
+fn reasons(job: Job, name: Str, side: Side) -> List<List<Text>> {
+  nearest = side.not_unique.min_by(primer => primer.gap) else return [
+    ["No {name} primer meets the limits on its own bases, so none was searched for elsewhere."],
+  ]
+
+  job.elsewhere(nearest.place).filter(other => job.binds(other)).map(other => {
+    var lines: List<Text> = [
+      "Every {name} primer that meets your other limits could bind elsewhere.",
+      "The nearest, at {nearest.place.label()}, also matches {other.place.label()} with {mismatch_count(other.mismatches)}.",
+    ]
+    if other.mismatches > 0 and other.dots.ends_with("............") {
+      lines.push("Its last 12 bases match there, which is enough to prime.")
+    }
+
+    if job.read(other.place).has('N') {
+      lines.push(
+        "That site has ambiguous bases, which count as matching whatever they may stand for."
+      )
+    }
+
+    lines
+  })
+}
+
+fn check_explanation(
+  job: Job,
+  shown: [List<Text>],
+  forward: Side,
+  backward: Side,
+  couples: Couples,
+) {
+  verdict: Text = "No pair meets your limits, and none of them was loosened."
+  if job.limits.min_product > job.letters.size {
+    expect shown == [[verdict, "--min-product is more than the whole genome."]]
+    return
+  }
+
+  shortest = job.length(job.first, job.last) + 2 * job.limits.min_length
+  if shortest > job.limits.max_product {
+    var lines: List<Text> = [
+      verdict,
+      "Your region and two primers of {job.limits.min_length} bases make a product of at least {shortest} bases, but --max-product is {job.limits.max_product}.",
+    ]
+    if job.first > job.last {
+      lines.push(
+        "The region runs across the file's ends. If you didn't mean that, put its lower position first."
+      )
+    }
+
+    expect shown == [lines]
+    return
+  }
+
+  expect shown[..2] == [[verdict], expected_flaws(forward, backward)]
+  bare = [("forward", forward), ("reverse", backward)].filter(((_, side)) => side.usable.is_empty())
+  if bare.is_empty() {
+    expect shown[2..] == [expected_misfits(couples)]
+    return
+  }
+
+  expect shown.size == 2 + bare.size
+  for i, (name, side) in bare { expect reasons(job, name, side).has(shown[2 + i]) }
+}
+
 // Returns the report.
 fn check_run(job: Job) -> Text {
   result = run_command(command_line(job), input: job.letters)
   shown = paragraphs(result.stdout)
   expect result.stderr == ""
   expect shown[0] == expected_heading(job)
-  couples = job.couples(job.side("+").usable, job.side("-").usable)
+  (forward, backward) = (job.side("+"), job.side("-"))
+  couples = job.couples(forward.usable, backward.usable)
   if couples.fitting.is_empty() {
     expect result.exit_code == 1
-    expect shown[1][0] == "No pair meets your limits, and none of them was loosened."
+    check_explanation(job, shown[1..], forward, backward, couples)
   } else {
     expect result.exit_code == 0
     check_list(job, shown[1..], couples.fitting)
@@ -147,12 +232,28 @@ fn check_run(job: Job) -> Text {
 }
 
 test "the report is the plain picker's, whatever limits are typed" with scenarios {
+  set_time_limit(120s)
   scenarios.run(main.main, autostart: false, () => {
     var reports = List<Text>()
-    for seed in 0..150 { reports.push(check_run(random_job(seed))) }
+    for seed in 0..300 { reports.push(check_run(random_job(seed))) }
 
     // The jobs are varied enough to reach each kind of report.
-    for phrase in ["Pair 1", "Pair 3", "Any other pair", "No pair", "across the file's ends"] {
+    for phrase in [
+      "Pair 1",
+      "Pair 3",
+      "Any other pair",
+      "No pair",
+      "across the file's ends",
+      "but --max-product is",
+      "lower position first",
+      "Combinations of",
+      "No forward primer",
+      "No reverse primer",
+      "Every forward primer",
+      "Every reverse primer",
+      "Its last 12 bases",
+      "That site has ambiguous",
+    ] {
       expect reports.count(report => report.contains(phrase)) >= 3
     }
   })
