@@ -33,6 +33,28 @@ table Exit  | code: u8 {
 
 data Stop { exit: Exit, message: Text }
 
+// The search gets the limits, count and region that were typed, and the genome that was read.
+claim before picker.pick(index, span, limits, count) {
+  any cli.read<Options>(_, _, _, _, _) returned typed {
+    limits == typed.limits and count == typed.count and typed.region.span_in(index.genome) == span
+  }
+}
+
+claim before picker.pick(index, _, _, _) {
+  any io.Reader.read_all(_, _) returned file {
+    fasta.parse(file) returns genome and genome == index.genome
+  }
+}
+
+// All that's printed is the report on that search, under the same limits.
+claim before io.write_stdout(text) {
+  any picker.pick(index, span, limits, count) returned outcome {
+    text == report.write(index.genome, span, limits, count, outcome)
+  }
+}
+
+claim never uses Stdout except [cli.read, cli.report, io.write_stdout]
+
 fn run(options: Options) -> Exit fails Stop {
   file = io.reader_or_stdin(options.genome.path()).read_all() catch e {
     fail Stop { exit: :bad_input, message: "{e}" }
@@ -62,6 +84,14 @@ fn run(options: Options) -> Exit fails Stop {
 }
 
 fn main() -> u8 {
+  claim io.write_stdout.calls.size <= 1
+
+  // Apart from --help, it exits with 0 or 1 just when a report was written, and 0 means pairs.
+  claim cli.report called or (result <= 1) == (io.write_stdout returned _)
+  claim every picker.pick(_, _, _, _) returned outcome {
+    result == 3 or result == if outcome.suggestions.is_empty() { 1 } else { 0 }
+  }
+
   options = cli.read<Options>("primer-pairs") catch e { return cli.report(e) }
   exit = run(options) catch stop {
     return io.report(stop.exit.code, "primer-pairs: {system.unquoted_line(stop.message)}")

@@ -45,12 +45,29 @@ test "bad input is refused with its reason" with scenarios {
     expect run_command("missing 1-2") == refusal("\"missing\": no such file or folder")
     expect run_command("- 1-2", input: ">a\nAC\n>b\nGT\n")
       == refusal("-: line 3 begins a second sequence, and a genome is one circle")
+    expect run_command("- 1-2", input: ">a\n") == refusal("-: there's no sequence in it")
+    expect run_command("- 1-2", input: ">a\nAC-GT\n")
+      == refusal("-: line 2, column 3 isn't a base or an IUPAC code (the file has to be FASTA)")
     expect run_command("genome 1-12001")
       == refusal("the region 1-12001 is outside the genome, which ends at 12000")
     expect run_command("genome 0-5")
       == refusal("FIRST-LAST must be two positions, counted from 1, as in 54095-54600 (see --help)")
     expect run_command("genome 1-5 --min-tm 70")
       == refusal("--min-tm is above --max-tm (see --help)")
+  })
+}
+
+test "a limit that can't be kept as it's typed is refused, and not adjusted" with scenarios {
+  (option, message) = each(
+    ("--min-length 27", "--min-length is above --max-length"),
+    ("--min-gc 66", "--min-gc is above --max-gc"),
+    ("--min-product 1001", "--min-product is above --max-product"),
+    ("--min-tm 57.04", "--min-tm has to be a number with at most 1 decimal places"),
+    ("--min-gc 35.5", "--min-gc has to be an integer"),
+    ("--mismatches 12", "--mismatches must be 0 to 11"),
+  )
+  with_tool(() => {
+    expect run_command("genome 501-600 {option}") == refusal("{message} (see --help)")
   })
 }
 
