@@ -32,6 +32,14 @@ pub spec fn is_sound(primer: Primer, genome: Genome, limits: Limits) -> Bool {
     and primer.pairing == chemistry.pairing(primer.bases, primer.bases)
     and primer.pairing.anywhere <= limits.max_pairing
     and primer.pairing.at_end <= limits.max_end_pairing
+    and primer.penalty
+      == distance_from_ideal(primer.bases, primer.tm, limits) + pairing_penalty(primer.pairing)
+}
+
+// The primer meets every limit on its own, and can't bind anywhere else on either strand.
+pub spec fn is_usable(primer: Primer, genome: Genome, limits: Limits) -> Bool {
+  is_sound(primer, genome, limits)
+    and binding.is_clear(genome, primer.bases, primer.site, limits.mismatches, 0, genome.bases.size)
 }
 
 pub fn allows(limits: Limits, pairing: Pairing) -> Bool {
@@ -42,6 +50,9 @@ pub fn allows(limits: Limits, pairing: Pairing) -> Bool {
 fn measure(genome: Genome, site: Site, limits: Limits) -> Primer fails Flaw {
   require limits.min_length <= site.span.size <= limits.max_length
   claim if succeeds { result.site == site and is_sound(result, genome, limits) }
+  claim every primer: Primer {
+    if primer.site == site and is_sound(primer, genome, limits) { succeeds and result == primer }
+  }
 
   bases = genome.bases_at(site)
   if not bases.all(base => base.is_known()) { fail Flaw.ambiguous }
@@ -97,11 +108,26 @@ pub fn survey(index: Index, region: Span, strand: Strand, limits: Limits) -> Fla
     }
   }
 
+  // No usable primer is left out, whatever the index answers.
+  claim if succeeds {
+    every primer: Primer {
+      if is_usable(primer, index.genome, limits)
+          and is_beside(primer.site, region, strand)
+          and leaves_room(primer.site, index.genome, region, limits) {
+        result.usable.has(primer)
+      }
+    }
+  }
+
   var flank = Flank {}
   if limits.min_product > index.genome.size() { return flank }
   room = longest_product(index.genome, limits) - region.size - limits.min_length
   for gap in 0..room {
+    invariant is_surveyed(flank.usable, index.genome, region, strand, limits, gap, 0)
+
     for size in limits.min_length..=min(limits.max_length, room - gap) {
+      invariant is_surveyed(flank.usable, index.genome, region, strand, limits, gap, size)
+
       start = if strand == :plus { region.start - gap - size } else { region.end() + gap }
       site = Site { span: Span { start, size }, strand }
       primer = measure(index.genome, site, limits) catch flaw {
@@ -126,5 +152,41 @@ pub spec fn is_beside(site: Site, region: Span, strand: Strand) -> Bool {
   site.strand == strand and match strand {
     :plus => site.span.start + site.span.size <= region.start
     :minus => site.span.start >= region.start + region.size
+  }
+}
+
+// The number of bases between the region and a site that's beside it.
+spec fn gap_to(site: Site, region: Span) -> Int {
+  match site.strand {
+    :plus => region.start - (site.span.start + site.span.size)
+    :minus => site.span.start - (region.start + region.size)
+  }
+}
+
+// A product within the limits could hold the site, the region and the shortest partner.
+pub spec fn leaves_room(site: Site, genome: Genome, region: Span, limits: Limits) -> Bool {
+  limits.min_product <= genome.bases.size
+    and site.span.size + gap_to(site, region) + region.size + limits.min_length
+      <= min(limits.max_product, genome.bases.size)
+}
+
+// `found` has each usable primer that's nearer than `gap`, or as near and shorter than `size`.
+spec fn is_surveyed(
+  found: [Primer],
+  genome: Genome,
+  region: Span,
+  strand: Strand,
+  limits: Limits,
+  gap: Int,
+  size: Int,
+) -> Bool {
+  every primer: Primer {
+    if is_usable(primer, genome, limits)
+        and is_beside(primer.site, region, strand)
+        and leaves_room(primer.site, genome, region, limits)
+        and (gap_to(primer.site, region) < gap
+          or (gap_to(primer.site, region) == gap and primer.site.span.size < size)) {
+      found.has(primer)
+    }
   }
 }
