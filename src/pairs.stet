@@ -23,6 +23,19 @@ pub spec fn is_compatible(pair: Pair, limits: Limits, longest_product: Int) -> B
     and pair.pairing.at_end <= limits.max_end_pairing
 }
 
+// The two lists can make this pair within the limits.
+spec fn is_candidate(
+  pair: Pair,
+  forwards: [Primer],
+  reverses: [Primer],
+  limits: Limits,
+  longest_product: Int,
+) -> Bool {
+  forwards.has(pair.forward)
+    and reverses.has(pair.reverse)
+    and is_compatible(pair, limits, longest_product)
+}
+
 // How many combinations broke each limit, by the first that they broke.
 pub data Misfits { product: Int = 0, tm_difference: Int = 0, pairing: Int = 0 }
 
@@ -31,9 +44,11 @@ pub data Misfits { product: Int = 0, tm_difference: Int = 0, pairing: Int = 0 }
 fn best_pair(forwards: [Primer], reverses: [Primer], limits: Limits, longest_product: Int) -> Pair
     fails Misfits {
   claim if succeeds {
-    forwards.has(result.forward)
-      and reverses.has(result.reverse)
-      and is_compatible(result, limits, longest_product)
+    is_candidate(result, forwards, reverses, limits, longest_product)
+  }
+
+  claim every pair: Pair {
+    if is_candidate(pair, forwards, reverses, limits, longest_product) { succeeds }
   }
 
   var best: Pair? = none
@@ -84,9 +99,13 @@ pub fn rank(
 ) -> List<Pair> fails Misfits {
   claim if succeeds {
     every pair in result {
-      forwards.has(pair.forward)
-        and reverses.has(pair.reverse)
-        and is_compatible(pair, limits, longest_product)
+      is_candidate(pair, forwards, reverses, limits, longest_product)
+    }
+  }
+
+  claim every pair: Pair {
+    if count > 0 and is_candidate(pair, forwards, reverses, limits, longest_product) {
+      succeeds and not result.is_empty()
     }
   }
 
@@ -94,6 +113,21 @@ pub fn rank(
   var reverses_left = reverses.sorted_by(primer => primer.penalty)
   var ranked = List<Pair>()
   while ranked.size < count {
+    // What's left is just the primers that are apart from every listed one.
+    invariant every primer: Primer {
+      forwards_left.has(primer)
+        == (forwards.has(primer) and every above in ranked { is_apart(primer, above.forward) })
+    }
+
+    invariant every primer: Primer {
+      reverses_left.has(primer)
+        == (reverses.has(primer) and every above in ranked { is_apart(primer, above.reverse) })
+    }
+
+    invariant every pair in ranked {
+      is_candidate(pair, forwards, reverses, limits, longest_product)
+    }
+
     pair = best_pair(forwards_left, reverses_left, limits, longest_product) catch misfits {
       if ranked.is_empty() { fail misfits }
       break

@@ -49,9 +49,25 @@ spec fn is_right(suggestion: Suggestion, genome: Genome, region: Span, limits: L
     )
 }
 
+// Any two primers of the genome that would do. It says nothing of how they'd be found.
+spec fn is_acceptable(pair: Pair, genome: Genome, region: Span, limits: Limits) -> Bool {
+  primers.is_beside(pair.forward.site, region, :plus)
+    and primers.is_beside(pair.reverse.site, region, :minus)
+    and primers.is_usable(pair.forward, genome, limits)
+    and primers.is_usable(pair.reverse, genome, limits)
+    and pairs.is_compatible(pair, limits, min(limits.max_product, genome.bases.size))
+}
+
 pub fn pick(index: Index, region: Span, limits: Limits, count: Int) -> Outcome {
   claim if succeeds {
     every suggestion in result.suggestions { is_right(suggestion, index.genome, region, limits) }
+  }
+
+  // It suggests nothing only if no pair meets the limits.
+  claim if succeeds and count > 0 {
+    every pair: Pair {
+      if is_acceptable(pair, index.genome, region, limits) { not result.suggestions.is_empty() }
+    }
   }
 
   genome = index.genome
