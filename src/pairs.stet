@@ -21,6 +21,25 @@ pub spec fn is_compatible(pair: Pair, limits: Limits, longest_product: Int) -> B
     and pair.pairing == chemistry.pairing(pair.forward.bases, pair.reverse.bases)
     and pair.pairing.anywhere <= limits.max_pairing
     and pair.pairing.at_end <= limits.max_end_pairing
+    and pair.penalty.units
+      == pair.forward.penalty.units
+        + pair.reverse.penalty.units
+        + 10 * (pair.forward.tm.units - pair.reverse.tm.units).abs()
+        + 20 * pair.pairing.anywhere
+        + 30 * pair.pairing.at_end
+}
+
+// Both of the pair's 3' ends are at least `spacing` bases from those of each listed pair.
+pub spec fn is_alternative(pair: Pair, listed: [Pair]) -> Bool {
+  every above in listed {
+    is_apart(pair.forward, above.forward) and is_apart(pair.reverse, above.reverse)
+  }
+}
+
+spec fn is_by_penalty(sorted: [Primer]) -> Bool {
+  every j in 0..sorted.size {
+    every i in 0..j { sorted[i].penalty <= sorted[j].penalty }
+  }
 }
 
 // The two lists can make this pair within the limits.
@@ -39,22 +58,37 @@ spec fn is_candidate(
 // How many combinations broke each limit, by the first that they broke.
 pub data Misfits { product: Int = 0, tm_difference: Int = 0, pairing: Int = 0 }
 
-// The pair with the lowest penalty. Each list has to be sorted by penalty. If there's no pair,
-// every combination has been tried.
+// The pair with the lowest penalty. If there's no pair, every combination has been tried.
 fn best_pair(forwards: [Primer], reverses: [Primer], limits: Limits, longest_product: Int) -> Pair
     fails Misfits {
+  proved require is_by_penalty(reverses)
   claim if succeeds {
     is_candidate(result, forwards, reverses, limits, longest_product)
   }
 
   claim every pair: Pair {
-    if is_candidate(pair, forwards, reverses, limits, longest_product) { succeeds }
+    if is_candidate(pair, forwards, reverses, limits, longest_product) {
+      succeeds and result.penalty <= pair.penalty
+    }
   }
 
   var best: Pair? = none
   var misfits = Misfits {}
-  for forward in forwards {
-    for reverse in reverses {
+  for row, forward in forwards {
+    invariant every pair: Pair {
+      if is_candidate(pair, forwards[..row], reverses, limits, longest_product) {
+        best is some(known) and known.penalty <= pair.penalty
+      }
+    }
+
+    for column, reverse in reverses {
+      invariant every pair: Pair {
+        if is_candidate(pair, forwards[..row], reverses, limits, longest_product)
+            or is_candidate(pair, [forward], reverses[..column], limits, longest_product) {
+          best is some(known) and known.penalty <= pair.penalty
+        }
+      }
+
       if best is some(known) and forward.penalty + reverse.penalty >= known.penalty { break }
       if not (limits.min_product <= product(forward, reverse).size <= longest_product) {
         misfits.product += 1
@@ -109,6 +143,30 @@ pub fn rank(
     }
   }
 
+  claim if succeeds {
+    every i in 0..result.size { is_alternative(result[i], result[..i]) }
+  }
+
+  // Each pair is the best alternative to those above it, and a short list has no more.
+  claim if succeeds {
+    every i in 0..result.size {
+      every pair: Pair {
+        if is_candidate(pair, forwards, reverses, limits, longest_product)
+            and is_alternative(pair, result[..i]) {
+          result[i].penalty <= pair.penalty
+        }
+      }
+    }
+  }
+
+  claim if succeeds and result.size < count {
+    every pair: Pair {
+      if is_candidate(pair, forwards, reverses, limits, longest_product) {
+        not is_alternative(pair, result)
+      }
+    }
+  }
+
   var forwards_left = forwards.sorted_by(primer => primer.penalty)
   var reverses_left = reverses.sorted_by(primer => primer.penalty)
   var ranked = List<Pair>()
@@ -126,6 +184,17 @@ pub fn rank(
 
     invariant every pair in ranked {
       is_candidate(pair, forwards, reverses, limits, longest_product)
+    }
+
+    invariant is_by_penalty(reverses_left)
+    invariant every i in 0..ranked.size { is_alternative(ranked[i], ranked[..i]) }
+    invariant every i in 0..ranked.size {
+      every pair: Pair {
+        if is_candidate(pair, forwards, reverses, limits, longest_product)
+            and is_alternative(pair, ranked[..i]) {
+          ranked[i].penalty <= pair.penalty
+        }
+      }
     }
 
     pair = best_pair(forwards_left, reverses_left, limits, longest_product) catch misfits {

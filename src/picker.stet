@@ -70,6 +70,28 @@ pub fn pick(index: Index, region: Span, limits: Limits, count: Int) -> Outcome {
     }
   }
 
+  // Each suggestion is the best alternative to those above it, and a short list has no more.
+  claim if succeeds {
+    listed = result.suggestions.map(suggestion => suggestion.pair)
+    every i in 0..listed.size {
+      pairs.is_alternative(listed[i], listed[..i]) and every pair: Pair {
+        if is_acceptable(pair, index.genome, region, limits)
+            and pairs.is_alternative(pair, listed[..i]) {
+          listed[i].penalty <= pair.penalty
+        }
+      }
+    }
+  }
+
+  claim if succeeds and result.suggestions.size < count {
+    listed = result.suggestions.map(suggestion => suggestion.pair)
+    every pair: Pair {
+      if is_acceptable(pair, index.genome, region, limits) {
+        not pairs.is_alternative(pair, listed)
+      }
+    }
+  }
+
   genome = index.genome
   repeat = inverted_repeat.find(index)
   forward = primers.survey(index, region, :plus, limits)
@@ -80,7 +102,9 @@ pub fn pick(index: Index, region: Span, limits: Limits, count: Int) -> Outcome {
   }
 
   var suggestions = List<Suggestion>()
-  for pair in ranked {
+  for done, pair in ranked {
+    invariant suggestions.map(suggestion => suggestion.pair) == ranked[..done]
+
     forward_match = closest_match(genome, pair.forward, limits)
     reverse_match = closest_match(genome, pair.reverse, limits)
     suggestions.push(Suggestion { pair, forward_match, reverse_match })
