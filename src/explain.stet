@@ -9,6 +9,20 @@ import ./primers { Flank, Flaw }
 
 // It's none if the region is clear of the repeat.
 pub fn repeat_note(genome: Genome, region: Span, outcome: Outcome) -> Text? {
+  proved require region.size > 0, if outcome.repeat is some(found) { found.fits(genome) }
+  claim (result is not none) == (outcome.repeat is some(found) and found.has_any(genome, region))
+
+  // It says "inside" just when one copy has all of the region.
+  claim if result is some(note) and outcome.repeat is some(found) {
+    note.starts_with(
+      if found.has_all(genome, region) {
+        "Your region lies inside the inverted repeat"
+      } else {
+        "Part of your region lies in the inverted repeat"
+      }
+    )
+  }
+
   repeat = try outcome.repeat
   copies = "{genome.coordinates(repeat.first)} and {genome.coordinates(repeat.second)}"
   lines: List<Text> = match repeat.placement(genome, region) {
@@ -32,6 +46,11 @@ pub fn repeat_note(genome: Genome, region: Span, outcome: Outcome) -> Text? {
 }
 
 fn enclosing_size(genome: Genome, repeat: InvertedRepeat, region: Span) -> Size {
+  proved require region.size > 0, repeat.fits(genome), repeat.has_all(genome, region)
+  claim [repeat.first, repeat.second].any(
+    span => genome.covers_all(span, region) and result == span.size
+  )
+
   if genome.encloses(repeat.first, region) { repeat.first.size } else { repeat.second.size }
 }
 

@@ -62,12 +62,40 @@ pub fn Genome.bases_at(self, site: Site) -> List<Base> {
   List.filled_by(site.span.size, offset => @base_in(site, offset))
 }
 
+// Whether the position is one of the span's, on any lap of the circle.
+pub spec fn Genome.covers(self, span: Span, position: Int) -> Bool {
+  (position - span.start).floor_mod(@bases.size) < span.size
+}
+
+pub spec fn Genome.covers_all(self, outer: Span, inner: Span) -> Bool {
+  every i in 0..inner.size { @covers(outer, inner.start + i) }
+}
+
+pub spec fn Genome.covers_any(self, outer: Span, inner: Span) -> Bool {
+  any i in 0..inner.size { @covers(outer, inner.start + i) }
+}
+
 // Whether all of `inner` is within `outer`.
 pub fn Genome.encloses(self, outer: Span, inner: Span) -> Bool {
+  claim if inner.size > 0 and outer.size < @bases.size { result == @covers_all(outer, inner) }
+
+  // If `inner` starts in `outer` and runs past its end, this is its first base that's outside.
+  spec past = outer.size - (inner.start - outer.start).floor_mod(@bases.size)
+  prove if 0 < past and outer.size < @bases.size { not @covers(outer, inner.start + past) }
+  prove @covers(outer, inner.start + 0) == (past > 0)
   @wrap(inner.start - outer.start) + inner.size <= outer.size
 }
 
 pub fn Genome.overlaps(self, one: Span, other: Span) -> Bool {
+  claim if one.size > 0 and other.size > 0 { result == @covers_any(one, other) }
+
+  // If they overlap, one of them covers the other's first base.
+  prove if one.size > 0 {
+    @covers(one, other.start + (one.start - other.start).floor_mod(@bases.size))
+  }
+
+  prove @covers(one, other.start + 0)
+    == ((other.start - one.start).floor_mod(@bases.size) < one.size)
   @wrap(other.start - one.start) < one.size or @wrap(one.start - other.start) < other.size
 }
 

@@ -21,9 +21,31 @@ pub data InvertedRepeat { first: Span, second: Span }
 
 fn InvertedRepeat.size(self) -> Size { min(@first.size, @second.size) }
 
+// The copies are long enough, and follow each other around the circle without overlapping.
+pub spec fn InvertedRepeat.fits(self, genome: Genome) -> Bool {
+  @first.size >= shortest_repeat
+    and @second.size >= shortest_repeat
+    and @first.start + @first.size <= @second.start
+    and @second.start + @second.size <= @first.start + genome.bases.size
+}
+
+// One copy has every base of the span.
+pub spec fn InvertedRepeat.has_all(self, genome: Genome, span: Span) -> Bool {
+  genome.covers_all(@first, span) or genome.covers_all(@second, span)
+}
+
+pub spec fn InvertedRepeat.has_any(self, genome: Genome, span: Span) -> Bool {
+  genome.covers_any(@first, span) or genome.covers_any(@second, span)
+}
+
 pub type Placement = inside | partly_inside | outside
 
 pub fn InvertedRepeat.placement(self, genome: Genome, span: Span) -> Placement {
+  claim if @fits(genome) and span.size > 0 {
+    (result == :inside) == @has_all(genome, span)
+      and (result == :outside) == not @has_any(genome, span)
+  }
+
   if genome.encloses(@first, span) or genome.encloses(@second, span) { return :inside }
   if genome.overlaps(@first, span) or genome.overlaps(@second, span) {
     :partly_inside
@@ -87,6 +109,8 @@ fn extend(genome: Genome, seed: Span, hit: Int) -> InvertedRepeat? {
 
 // The longest inverted repeat, if there's one of at least `shortest_repeat` bases.
 pub fn find(index: Index) -> InvertedRepeat? {
+  claim if succeeds and result is some(repeat) { repeat.fits(index.genome) }
+
   genome = index.genome
   var longest: InvertedRepeat? = none
   for start in 0..genome.size() by seed_spacing {

@@ -63,6 +63,12 @@ pub fn pick(index: Index, region: Span, limits: Limits, count: Int) -> Outcome {
     every suggestion in result.suggestions { is_right(suggestion, index.genome, region, limits) }
   }
 
+  claim if succeeds {
+    any inverted_repeat.find(_) returned found { result.repeat == found }
+  }
+
+  claim if succeeds and result.repeat is some(found) { found.fits(index.genome) }
+
   // It suggests nothing only if no pair meets the limits.
   claim if succeeds and count > 0 {
     every pair: Pair {

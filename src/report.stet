@@ -12,6 +12,8 @@ import ./picker { Outcome, Suggestion }
 import ./primers { Primer }
 
 pub fn write(genome: Genome, region: Span, limits: Limits, count: Int, outcome: Outcome) -> Text {
+  proved require region.size > 0, if outcome.repeat is some(found) { found.fits(genome) }
+
   var sections: List<Text> = [heading(genome, region, limits, outcome.repeat)]
   if explain.repeat_note(genome, region, outcome) is some(note) { sections.push(note) }
   for index, suggestion in outcome.suggestions {
