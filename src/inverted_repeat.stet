@@ -2,7 +2,7 @@
 // used to explain results. Whether a primer is unique never depends on it.
 import ./dna { complement }
 import ./genome { Genome, Site, Span }
-import ./index { Index, longest_stretch }
+import ./index { Index }
 
 // A chloroplast's is usually over 20,000 bases. Shorter repeats are just other places to bind.
 pub const shortest_repeat = 1000
@@ -111,10 +111,16 @@ fn extend(genome: Genome, seed: Span, hit: Int) -> InvertedRepeat? {
 pub fn find(index: Index) -> InvertedRepeat? {
   claim if succeeds and result is some(repeat) { repeat.fits(index.genome) }
 
+  // A sample of seeds nearly always finds it, but the copies may differ at each of them. So every
+  // position is tried before the user is told that there's none.
+  longest_from_seeds(index, seed_spacing) else longest_from_seeds(index, 1)
+}
+
+fn longest_from_seeds(index: Index, spacing: Size) -> InvertedRepeat? {
   genome = index.genome
   var longest: InvertedRepeat? = none
-  for start in 0..genome.size() by seed_spacing {
-    seed = Span { start, size: longest_stretch }
+  for start in 0..genome.size() by spacing {
+    seed = Span { start, size: rejoin_size }
     if longest is some(known) and known.placement(genome, seed) == :inside { continue }
     mirror_image = genome.bases_at(Site { span: seed, strand: :minus })
     if not mirror_image.all(base => base.is_known()) { continue }

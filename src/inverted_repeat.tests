@@ -22,6 +22,35 @@ test "the copies may differ by substitutions, insertions and unknown bases" {
   expect copies(Genome { name: "", bases: longer }) == ["7001-9040", "9541-11540"]
 }
 
+// A circle with a repeat whose copies are these two, read from the same end. The As on each side
+// keep it from running on by chance.
+fn with_copies(one: [Base], other: [Base]) -> Genome {
+  spacer = List.filled(3, Base.a) + random_bases(6, 294) + List.filled(3, Base.a)
+  Genome { name: "", bases: spacer + one + spacer + dna.reverse_complement(other) }
+}
+
+test "it's found even if the copies differ at every place that's sampled first" {
+  one = random_bases(7, 1500)
+  var other = copy one
+  for i in 50..=1450 by each(25, 50, 100) { other[i] = complement(other[i]) }
+  expect copies(rotated(with_copies(one, other), 40)) == ["261-1760", "2061-3560"]
+}
+
+test "the shortest repeat is 1,000 bases" {
+  one = random_bases(7, 1000)
+  expect copies(with_copies(one, one)) == ["301-1300", "1601-2600"]
+  expect copies(with_copies(one[1..], one[1..])).is_empty()
+}
+
+test "the copies may differ by up to 100 bases at a time" {
+  one = random_bases(7, 1500)
+  expect copies(
+    with_copies(one, one[..700] + List.filled(100, Base.n) + one[each(700, 800)..])
+  ).size == 2
+  expect copies(with_copies(one, one[..700] + List.filled(101, Base.n) + one[each(700, 801)..]))
+    .is_empty()
+}
+
 test "a repeat has to be inverted, and long enough" {
   var bases: List<Base> = random_bases(4, 6000)
   plant(edit bases, 4000, copy bases[..1500])
