@@ -64,11 +64,20 @@ pub fn reverse_complement(bases: [Base]) -> List<Base> {
   List.filled_by(bases.size, i => complement(bases[bases.size - 1 - i]))
 }
 
+claim Base.a.letter == 'A'
+  and Base.c.letter == 'C'
+  and Base.g.letter == 'G'
+  and Base.t.letter == 'T'
+
 pub fn from_letter(letter: u8) -> Base? {
+  claim if result is some(base) { base.letter == letter.upper_ascii() }
+
   Base.all.first_where(base => base.letter.lower_ascii() == letter.lower_ascii())
 }
 
 pub fn spell(bases: [Base]) -> Text {
+  claim result.size == bases.size and every i in 0..bases.size { result[i] == bases[i].letter }
+
   var text = ""
   for base in bases { text.push_char(Char(base.letter)) }
   text

@@ -99,12 +99,20 @@ pub fn Genome.overlaps(self, one: Span, other: Span) -> Bool {
   @wrap(other.start - one.start) < one.size or @wrap(one.start - other.start) < other.size
 }
 
+// What the user calls a position: 1 for the file's first base, on any lap.
+pub spec fn Genome.number(self, position: Int) -> Int { position.floor_mod(@bases.size) + 1 }
+
 // The span's first and last positions, counted from 1. The first is the larger if the span runs
 // across the file's ends.
 pub fn Genome.coordinates(self, span: Span) -> Text {
+  claim result == "{@number(span.start)}-{@number(span.start + span.size - 1)}"
+
   "{@wrap(span.start) + 1}-{@wrap(span.end() - 1) + 1}"
 }
 
 pub fn Genome.place(self, site: Site) -> Text {
+  claim site.strand != :plus or result == "{@coordinates(site.span)} (+)"
+  claim site.strand != :minus or result == "{@coordinates(site.span)} (-)"
+
   "{@coordinates(site.span)} ({if site.strand == :plus { "+" } else { "-" }})"
 }

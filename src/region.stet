@@ -31,3 +31,12 @@ pub fn Region.span_in(self, genome: Genome) -> Span? {
   if @first > genome.size() or @last > genome.size() { return none }
   Span { start: @first - 1, size: genome.wrap(@last - @first) + 1 }
 }
+
+// Printed positions mean what typed ones do: given back as a region, they name the very same bases.
+pub proof fn coordinates_read_back(genome: Genome, span: Span) {
+  require 1 <= span.size <= genome.bases.size
+  claim Region.read(genome.coordinates(span)) is some(region)
+    and region.span_in(genome) is some(again)
+    and again.start == span.start.floor_mod(genome.bases.size)
+    and again.size == span.size
+}
