@@ -57,6 +57,8 @@ fn enclosing_size(genome: Genome, repeat: InvertedRepeat, region: Span) -> Size 
 fn paragraph(lines: [Text]) -> Text { lines.join("\n") + "\n" }
 
 pub fn why_no_pair(genome: Genome, region: Span, limits: Limits, outcome: Outcome) -> Text {
+  claim result.starts_with("No pair meets your limits")
+
   verdict = "No pair meets your limits, and none of them was loosened.\n"
   if lack_of_room(genome, region, limits) is some(reason) { return verdict + reason }
 

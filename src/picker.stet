@@ -33,7 +33,7 @@ fn closest_match(genome: Genome, primer: Primer, limits: Limits) -> Match {
   }
 }
 
-spec fn is_right(suggestion: Suggestion, genome: Genome, region: Span, limits: Limits) -> Bool {
+pub spec fn is_right(suggestion: Suggestion, genome: Genome, region: Span, limits: Limits) -> Bool {
   forward = suggestion.pair.forward
   backward = suggestion.pair.reverse
   primers.is_beside(forward.site, region, :plus)

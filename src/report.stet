@@ -11,24 +11,65 @@ import ./pairs
 import ./picker { Outcome, Suggestion }
 import ./primers { Primer }
 
+const no_more =
+  "Any other pair within your limits has a 3' end less than {pairs.spacing} bases from one above.\n"
+
 pub fn write(genome: Genome, region: Span, limits: Limits, count: Int, outcome: Outcome) -> Text {
   proved require region.size > 0, if outcome.repeat is some(found) { found.fits(genome) }
+  proved require every suggestion in outcome.suggestions {
+    picker.is_right(suggestion, genome, region, limits)
+  }
+
+  // It has the heading, any note on the repeat, and then the findings, with nothing else.
+  spec top = heading(genome, region, limits, outcome.repeat)
+  spec rest = findings(genome, region, limits, count, outcome)
+  claim result == match explain.repeat_note(genome, region, outcome) {
+    some(note) => ([top, note] + rest).join("\n")
+    none => ([top] + rest).join("\n")
+  }
 
   var sections: List<Text> = [heading(genome, region, limits, outcome.repeat)]
   if explain.repeat_note(genome, region, outcome) is some(note) { sections.push(note) }
+  sections.append(findings(genome, region, limits, count, outcome))
+  sections.join("\n")
+}
+
+// A section for each pair, and one that explains an empty or a short list.
+fn findings(
+  genome: Genome,
+  region: Span,
+  limits: Limits,
+  count: Int,
+  outcome: Outcome,
+) -> List<Text> {
+  proved require every suggestion in outcome.suggestions {
+    picker.is_right(suggestion, genome, region, limits)
+  }
+
+  spec listed = outcome.suggestions.size
+  claim result.size == listed + if listed == 0 or listed < count { 1 } else { 0 }
+  claim every i, suggestion in outcome.suggestions {
+    result[i] == describe(genome, i + 1, suggestion)
+  }
+
+  claim if 0 < listed < count { result[listed] == no_more }
+
+  // "No pair" is said just when nothing was suggested.
+  claim every section in result {
+    section.starts_with("No pair meets your limits") == (listed == 0)
+  }
+
+  if outcome.suggestions.is_empty() {
+    return [explain.why_no_pair(genome, region, limits, outcome)]
+  }
+
+  var sections = List<Text>()
   for index, suggestion in outcome.suggestions {
     sections.push(describe(genome, index + 1, suggestion))
   }
 
-  if outcome.suggestions.is_empty() {
-    sections.push(explain.why_no_pair(genome, region, limits, outcome))
-  } else if outcome.suggestions.size < count {
-    sections.push(
-      "Any other pair within your limits has a 3' end less than {pairs.spacing} bases from one above.\n"
-    )
-  }
-
-  sections.join("\n")
+  if outcome.suggestions.size < count { sections.push(no_more) }
+  sections
 }
 
 // Every report states the limits and the formula, so that it can go in a lab book as it is.
@@ -74,6 +115,8 @@ fn bases(count: Int) -> Text {
 fn runs(pairing: Pairing) -> Text { "{pairing.anywhere}/{pairing.at_end}" }
 
 fn describe(genome: Genome, rank: Int, suggestion: Suggestion) -> Text {
+  claim result.starts_with("Pair ")
+
   pair = suggestion.pair
   product = pairs.product(pair.forward, pair.reverse)
   rows = primer_rows(genome, "Forward", pair.forward, suggestion.forward_match)
