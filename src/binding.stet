@@ -7,7 +7,7 @@ import ./genome { Genome, Site, Span, Strand }
 pub const anchor_size = 12
 
 // Whether the primer's base at `offset` matches, when the primer lies at `start` on `strand`.
-spec fn matches_at(
+pub spec fn matches_at(
   genome: Genome,
   primer: [Base],
   strand: Strand,

@@ -1,5 +1,6 @@
 // The whole job, from a genome and a region to suggestions.
 import ./binding { Match }
+import ./dna { complement }
 import ./genome { Genome, Span }
 import ./index { Index, WrongIndex }
 import ./inverted_repeat { InvertedRepeat }
@@ -117,4 +118,28 @@ pub fn pick(index: Index, region: Span, limits: Limits, count: Int) -> Outcome {
   }
 
   Outcome { repeat, forward, reverse: backward, suggestions }
+}
+
+// The product is what the two primers would amplify: at most a lap of the circle, which begins with
+// the forward primer, ends opposite the reverse one, and has all of the region between them.
+pub proof fn amplifies_the_region(
+  suggestion: Suggestion,
+  genome: Genome,
+  region: Span,
+  limits: Limits,
+) {
+  require is_right(suggestion, genome, region, limits)
+
+  spec forward = suggestion.pair.forward.bases
+  spec backward = suggestion.pair.reverse.bases
+  spec product = pairs.product(suggestion.pair.forward, suggestion.pair.reverse)
+  spec end = product.start + product.size
+  spec lap = genome.bases.size
+  claim product.size <= lap
+  claim product.start + forward.size <= region.start
+    and region.start + region.size <= end - backward.size
+  claim every i, base in forward { base == genome.bases[(product.start + i).floor_mod(lap)] }
+  claim every i, base in backward {
+    base == complement(genome.bases[(end - 1 - i).floor_mod(lap)])
+  }
 }

@@ -114,8 +114,40 @@ fn bases(count: Int) -> Text {
 
 fn runs(pairing: Pairing) -> Text { "{pairing.anywhere}/{pairing.at_end}" }
 
+// The primer is the genome's at its site, and `closest` is a true account of another place.
+spec fn is_about(genome: Genome, primer: Primer, closest: Match) -> Bool {
+  primer.bases == genome.bases_at(primer.site)
+    and binding.is_unwanted(genome, primer.bases, primer.site, closest)
+}
+
+// What to order for a site: the file's letters, or on the minus strand their complements backward.
+spec fn letters_to_order(genome: Genome, site: Site) -> [u8] {
+  in_file = range_list(site.span.start, site.span.start + site.span.size)
+    .map(position => genome.bases[position.floor_mod(genome.bases.size)])
+  match site.strand {
+    :plus => in_file.map(base => base.letter)
+    :minus => in_file.reversed().map(base => dna.complement(base).letter)
+  }
+}
+
 fn describe(genome: Genome, rank: Int, suggestion: Suggestion) -> Text {
+  proved require is_about(genome, suggestion.pair.forward, suggestion.forward_match)
+  proved require is_about(genome, suggestion.pair.reverse, suggestion.reverse_match)
+  proved require suggestion.pair.forward.site.span.start + 1
+    < suggestion.pair.reverse.site.span.start
+
+  // The product runs from the forward primer's 5' end to the reverse primer's.
+  spec shown = suggestion.pair
+  spec first = shown.forward.site.span.start
+  spec last = shown.reverse.site.span.start + shown.reverse.site.span.size - 1
   claim result.starts_with("Pair ")
+  claim result
+    == "Pair {rank}: product of {last - first + 1} bases at {genome.number(first)}-{genome.number(last)}, pairing {shown.pairing.anywhere}/{shown.pairing.at_end}, penalty {shown.penalty}\n"
+      + unicode.format_table(
+        primer_rows(genome, "Forward", shown.forward, suggestion.forward_match)
+          + primer_rows(genome, "Reverse", shown.reverse, suggestion.reverse_match),
+        [],
+      )
 
   pair = suggestion.pair
   product = pairs.product(pair.forward, pair.reverse)
@@ -126,6 +158,31 @@ fn describe(genome: Genome, rank: Int, suggestion: Suggestion) -> Text {
 }
 
 fn primer_rows(genome: Genome, label: Str, primer: Primer, closest: Match) -> List<List<Text>> {
+  proved require is_about(genome, primer, closest)
+  claim result.size == 2 and result[0].size == 4 and result[1].size == 4
+  claim result[0][0] == "  " + label
+  claim result[0][1] == "5'-" + letters_to_order(genome, primer.site) + "-3'"
+  claim result[0][2] == genome.place(primer.site)
+
+  // The second row has the other site's dots, its place, and its true number of mismatches.
+  spec size = primer.bases.size
+  spec elsewhere = Site { span: Span { start: closest.start, size }, strand: closest.strand }
+  claim result[1][1].size == 3 + size and every i in 0..size {
+    result[1][1][3 + i]
+      == if binding.matches_at(genome, primer.bases, closest.strand, closest.start, i) {
+        '.'
+      } else {
+        letters_to_order(genome, elsewhere)[i]
+      }
+  }
+
+  claim result[1][2] == genome.place(elsewhere)
+  claim result[1][3].starts_with(
+    decimal_with_commas(
+      binding.mismatches_in(genome, primer.bases, closest.strand, closest.start, size)
+    ) + " mismatch"
+  )
+
   other = closest.site(primer.bases.size)
   [
     [
@@ -145,6 +202,10 @@ fn primer_rows(genome: Genome, label: Str, primer: Primer, closest: Match) -> Li
 
 // The other site with a dot for each base that matches, so that it can't be mistaken for a primer.
 fn differences(primer: [dna.Base], other: [dna.Base]) -> Text {
+  claim result.size == other.size and every i in 0..other.size {
+    result[i] == if dna.may_match(primer[i], other[i]) { '.' } else { other[i].letter }
+  }
+
   var text = ""
   for i, base in other {
     text.push_char(if dna.may_match(primer[i], base) { '.' } else { Char(base.letter) })
