@@ -65,14 +65,50 @@ pub fn gc_count(bases: [Base]) -> Size { bases.count(base => base is :g | :c) }
 // end matters more, since the polymerase can extend it into a primer dimer.
 pub data Pairing { anywhere: Size, at_end: Size }
 
+// The `size` bases that end at `one[i]` pair with those that begin at `other[j]`.
+spec fn is_run(one: [Base], other: [Base], i: Int, j: Int, size: Int) -> Bool {
+  0 < size
+    and size - 1 <= i < one.size
+    and 0 <= j <= other.size - size
+    and every k in i - size + 1..i + 1 { one[k] == complement(other[i + j - k]) }
+}
+
+// No run is longer than `longest` says, in the alignments before `sum`, or in that one before
+// `end`.
+spec fn bounds_runs(longest: Pairing, one: [Base], other: [Base], sum: Int, end: Int) -> Bool {
+  every i: Int, j: Int, size: Int {
+    if is_run(one, other, i, j, size) and (i + j < sum or (i + j == sum and i < end)) {
+      size <= longest.anywhere
+        and if i == one.size - 1 or j + size == other.size { size <= longest.at_end }
+    }
+  }
+}
+
 // For a primer with itself, this covers the stem of any hairpin too.
 pub fn pairing(one: [Base], other: [Base]) -> Pairing {
+  // It never understates a run, so a pair within the limits has no longer one.
+  claim every i: Int, j: Int, size: Int {
+    if is_run(one, other, i, j, size) {
+      size <= result.anywhere
+        and if i == one.size - 1 or j + size == other.size { size <= result.at_end }
+    }
+  }
+
   var anywhere: Size = 0, at_end: Size = 0
 
   // The strands are antiparallel, so in each alignment, `one[i]` faces `other[sum - i]`.
   for sum in 0..one.size + other.size - 1 {
+    invariant bounds_runs(Pairing { anywhere, at_end }, one, other, sum, 0)
+
     var run: Size = 0
     for i in max(0, sum - other.size + 1)..min(one.size, sum + 1) {
+      invariant bounds_runs(Pairing { anywhere, at_end }, one, other, sum, i)
+
+      // The run that's being counted goes back to a mismatch or to the alignment's start.
+      invariant run <= i - max(0, sum - other.size + 1)
+      invariant run == i - max(0, sum - other.size + 1)
+        or one[i - run - 1] != complement(other[sum - (i - run - 1)])
+
       run = if one[i] == complement(other[sum - i]) { run + 1 } else { 0 }
       anywhere = max(anywhere, run)
       if i == one.size - 1 or sum - i + run == other.size { at_end = max(at_end, run) }

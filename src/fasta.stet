@@ -15,10 +15,26 @@ pub fn FastaError.message(self) -> Text {
 
 const byte_order_mark: [u8] = [0xef, 0xbb, 0xbf]
 
+spec fn letters_of(line: [u8]) -> [u8] {
+  line.filter(letter => not letter.is_space()).map(letter => letter.upper_ascii())
+}
+
+// All but the header and the spaces, in capitals.
+spec fn sequence_of(lines: [[u8]]) -> [u8] {
+  lines.flat_map(line => if line.starts_with(">") { [] } else { letters_of(line) })
+}
+
 pub fn parse(file: [u8]) -> Genome {
+  // No base is dropped, added or changed, so positions are the file's.
+  spec lines = (file.strip_prefix(byte_order_mark) else file).parts('\n')
+  claim if succeeds { result.bases.map(base => base.letter) == sequence_of(lines) }
+
   var name: Text? = none
   var bases = List<dna.Base>(), line_number = 0
   for line in (file.strip_prefix(byte_order_mark) else file).split('\n') {
+    invariant 0 <= line_number <= lines.size and _rest.remaining() == lines[line_number..]
+    invariant bases.map(base => base.letter) == sequence_of(lines[..line_number])
+
     line_number += 1
     if line.strip_prefix(">") is some(header) {
       if name is not none or not bases.is_empty() { fail FastaError.second_record(line_number) }
@@ -27,6 +43,9 @@ pub fn parse(file: [u8]) -> Genome {
     }
 
     for index, letter in line {
+      invariant bases.map(base => base.letter)
+        == sequence_of(lines[..line_number - 1]) + letters_of(line[..index])
+
       if letter.is_space() { continue }
       bases.push(dna.from_letter(letter) else fail FastaError.not_a_base(line_number, index + 1))
     }
