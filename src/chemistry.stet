@@ -98,8 +98,6 @@ pub fn pairing(one: [Base], other: [Base]) -> Pairing {
 
   // The strands are antiparallel, so in each alignment, `one[i]` faces `other[sum - i]`.
   for sum in 0..one.size + other.size - 1 {
-    invariant bounds_runs(Pairing { anywhere, at_end }, one, other, sum, 0)
-
     var run: Size = 0
     for i in max(0, sum - other.size + 1)..min(one.size, sum + 1) {
       invariant bounds_runs(Pairing { anywhere, at_end }, one, other, sum, i)

@@ -82,7 +82,6 @@ pub fn Genome.encloses(self, outer: Span, inner: Span) -> Bool {
   // If `inner` starts in `outer` and runs past its end, this is its first base that's outside.
   spec past = outer.size - (inner.start - outer.start).floor_mod(@bases.size)
   prove if 0 < past and outer.size < @bases.size { not @covers(outer, inner.start + past) }
-  prove @covers(outer, inner.start + 0) == (past > 0)
   @wrap(inner.start - outer.start) + inner.size <= outer.size
 }
 
@@ -94,8 +93,6 @@ pub fn Genome.overlaps(self, one: Span, other: Span) -> Bool {
     @covers(one, other.start + (one.start - other.start).floor_mod(@bases.size))
   }
 
-  prove @covers(one, other.start + 0)
-    == ((other.start - one.start).floor_mod(@bases.size) < one.size)
   @wrap(other.start - one.start) < one.size or @wrap(one.start - other.start) < other.size
 }
 

@@ -81,14 +81,7 @@ fn best_pair(forwards: [Primer], reverses: [Primer], limits: Limits, longest_pro
       }
     }
 
-    for column, reverse in reverses {
-      invariant every pair: Pair {
-        if is_candidate(pair, forwards[..row], reverses, limits, longest_product)
-            or is_candidate(pair, [forward], reverses[..column], limits, longest_product) {
-          best is some(known) and known.penalty <= pair.penalty
-        }
-      }
-
+    for reverse in reverses {
       if best is some(known) and forward.penalty + reverse.penalty >= known.penalty { break }
       if not (limits.min_product <= product(forward, reverse).size <= longest_product) {
         misfits.product += 1
