@@ -119,6 +119,10 @@ pub fn find(index: Index) -> InvertedRepeat? {
 fn longest_from_seeds(index: Index, spacing: Size) -> InvertedRepeat? {
   genome = index.genome
   var longest: InvertedRepeat? = none
+
+  // A seed and its hit add up to the same axis all along a repeat. This has where the last repeat
+  // on each axis ended, so that a short one isn't extended again from each of its seeds.
+  var extended_to = Map<Int, Int>()
   for start in 0..genome.size() by spacing {
     seed = Span { start, size: rejoin_size }
     if longest is some(known) and known.placement(genome, seed) == :inside { continue }
@@ -126,7 +130,10 @@ fn longest_from_seeds(index: Index, spacing: Size) -> InvertedRepeat? {
     if not mirror_image.all(base => base.is_known()) { continue }
 
     for hit in index.find(mirror_image, limit: hits_per_seed) {
+      axis = genome.wrap(start + hit)
+      if extended_to.get(axis) is some(end) and start < end { continue }
       found = extend(genome, seed, hit) else continue
+      extended_to[axis] = found.first.end()
       if found.size() > (longest?.size() else shortest_repeat - 1) { longest = found }
     }
   }

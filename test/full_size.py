@@ -92,3 +92,11 @@ assert "more than the whole genome" in run(
 
 # A product that spans the second copy of the repeat, and so the file's ends too.
 check_pairs(113_700, 50, "--max-product", "23000", longest=23_000)
+
+# Saying that there's no inverted repeat takes a search of every position, here among many short ones.
+units = [invent(300) for _ in range(12)]
+scattered = "".join(invent(1200) + rng.choice([str, other_strand])(rng.choice(units))
+                    for _ in range(90))
+done = subprocess.run([os.environ["PROGRAM"], "-", "54500-54600"],
+                      input=scattered, capture_output=True, text=True)
+assert done.returncode == 0 and "Inverted repeat  none of 1000 bases or more\n" in done.stdout, done
