@@ -44,15 +44,33 @@ On a genome of rice's size, a run takes under a second at these defaults, 3 seco
 examples/invented.fasta is made up, and src/invented.tests lists its planted repeats.
 
 ## What's proved
-- Every suggested primer is the genome's sequence at its position, and a reverse primer is the reverse complement.
-- A pair's primers face each other from outside the region, and its product doesn't lap the circle.
-- Every suggested pair is within all of the limits, going by the computed temperatures and pairings.
-- The last search misses no position on either strand, including across the file's ends, and no other site has fewer mismatches than its closest match. Every suggested primer is checked by that search on every run. If the Go index had missed a site, the run would stop with exit code 3.
+These hold for every run that prints a report, going by the computed temperatures and pairings.
+
+**From your input to the search**
+- The search and the report get your limits, count and region just as the command line was read. The genome is the file's letters, with none dropped, added or changed.
+- At most one report is printed. Exit code 0 means that it has pairs, and 1 that it has none.
+
+**The pairs**
+- Every listed pair is within all of the limits. Its pairings are never understated.
+- Its primers face each other from outside the region, and its product doesn't lap the circle.
+- No primer can bind at any other position of either strand, including across the file's ends, and no other site has fewer mismatches than its closest match. That's checked on every run, by a search that's proved to miss nothing. If the Go index had missed a site, the run would stop with exit code 3.
 - No position from the index is used unless the sequence has the stretch there. That's checked on every lookup too.
+- Each pair has the lowest penalty of all that meet the limits and are spaced apart from those above it.
+
+**What's printed**
+- A primer's letters are the file's at the position beside it, and a reverse primer's are the reverse complement, from 5' to 3'.
+- A pair's positions count from 1 and include both ends, also across the file's ends. Typed back as a region, they name the same bases.
+- The product's length and positions run from one primer's 5' end to the other's.
+- Under each primer are its own closest match's position, dots and number of mismatches.
+- "No pair meets your limits" is said just when no two primers of the genome do. "Any other pair…" is said just when the list is short, and it's true. Neither relies on the Go index.
+- Of the repeat that was found, "inside the inverted repeat" is said just when one copy has every base of the region, and "Part of your region" just when the copies have some of it but neither has all.
 
 ## What's only tested
-- The temperature and pairing calculations, reading FASTA, and the text of the report.
-- That pairs are found when there are some, and that the best come first.
-- Finding the inverted repeat, and the explanations.
+- Finding the inverted repeat. Its copies are proved to be long enough and not to overlap, but not to mirror each other, or to be found whenever they exist.
+- The melting temperature, a single primer's penalty, the spacing of 3' ends, that pairings aren't overstated, and which bases an ambiguity code matches.
+- Reading the options from the command line's words, and opening the file that it names.
+- That good input gets a report, and doesn't stop with exit code 2 or 3.
+- The heading, the Tm, GC and self-pairing beside each primer, that no more than `--count` pairs are listed, and lining up the columns.
+- The reasons that follow "No pair" and the repeat's note, with their counts and the sites that they name.
 
-test/full_size.py checks printed reports against an invented genome of 134,525 bases. Nothing has been tried on a real genome, or in a lab.
+src/report.tests types 300 sets of random limits into the command, on small circles, and compares each line of the report with a plain picker's. test/full_size.py checks printed reports against an invented genome of 134,525 bases. Nothing has been tried on a real genome, or in a lab.
