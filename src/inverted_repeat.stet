@@ -117,6 +117,8 @@ pub fn find(index: Index) -> InvertedRepeat? {
 }
 
 fn longest_from_seeds(index: Index, spacing: Size) -> InvertedRepeat? {
+  claim if succeeds and result is some(repeat) { repeat.fits(index.genome) }
+
   genome = index.genome
   var longest: InvertedRepeat? = none
 
