@@ -7,6 +7,12 @@ test "case, spaces, line endings and a byte-order mark make no difference" {
   expect parse(concat([byte_order_mark, ">NC_1\nACGTNR"])) == expected
 }
 
+test "a header that ends with a lone CR doesn't swallow the bases after it" {
+  expected = Genome { name: "NC_1", bases: bases("AACCGGTT") }
+  expect parse(">NC_1\rAACC\nGGTT\n") == expected
+  expect parse(">NC_1\rAACC\rGGTT\r") == expected
+}
+
 expect parse("ACGT") == Genome { name: "unnamed", bases: bases("ACGT") }
 expect parse("") fails :no_bases
 expect parse(">empty\n") fails :no_bases
