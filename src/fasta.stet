@@ -15,6 +15,11 @@ pub fn FastaError.message(self) -> Text {
 
 const byte_order_mark: [u8] = [0xef, 0xbb, 0xbf]
 
+// A line ends with LF, CR LF or CR.
+spec fn lines_of(text: [u8]) -> [[u8]] {
+  text.replace("\r\n", "\n").replace("\r", "\n").parts('\n')
+}
+
 spec fn letters_of(line: [u8]) -> [u8] {
   line.filter(letter => not letter.is_space()).map(letter => letter.upper_ascii())
 }
@@ -26,7 +31,7 @@ spec fn sequence_of(lines: [[u8]]) -> [u8] {
 
 pub fn parse(file: [u8]) -> Genome {
   // No base is dropped, added or changed, so positions are the file's.
-  spec lines = (file.strip_prefix(byte_order_mark) else file).parts('\n')
+  spec lines = lines_of(file.strip_prefix(byte_order_mark) else file)
   claim if succeeds { result.bases.map(base => base.letter) == sequence_of(lines) }
 
   var name: Text? = none

@@ -24,3 +24,11 @@ expect parse("LOCUS       NC_001320") fails :not_a_base(1, 1)
 test "what's written is read back" (first: dna.Base, rest: List<dna.Base>) {
   expect parse(">x\n{dna.spell([first])}\n{dna.spell(rest)}").bases == [first] + rest
 }
+
+test "any mix of line endings gives the same genome, and the same line for a mistake" {
+  ends = List.filled_by(3, _ => each("\n", "\r\n", "\r"))
+  file = ">x cat{ends[0]}AC{ends[1]}GT{ends[2]}"
+  expect parse(file) == Genome { name: "x", bases: bases("ACGT") }
+  expect parse(file + "A-") fails :not_a_base(4, 2)
+  expect parse(file + ">y{ends[0]}AC") fails :second_record(4)
+}
