@@ -34,9 +34,10 @@ pub fn parse(file: [u8]) -> Genome {
   spec lines = lines_of(file.strip_prefix(byte_order_mark) else file)
   claim if succeeds { result.bases.map(base => base.letter) == sequence_of(lines) }
 
+  text = (file.strip_prefix(byte_order_mark) else file).replace("\r\n", "\n").replace("\r", "\n")
   var name: Text? = none
   var bases = List<dna.Base>(), line_number = 0
-  for line in (file.strip_prefix(byte_order_mark) else file).split('\n') {
+  for line in text.split('\n') {
     invariant 0 <= line_number <= lines.size and _rest.remaining() == lines[line_number..]
     invariant bases.map(base => base.letter) == sequence_of(lines[..line_number])
 
