@@ -38,6 +38,14 @@ test "a region at the repeat's edge, or just beside it" {
     and not beside.contains("our region")
 }
 
+test "a primer's exact copy is named, and not a weaker match that's found first" {
+  var bases = copy invented_genome().bases
+  plant(edit bases, 3500, copy bases[7888..7900])
+  expect told(7900, 100, short, Genome { name: "", bases }).contains(
+    "at 7878-7900 (+), also matches 10601-10623 (-) with 0 mismatches.\nThat match is in the inverted"
+  )
+}
+
 test "another repeat isn't blamed on the inverted repeat" {
   text = told(1125, 50, Limits { max_product: 180 })
   expect text.contains("also matches 41") and not text.contains("the inverted repeat")
