@@ -121,6 +121,38 @@ pub spec fn is_unique(
     and is_clear(genome, primer, own, tolerance, closest.mismatches, genome.bases.size)
 }
 
+// Before `end`, on either strand, every other place where the primer can bind has at least `fewest`
+// mismatches.
+spec fn binds_no_closer(
+  genome: Genome,
+  primer: [Base],
+  own: Site,
+  tolerance: Int,
+  fewest: Int,
+  end: Int,
+) -> Bool {
+  every strand: Strand, start: Int {
+    if start < end
+        and is_elsewhere(genome, own, strand, start)
+        and binds_at(genome, primer, strand, start, tolerance) {
+      fewest <= mismatches_in(genome, primer, strand, start, primer.size)
+    }
+  }
+}
+
+// The primer can bind at `other`, and at no other place with fewer mismatches.
+pub spec fn is_worst_site(
+  genome: Genome,
+  primer: [Base],
+  own: Site,
+  tolerance: Int,
+  other: Match,
+) -> Bool {
+  is_unwanted(genome, primer, own, other)
+    and binds_at(genome, primer, other.strand, other.start, tolerance)
+    and binds_no_closer(genome, primer, own, tolerance, other.mismatches, genome.bases.size)
+}
+
 pub type Verdict = unique(closest: Match) | also_binds(Match)
 
 // Tries the primer at every position of both strands.

@@ -119,6 +119,11 @@ pub fn survey(index: Index, region: Span, strand: Strand, limits: Limits) -> Fla
     }
   }
 
+  // The site that's kept for the explanation is the closest match at which that primer can bind.
+  claim if succeeds and result.nearest_not_unique is some((primer, other)) {
+    binding.is_worst_site(index.genome, primer.bases, primer.site, limits.mismatches, other)
+  }
+
   var flank = Flank {}
   if limits.min_product > index.genome.size() { return flank }
   room = longest_product(index.genome, limits) - region.size - limits.min_length

@@ -147,13 +147,15 @@ fn expected_misfits(couples: Couples) -> List<Text> {
   ]
 }
 
-// Each true way to say why a side has no usable primer. Any place that binds may be named.
+// Each true way to say why a side has no usable primer. Of the places that bind, any with the
+// fewest mismatches may be named.
 fn reasons(job: Job, name: Str, side: Side) -> List<List<Text>> {
   nearest = side.not_unique.min_by(primer => primer.gap) else return [
     ["No {name} primer meets the limits on its own bases, so none was searched for elsewhere."],
   ]
 
-  job.elsewhere(nearest.place).filter(other => job.binds(other)).map(other => {
+  bound = job.elsewhere(nearest.place).filter(other => job.binds(other))
+  bound.filter(other => bound.all(rival => other.mismatches <= rival.mismatches)).map(other => {
     var lines: List<Text> = [
       "Every {name} primer that meets your other limits could bind elsewhere.",
       "The nearest, at {nearest.place.label()}, also matches {other.place.label()} with {mismatch_count(other.mismatches)}.",
