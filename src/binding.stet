@@ -189,3 +189,33 @@ pub fn search_circle(genome: Genome, primer: [Base], own: Site, tolerance: Int) 
 
   :unique(closest)
 }
+
+// Of all the places where a primer binds by mistake, one with the fewest mismatches. `known` is any
+// one of them.
+pub fn worst_site(
+  genome: Genome,
+  primer: [Base],
+  own: Site,
+  tolerance: Int,
+  known: Match,
+) -> Match {
+  proved require is_unwanted(genome, primer, own, known),
+    binds_at(genome, primer, known.strand, known.start, tolerance)
+  claim is_worst_site(genome, primer, own, tolerance, result)
+
+  own_start = genome.wrap(own.span.start)
+  var worst = known
+  for start in 0..genome.size() {
+    invariant is_unwanted(genome, primer, own, worst)
+    invariant binds_at(genome, primer, worst.strand, worst.start, tolerance)
+    invariant binds_no_closer(genome, primer, own, tolerance, worst.mismatches, start)
+
+    for strand in Strand.all {
+      if strand == own.strand and start == own_start { continue }
+      here = compare(genome, primer, strand, start)
+      if here.could_bind(tolerance) and here.mismatches < worst.mismatches { worst = here }
+    }
+  }
+
+  worst
+}

@@ -142,7 +142,10 @@ pub fn survey(index: Index, region: Span, strand: Strand, limits: Limits) -> Fla
 
       if index.other_site(primer.bases, site, limits.mismatches) is some(other) {
         flank.flaws.increment(:not_unique)
-        if flank.nearest_not_unique is none { flank.nearest_not_unique = (primer, other) }
+        if flank.nearest_not_unique is none {
+          worst = binding.worst_site(index.genome, primer.bases, site, limits.mismatches, other)
+          flank.nearest_not_unique = (primer, worst)
+        }
       } else {
         flank.usable.push(primer)
       }
