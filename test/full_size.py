@@ -100,3 +100,16 @@ scattered = "".join(invent(1200) + rng.choice([str, other_strand])(rng.choice(un
 done = subprocess.run([os.environ["PROGRAM"], "-", "54500-54600"],
                       input=scattered, capture_output=True, text=True)
 assert done.returncode == 0 and "Inverted repeat  none of 1000 bases or more\n" in done.stdout, done
+
+
+def check_simple_sequence(unit, length):
+    """Scatters runs of the unit over both strands. Each seed in one has hits in all the others."""
+    simple = (unit * length)[:length]
+    letters = "".join(invent(300) + simple + invent(300) + other_strand(simple)
+                      for _ in range(size // (600 + 2 * length)))
+    done = subprocess.run([os.environ["PROGRAM"], "-", "150-160", "--max-product", "300"],
+                          input=letters, capture_output=True, text=True, timeout=20)
+    assert done.returncode == 0 and "Inverted repeat  none of 1000 bases" in done.stdout, done
+
+
+check_simple_sequence("A", 200)
