@@ -112,4 +112,6 @@ def check_simple_sequence(unit, length):
     assert done.returncode == 0 and "Inverted repeat  none of 1000 bases" in done.stdout, done
 
 
-check_simple_sequence("A", 200)
+for unit in ["A", "AT", *(invent(period) for period in [3, 7, 30, 200])]:
+    for length in [60, 200]:
+        check_simple_sequence(unit, length)
