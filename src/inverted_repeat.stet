@@ -9,8 +9,10 @@ pub const shortest_repeat = 1000
 
 const seed_spacing = 100
 
-// A seed that occurs more often than this is in simple sequence, so a later seed is a better lead.
+// A seed with this many hits is in simple sequence, where its neighbors have as many. Extending a
+// hit is slow, so only one such seed is followed up in every `common_seed_spacing` bases.
 const hits_per_seed = 8
+const common_seed_spacing = 100
 
 // The copies in a published genome often differ here and there. The repeat goes on past a
 // difference of up to `longest_difference` bases if `rejoin_size` bases match after it.
@@ -125,13 +127,20 @@ fn longest_from_seeds(index: Index, spacing: Size) -> InvertedRepeat? {
   // A seed and its hit add up to the same axis all along a repeat. This has where the last repeat
   // on each axis ended, so that a short one isn't extended again from each of its seeds.
   var extended_to = Map<Int, Int>()
+  var next_common_seed = 0
   for start in 0..genome.size() by spacing {
     seed = Span { start, size: rejoin_size }
     if longest is some(known) and known.placement(genome, seed) == :inside { continue }
     mirror_image = genome.bases_at(Site { span: seed, strand: :minus })
     if not mirror_image.all(base => base.is_known()) { continue }
 
-    for hit in index.find(mirror_image, limit: hits_per_seed) {
+    hits = index.find(mirror_image, limit: hits_per_seed)
+    if hits.size == hits_per_seed {
+      if start < next_common_seed { continue }
+      next_common_seed = start + common_seed_spacing
+    }
+
+    for hit in hits {
       axis = genome.wrap(start + hit)
       if extended_to.get(axis) is some(end) and start < end { continue }
       found = extend(genome, seed, hit) else continue
