@@ -16,6 +16,28 @@ test "a region in either copy of the inverted repeat is explained" {
     .contains("Your region lies inside the inverted repeat (11001-1000 and 1501-3500)")
 }
 
+test "a region on either side of a long difference between the copies is explained" {
+  one = random_bases(7, 3000)
+  first = one[..1800] + random_bases(8, 150) + one[1800..]
+  bases = random_bases(9, 300) + first + random_bases(10, 300) + dna.reverse_complement(one)
+  expect told(each(1000, 2800), 100, short, Genome { name: "", bases })
+    .contains("Your region lies inside the inverted repeat")
+}
+
+test "a shorter repeat doesn't hide one whose copies differ every 100 bases" {
+  var bases = copy invented_genome().bases
+  longer = random_bases(7, 2500)
+  var other = dna.reverse_complement(longer)
+  for i in 10..2500 by 100 {
+    other[i] = dna.complement(other[i])
+    other[2499 - i] = dna.complement(other[2499 - i])
+  }
+
+  bases.append(longer + random_bases(8, 300) + other)
+  expect told(13_000, 100, short, Genome { name: "", bases })
+    .contains("Your region lies inside the inverted repeat")
+}
+
 test "the size to span is that of the copy with the region in it" {
   bases = invented_genome().bases
   longer_first = Genome { name: "", bases: bases[..8500] + random_bases(3, 40) + bases[8500..] }
