@@ -1,3 +1,4 @@
+import random
 import ./dna { Base }
 import ./index { Index }
 import ./invented { invented_genome, plant, random_bases, rotated }
@@ -107,4 +108,49 @@ test "a run of unknown bases is named as the cause" {
 test "a short list says why it's short" {
   expect told(500, 100, Limits { max_product: 170 }).contains("Any other pair")
   expect not told(500, 100).contains("Any other pair")
+}
+
+// The two copies of a repeat, read from the same end. Runs that match alternate with differences of
+// up to 100 bases, until each copy has at least `size`.
+fn damaged_copies(edit rng: random.Rng, size: Int) -> (List<Base>, List<Base>) {
+  longest_run = if rng.chance(0.5) { 30 } else { 900 }
+  var one = List<Base>(), other = List<Base>()
+  loop {
+    run = random_bases(rng.below(1 << 30), rng.between(30, longest_run))
+    one.append(run)
+    other.append(run)
+    if min(one.size, other.size) >= size { return (one, other) }
+    one.append(random_bases(rng.below(1 << 30), rng.below(101)))
+    other.append(random_bases(rng.below(1 << 30), rng.below(101)))
+  }
+}
+
+// Each circle has up to three repeats, one within the next, so they're also the pieces of one
+// repeat with long differences. The file begins anywhere.
+test "a region is said to be inside the inverted repeat just where one was planted" {
+  set_time_limit(120s)
+  for seed in 0..40 {
+    var rng = random.new(seed)
+    var bases = random_bases(1000 + seed, 300)
+    var planted = List<Span>()
+    for _ in 0..rng.between(1, 3) {
+      (one, other) = damaged_copies(edit rng, rng.between(1000, 2000))
+      before = random_bases(rng.below(1 << 30), 150) + one
+      for edit span in planted { span.start += before.size }
+      planted.push(Span { start: 150, size: one.size })
+      planted.push(Span { start: before.size + bases.size, size: other.size })
+      bases = before + bases + dna.reverse_complement(other) + random_bases(rng.below(1 << 30), 150)
+    }
+
+    cut = rng.below(bases.size)
+    ring = rotated(Genome { name: "", bases }, cut)
+    no_room = Limits { min_product: 0, max_product: 0 }
+    for span in planted {
+      expect told(ring.wrap(span.start - cut), span.size, no_room, ring)
+        .contains("Your region lies inside the inverted repeat")
+      expect told(ring.wrap(span.start - cut - 50), 51, no_room, ring)
+        .contains("Part of your region lies in the inverted repeat")
+      expect not told(ring.wrap(span.start - cut - 100), 50, no_room, ring).contains("region lies")
+    }
+  }
 }
