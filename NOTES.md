@@ -16,7 +16,7 @@
 ## Other rules
 - Primers lie wholly outside the region.
 - Each listed pair is the best whose 3' ends are both at least 10 bases from those of the pairs above it, so the list has real alternatives. It has 5 pairs unless `--count` says otherwise, and says so if it runs out.
-- The inverted repeat is found from the sequence: it's the longest one of at least 1,000 bases. Its copies may differ, by up to 100 bases at a time, with at least 20 that match in between.
+- The inverted repeat is found from the sequence: any one of at least 1,000 bases counts. Its copies may differ, by up to 100 bases at a time, with about 20 or more that match in between. A longer difference cuts it into pieces. The heading lists each repeat or piece, longest first.
 - A region inside the inverted repeat is still searched. If the limits allow unique primers, as when the product may span the whole copy, they're listed after the explanation.
 - A primer never has an ambiguous base.
 - The Tm limits apply to the temperature as it's printed, to a tenth of a degree. The GC limits apply before rounding.

@@ -63,7 +63,7 @@ These hold for every run that prints a report, going by the computed temperature
 - The product's length and positions run from one primer's 5' end to the other's.
 - Under each primer are its own closest match's position, dots and number of mismatches.
 - "No pair meets your limits" is said just when no two primers of the genome do. "Any other pair…" is said just when the list is short, and it's true. Neither relies on the Go index.
-- Of the repeat that was found, "inside the inverted repeat" is said just when one copy has every base of the region, and "Part of your region" just when the copies have some of it but neither has all.
+- Of the repeats that were found, "inside the inverted repeat" is said just when one copy has every base of the region, and "Part of your region" just when the copies have some of it but none has all.
 
 ## What's only tested
 - Finding the inverted repeat. Its copies are proved to be long enough and not to overlap, but not to mirror each other, or to be found whenever they exist.

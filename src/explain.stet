@@ -7,15 +7,15 @@ import ./limits { Limits }
 import ./picker { Outcome }
 import ./primers { Flank, Flaw }
 
-// It's none if the region is clear of the repeat.
+// It's none if the region is clear of every repeat.
 pub fn repeat_note(genome: Genome, region: Span, outcome: Outcome) -> Text? {
-  proved require region.size > 0, if outcome.repeat is some(found) { found.fits(genome) }
-  claim (result is not none) == (outcome.repeat is some(found) and found.has_any(genome, region))
+  proved require region.size > 0, every repeat in outcome.repeats { repeat.fits(genome) }
+  claim (result is not none) == any repeat in outcome.repeats { repeat.has_any(genome, region) }
 
   // It says "inside" just when one copy has all of the region.
-  claim if result is some(note) and outcome.repeat is some(found) {
+  claim if result is some(note) {
     note.starts_with(
-      if found.has_all(genome, region) {
+      if any repeat in outcome.repeats { repeat.has_all(genome, region) } {
         "Your region lies inside the inverted repeat"
       } else {
         "Part of your region lies in the inverted repeat"
@@ -23,26 +23,23 @@ pub fn repeat_note(genome: Genome, region: Span, outcome: Outcome) -> Text? {
     )
   }
 
-  repeat = try outcome.repeat
-  copies = "{genome.coordinates(repeat.first)} and {genome.coordinates(repeat.second)}"
-  lines: List<Text> = match repeat.placement(genome, region) {
-    :outside => return none
-    :partly_inside => [
-      "Part of your region lies in the inverted repeat ({copies}).",
-      "A primer within the repeat binds both copies, unless they differ there.",
-    ]
-    :inside => [
-      "Your region lies inside the inverted repeat ({copies}), so the genome has it twice.",
+  if outcome.repeats.first_where(it => it.placement(genome, region) == :inside) is some(repeat) {
+    return paragraph([
+      "Your region lies inside the inverted repeat ({repeat.coordinates(genome)}), so the genome has it twice.",
       "A primer within the repeat binds both copies, unless they differ there.",
       if outcome.suggestions.is_empty() {
         "To amplify just this copy from outside, the product has to span all {enclosing_size(genome, repeat, region)} of its bases."
       } else {
         "The primers below are unique all the same, so each pair has only the product that's shown."
       },
-    ]
+    ])
   }
 
-  paragraph(lines)
+  repeat = try outcome.repeats.first_where(it => it.placement(genome, region) == :partly_inside)
+  paragraph([
+    "Part of your region lies in the inverted repeat ({repeat.coordinates(genome)}).",
+    "A primer within the repeat binds both copies, unless they differ there.",
+  ])
 }
 
 fn enclosing_size(genome: Genome, repeat: InvertedRepeat, region: Span) -> Size {
@@ -65,7 +62,7 @@ pub fn why_no_pair(genome: Genome, region: Span, limits: Limits, outcome: Outcom
   var sections: List<Text> = [verdict, flaw_table(outcome)]
   for (side, flank) in [("forward", outcome.forward), ("reverse", outcome.reverse)] {
     if flank.usable.is_empty() {
-      sections.push(why_no_primer(genome, side, flank, outcome.repeat))
+      sections.push(why_no_primer(genome, side, flank, outcome.repeats))
     }
   }
 
@@ -120,7 +117,7 @@ fn flaw_table(outcome: Outcome) -> Text {
   unicode.format_table(rows, [:right, :right])
 }
 
-fn why_no_primer(genome: Genome, side: Str, flank: Flank, repeat: InvertedRepeat?) -> Text {
+fn why_no_primer(genome: Genome, side: Str, flank: Flank, repeats: [InvertedRepeat]) -> Text {
   (primer, other) = flank.nearest_not_unique
     else return "No {side} primer meets the limits on its own bases, so none was searched for elsewhere.\n"
 
@@ -135,7 +132,7 @@ fn why_no_primer(genome: Genome, side: Str, flank: Flank, repeat: InvertedRepeat
     lines.push("Its last {binding.anchor_size} bases match there, which is enough to prime.")
   }
 
-  if repeat is some(found) and found.placement(genome, site.span) != :outside {
+  if repeats.any(repeat => repeat.placement(genome, site.span) != :outside) {
     lines.push("That match is in the inverted repeat.")
   }
 

@@ -21,8 +21,11 @@ test "a region on either side of a long difference between the copies is explain
   one = random_bases(7, 3000)
   first = one[..1800] + random_bases(8, 150) + one[1800..]
   bases = random_bases(9, 300) + first + random_bases(10, 300) + dna.reverse_complement(one)
-  expect told(each(1000, 2800), 100, short, Genome { name: "", bases })
-    .contains("Your region lies inside the inverted repeat")
+  (start, copies) = each((1000, "300-2100 and 4951-1"), (2800, "2251-3450 and 3751-4950"))
+  text = told(start, 100, short, Genome { name: "", bases })
+  expect text.contains("Your region lies inside the inverted repeat ({copies})")
+  expect text.contains("That match is in the inverted repeat.")
+  expect text.contains("Inverted repeat  300-2100 and 4951-1; 2251-3450 and 3751-4950\n")
 }
 
 test "a shorter repeat doesn't hide one whose copies differ every 100 bases" {
@@ -129,7 +132,7 @@ fn damaged_copies(edit rng: random.Rng, size: Int) -> (List<Base>, List<Base>) {
 // repeat with long differences. The file begins anywhere.
 test "a region is said to be inside the inverted repeat just where one was planted" {
   set_time_limit(120s)
-  for seed in 0..40 {
+  for seed in 0..200 {
     var rng = random.new(seed)
     var bases = random_bases(1000 + seed, 300)
     var planted = List<Span>()
@@ -144,13 +147,15 @@ test "a region is said to be inside the inverted repeat just where one was plant
 
     cut = rng.below(bases.size)
     ring = rotated(Genome { name: "", bases }, cut)
-    no_room = Limits { min_product: 0, max_product: 0 }
+    outcome = picker.pick(Index(ring), Span { start: 0, size: ring.size() }, short, 5)
+    expect 2 * outcome.repeats.size == planted.size
     for span in planted {
-      expect told(ring.wrap(span.start - cut), span.size, no_room, ring)
-        .contains("Your region lies inside the inverted repeat")
-      expect told(ring.wrap(span.start - cut - 50), 51, no_room, ring)
-        .contains("Part of your region lies in the inverted repeat")
-      expect not told(ring.wrap(span.start - cut - 100), 50, no_room, ring).contains("region lies")
+      start = span.start - cut
+      expect repeat_note(ring, Span { start, size: span.size }, outcome) is some(note)
+        and note.starts_with("Your region lies inside the inverted repeat")
+      expect repeat_note(ring, Span { start: start - 50, size: 51 }, outcome) is some(note)
+        and note.starts_with("Part of your region lies in the inverted repeat")
+      expect repeat_note(ring, Span { start: start - 100, size: 50 }, outcome) is none
     }
   }
 }

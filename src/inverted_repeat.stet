@@ -1,13 +1,11 @@
-// Finds the genome's inverted repeat, by extending the index's hits on the other strand. It's only
-// used to explain results. Whether a primer is unique never depends on it.
+// Finds the genome's inverted repeats, by extending the index's hits on the other strand. They're
+// only used to explain results. Whether a primer is unique never depends on them.
 import ./dna { complement }
 import ./genome { Genome, Site, Span }
 import ./index { Index }
 
 // A chloroplast's is usually over 20,000 bases. Shorter repeats are just other places to bind.
 pub const shortest_repeat = 1000
-
-const seed_spacing = 100
 
 // A seed with this many hits is in simple sequence, where its neighbors have as many. Extending a
 // hit is slow, so only one such seed is followed up in every `common_seed_spacing` bases.
@@ -22,6 +20,10 @@ const rejoin_size = 20
 pub data InvertedRepeat { first: Span, second: Span }
 
 fn InvertedRepeat.size(self) -> Size { min(@first.size, @second.size) }
+
+pub fn InvertedRepeat.coordinates(self, genome: Genome) -> Text {
+  "{genome.coordinates(@first)} and {genome.coordinates(@second)}"
+}
 
 // The copies are long enough, and follow each other around the circle without overlapping.
 pub spec fn InvertedRepeat.fits(self, genome: Genome) -> Bool {
@@ -109,28 +111,26 @@ fn extend(genome: Genome, seed: Span, hit: Int) -> InvertedRepeat? {
   }
 }
 
-// The longest inverted repeat, if there's one of at least `shortest_repeat` bases.
-pub fn find(index: Index) -> InvertedRepeat? {
-  claim if succeeds and result is some(repeat) { repeat.fits(index.genome) }
-
-  // A sample of seeds nearly always finds it, but the copies may differ at each of them. So every
-  // position is tried before the user is told that there's none.
-  longest_from_seeds(index, seed_spacing) else longest_from_seeds(index, 1)
-}
-
-fn longest_from_seeds(index: Index, spacing: Size) -> InvertedRepeat? {
-  claim if succeeds and result is some(repeat) { repeat.fits(index.genome) }
+// The inverted repeats of at least `shortest_repeat` bases, longest first. There's usually one, but
+// a long difference between its copies cuts it in two.
+pub fn find(index: Index) -> List<InvertedRepeat> {
+  claim if succeeds {
+    every repeat in result { repeat.fits(index.genome) }
+  }
 
   genome = index.genome
-  var longest: InvertedRepeat? = none
+  var repeats = List<InvertedRepeat>()
 
   // A seed and its hit add up to the same axis all along a repeat. This has where the last repeat
   // on each axis ended, so that a short one isn't extended again from each of its seeds.
   var extended_to = Map<Int, Int>()
   var next_common_seed = 0
-  for start in 0..genome.size() by spacing {
+
+  // Every position outside the known repeats is tried, since the copies may differ at each of any
+  // sample.
+  for start in 0..genome.size() {
     seed = Span { start, size: rejoin_size }
-    if longest is some(known) and known.placement(genome, seed) == :inside { continue }
+    if repeats.any(known => known.placement(genome, seed) != :outside) { continue }
     mirror_image = genome.bases_at(Site { span: seed, strand: :minus })
     if not mirror_image.all(base => base.is_known()) { continue }
 
@@ -140,6 +140,7 @@ fn longest_from_seeds(index: Index, spacing: Size) -> InvertedRepeat? {
       next_common_seed = start + common_seed_spacing
     }
 
+    var longest: InvertedRepeat? = none
     for hit in hits {
       axis = genome.wrap(start + hit)
       if extended_to.get(axis) is some(end) and start < end { continue }
@@ -147,7 +148,9 @@ fn longest_from_seeds(index: Index, spacing: Size) -> InvertedRepeat? {
       extended_to[axis] = found.first.end()
       if found.size() > (longest?.size() else shortest_repeat - 1) { longest = found }
     }
+
+    if longest is some(repeat) { repeats.push(repeat) }
   }
 
-  longest
+  repeats.sorted_by(repeat => -repeat.size())
 }

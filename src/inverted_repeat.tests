@@ -3,8 +3,8 @@ import ./helpers { circle }
 import ./invented { invented_genome, plant, random_bases, rotated }
 
 fn copies(ring: Genome) -> List<Text> {
-  repeat = find(Index(ring)) else return []
-  [ring.coordinates(repeat.first), ring.coordinates(repeat.second)]
+  find(Index(ring))
+    .flat_map(repeat => [repeat.first, repeat.second].map(span => ring.coordinates(span)))
 }
 
 test "the planted repeat is found, wherever the file begins" {
@@ -29,7 +29,7 @@ fn with_copies(one: [Base], other: [Base]) -> Genome {
   Genome { name: "", bases: spacer + one + spacer + dna.reverse_complement(other) }
 }
 
-test "it's found even if the copies differ at every place that's sampled first" {
+test "it's found even if the copies differ at every place that a sample would try" {
   one = random_bases(7, 1500)
   var other = copy one
   for i in 50..=1450 by each(25, 50, 100) { other[i] = complement(other[i]) }
@@ -51,6 +51,12 @@ test "the copies may differ by up to 100 bases at a time" {
     .is_empty()
 }
 
+test "a longer difference cuts it in two, and the longer piece comes first" {
+  one = random_bases(7, 2500)
+  expect copies(with_copies(one, one[..1000] + List.filled(101, Base.n) + one[1101..]))
+    == ["1402-2800", "3101-4499", "301-1300", "4601-5600"]
+}
+
 test "a repeat has to be inverted, and long enough" {
   var bases: List<Base> = random_bases(4, 6000)
   plant(edit bases, 4000, copy bases[..1500])
@@ -66,7 +72,7 @@ test "tiny and simple genomes" {
 
 test "a span is inside only if all of it is" {
   ring = invented_genome()
-  repeat = find(Index(ring)) else panic("it was planted")
+  [repeat] = find(Index(ring)) else panic("one was planted")
   expect repeat.placement(ring, between(7000, 9000)) == :inside
   expect repeat.placement(ring, between(11_499, 11_500)) == :inside
   expect repeat.placement(ring, between(6999, 7100)) == :partly_inside

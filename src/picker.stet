@@ -13,7 +13,7 @@ pub data Suggestion { pair: Pair, forward_match: Match, reverse_match: Match }
 
 // `misfits` is only counted if there are no suggestions.
 pub data Outcome {
-  repeat: InvertedRepeat?,
+  repeats: List<InvertedRepeat>,
   forward: Flank,
   reverse: Flank,
   suggestions: List<Suggestion> = [],
@@ -65,10 +65,12 @@ pub fn pick(index: Index, region: Span, limits: Limits, count: Int) -> Outcome {
   }
 
   claim if succeeds {
-    any inverted_repeat.find(_) returned found { result.repeat == found }
+    any inverted_repeat.find(_) returned found { result.repeats == found }
   }
 
-  claim if succeeds and result.repeat is some(found) { found.fits(index.genome) }
+  claim if succeeds {
+    every repeat in result.repeats { repeat.fits(index.genome) }
+  }
 
   // It suggests nothing only if no pair meets the limits.
   claim if succeeds and count > 0 {
@@ -100,12 +102,12 @@ pub fn pick(index: Index, region: Span, limits: Limits, count: Int) -> Outcome {
   }
 
   genome = index.genome
-  repeat = inverted_repeat.find(index)
+  repeats = inverted_repeat.find(index)
   forward = primers.survey(index, region, :plus, limits)
   backward = primers.survey(index, region, :minus, limits)
   longest = primers.longest_product(genome, limits)
   ranked = pairs.rank(forward.usable, backward.usable, limits, longest, count) catch misfits {
-    return Outcome { repeat, forward, reverse: backward, misfits }
+    return Outcome { repeats, forward, reverse: backward, misfits }
   }
 
   var suggestions = List<Suggestion>()
@@ -117,7 +119,7 @@ pub fn pick(index: Index, region: Span, limits: Limits, count: Int) -> Outcome {
     suggestions.push(Suggestion { pair, forward_match, reverse_match })
   }
 
-  Outcome { repeat, forward, reverse: backward, suggestions }
+  Outcome { repeats, forward, reverse: backward, suggestions }
 }
 
 // The product is what the two primers would amplify: at most a lap of the circle, which begins with

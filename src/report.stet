@@ -15,20 +15,20 @@ const no_more =
   "Any other pair within your limits has a 3' end less than {pairs.spacing} bases from one above.\n"
 
 pub fn write(genome: Genome, region: Span, limits: Limits, count: Int, outcome: Outcome) -> Text {
-  proved require region.size > 0, if outcome.repeat is some(found) { found.fits(genome) }
+  proved require region.size > 0, every repeat in outcome.repeats { repeat.fits(genome) }
   proved require every suggestion in outcome.suggestions {
     picker.is_right(suggestion, genome, region, limits)
   }
 
   // It has the heading, any note on the repeat, and then the findings, with nothing else.
-  spec top = heading(genome, region, limits, outcome.repeat)
+  spec top = heading(genome, region, limits, outcome.repeats)
   spec rest = findings(genome, region, limits, count, outcome)
   claim result == match explain.repeat_note(genome, region, outcome) {
     some(note) => ([top, note] + rest).join("\n")
     none => ([top] + rest).join("\n")
   }
 
-  var sections: List<Text> = [heading(genome, region, limits, outcome.repeat)]
+  var sections: List<Text> = [heading(genome, region, limits, outcome.repeats)]
   if explain.repeat_note(genome, region, outcome) is some(note) { sections.push(note) }
   sections.append(findings(genome, region, limits, count, outcome))
   sections.join("\n")
@@ -73,11 +73,11 @@ fn findings(
 }
 
 // Every report states the limits and the formula, so that it can go in a lab book as it is.
-fn heading(genome: Genome, region: Span, limits: Limits, repeat: InvertedRepeat?) -> Text {
-  copies: Text = if repeat is some(found) {
-    "{genome.coordinates(found.first)} and {genome.coordinates(found.second)}"
-  } else {
+fn heading(genome: Genome, region: Span, limits: Limits, repeats: [InvertedRepeat]) -> Text {
+  copies: Text = if repeats.is_empty() {
     "none of {inverted_repeat.shortest_repeat} bases or more"
+  } else {
+    repeats.map(repeat => repeat.coordinates(genome)).join("; ")
   }
 
   across = if region.end() > genome.size() { ", across the file's ends" } else { "" }
