@@ -31,7 +31,8 @@ fn holds(genome: Genome, stretch: [Base], start: Int) -> Bool {
   true
 }
 
-// Where `stretch` starts on the plus strand, letter for letter, in no particular order.
+// Where `stretch` starts on the plus strand, letter for letter, in no particular order. With a
+// `limit`, it stops at that many.
 pub fn Index.find(self, stretch: [Base], limit: Size? = none) -> List<Int> {
   require 1 <= stretch.size <= longest_stretch
   claim if succeeds {
@@ -41,8 +42,11 @@ pub fn Index.find(self, stretch: [Base], limit: Size? = none) -> List<Int> {
     }
   }
 
+  // Hits in the repeated bases are dropped below, so they mustn't use up the limit.
+  asked = limit.map(most => most + longest_stretch - stretch.size) else -1
   var starts = List<Int>()
-  for start in @array.lookup(stretch.map(base => base.letter), limit else -1) {
+  for start in @array.lookup(stretch.map(base => base.letter), asked) {
+    if starts.size == limit { break }
     is_in_text = 0 <= start < @genome.size() + longest_stretch - stretch.size
     if not is_in_text or not holds(@genome, stretch, start) { fail WrongIndex {} }
 

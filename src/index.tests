@@ -11,6 +11,11 @@ test "a stretch is found once at each place, also across the file's ends" {
   expect index.find(bases("A"), limit: 2).size <= 2
 }
 
+test "a limit is reached, even if the file begins with the stretch" {
+  limit = each(1..=8)
+  expect Index(circle("A".repeat(30) + "C")).find(bases("AAAA"), limit).size == limit
+}
+
 test "the longest stretch is found from the file's last base" {
   index = Index(invented_genome())
   expect index.find(index.genome.bases_at(plus(11_999, longest_stretch))).sorted() == [3149, 11_999]

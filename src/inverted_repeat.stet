@@ -17,6 +17,9 @@ const common_seed_spacing = 100
 const longest_difference = 100
 const rejoin_size = 20
 
+// A stretch of this size seldom has a mirror image by chance.
+const core_size = 12
+
 pub data InvertedRepeat { first: Span, second: Span }
 
 fn InvertedRepeat.size(self) -> Size { min(@first.size, @second.size) }
@@ -111,6 +114,27 @@ fn extend(genome: Genome, seed: Span, hit: Int) -> InvertedRepeat? {
   }
 }
 
+// Where the span's bases are found on the other strand. An ambiguous base mirrors nothing.
+fn mirror_images(index: Index, span: Span, limit: Size) -> List<Int> {
+  image = index.genome.bases_at(Site { span, strand: :minus })
+  if image.all(base => base.is_known()) { index.find(image, limit) } else { [] }
+}
+
+// Every position whose seed may have a mirror image. A sample wouldn't do, since the copies may
+// differ at each position in it. But neighboring seeds share a core, and if that has no image, then
+// one lookup rules them all out.
+fn seed_starts(index: Index) -> List<Int> {
+  neighbors = rejoin_size - core_size + 1
+  var starts = List<Int>()
+  for first in 0..index.genome.size() by neighbors {
+    core = Span { start: first + neighbors - 1, size: core_size }
+    if mirror_images(index, core, 1).is_empty() { continue }
+    for start in first..min(first + neighbors, index.genome.size()) { starts.push(start) }
+  }
+
+  starts
+}
+
 // The inverted repeats of at least `shortest_repeat` bases, longest first. There's usually one, but
 // a long difference between its copies cuts it in two.
 pub fn find(index: Index) -> List<InvertedRepeat> {
@@ -126,15 +150,11 @@ pub fn find(index: Index) -> List<InvertedRepeat> {
   var extended_to = Map<Int, Int>()
   var next_common_seed = 0
 
-  // Every position outside the known repeats is tried, since the copies may differ at each of any
-  // sample.
-  for start in 0..genome.size() {
+  for start in seed_starts(index) {
     seed = Span { start, size: rejoin_size }
     if repeats.any(known => known.placement(genome, seed) != :outside) { continue }
-    mirror_image = genome.bases_at(Site { span: seed, strand: :minus })
-    if not mirror_image.all(base => base.is_known()) { continue }
 
-    hits = index.find(mirror_image, limit: hits_per_seed)
+    hits = mirror_images(index, seed, hits_per_seed)
     if hits.size == hits_per_seed {
       if start < next_common_seed { continue }
       next_common_seed = start + common_seed_spacing

@@ -36,6 +36,14 @@ test "it's found even if the copies differ at every place that a sample would tr
   expect copies(rotated(with_copies(one, other), 40)) == ["261-1760", "2061-3560"]
 }
 
+test "no seed with a mirror image is ruled out, wherever the file begins" {
+  var bases = random_bases(7, 200)
+  plant(edit bases, 120, dna.reverse_complement(bases[30..50]))
+  cut = each(0..200)
+  starts = seed_starts(Index(rotated(Genome { name: "", bases }, cut)))
+  expect starts.has((30 - cut).floor_mod(200)) and starts.has((120 - cut).floor_mod(200))
+}
+
 test "the shortest repeat is 1,000 bases" {
   one = random_bases(7, 1000)
   expect copies(with_copies(one, one)) == ["301-1300", "1601-2600"]
