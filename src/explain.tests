@@ -55,6 +55,21 @@ test "it's still explained if the product may reach out of the repeat" {
   expect text.contains("unique all the same") and not text.contains("has to span")
 }
 
+test "primers that are unique only by a one-base insertion aren't promised a single product" {
+  bases = invented_genome().bases
+  longer = bases[..7880] + [Base.c] + bases[7880..8040] + [Base.c] + bases[8040..]
+  text = told(7900, 100, short, Genome { name: "", bases: longer })
+  expect text.contains("lies inside the inverted repeat") and text.contains("Pair 1:")
+  expect text.contains("may still bind both") and not text.contains("only the product")
+}
+
+test "a region that only one copy has isn't said to be there twice" {
+  bases = invented_genome().bases
+  longer = bases[..8000] + random_bases(3, 90) + bases[8000..]
+  expect told(8020, 50, short, Genome { name: "", bases: longer })
+    .contains("Except where the copies differ, the genome has it twice")
+}
+
 test "a region at the repeat's edge, or just beside it" {
   across = told(6950, 100)
   expect across.contains("Part of your region lies in the inverted repeat")
