@@ -1,7 +1,8 @@
 # Notes
 
 ## Open questions
-- **Should unknown bases count as matches?** The spec doesn't mention N or the other ambiguity codes. Here a code matches every base that it may stand for, since nobody can rule out that a primer binds there. So a genome with a long run of N has no unique primers.
+- **Should unknown bases count as matches?** The spec doesn't mention N or the other ambiguity codes. Here a code matches every base that it may stand for, since nobody can rule out that a primer binds there. So just 12 Ns in a row, anywhere in the genome, leave no unique primers at all. The alternative is to warn of such runs and leave them out of the search.
+- **Should matches with gaps count?** The spec only speaks of mismatches, so gaps aren't looked for. If the repeat's copies differ by one inserted base, a primer across that place is called unique, though it would probably bind both. The report warns of that for a region inside the repeat, and nowhere else. Looking for a gap of one base would rule such primers out.
 - **Is one unique primer enough?** A pair with one primer in the inverted repeat can still give a single product, and people use that to amplify a junction. Here both primers have to be unique.
 
 ## Rules that must always hold

@@ -25,12 +25,12 @@ pub fn repeat_note(genome: Genome, region: Span, outcome: Outcome) -> Text? {
 
   if outcome.repeats.first_where(it => it.placement(genome, region) == :inside) is some(repeat) {
     return paragraph([
-      "Your region lies inside the inverted repeat ({repeat.coordinates(genome)}), so the genome has it twice.",
-      "A primer within the repeat binds both copies, unless they differ there.",
+      "Your region lies inside the inverted repeat ({repeat.coordinates(genome)}).",
+      "Except where the copies differ, the genome has it twice, and a primer within the repeat binds both.",
       if outcome.suggestions.is_empty() {
         "To amplify just this copy from outside, the product has to span all {enclosing_size(genome, repeat, region)} of its bases."
       } else {
-        "The primers below are unique all the same, so each pair has only the product that's shown."
+        "The primers below are unique all the same, but one that spans a small insertion or deletion may still bind both."
       },
     ])
   }

@@ -7,8 +7,8 @@ Pairing          at most 7/4 base pairs in a row (anywhere/at a 3' end)
 Unique           no other site on either strand matches within 3 mismatches, or in all of the last 12 bases
 Tm formula       nearest neighbor (SantaLucia 1998), 50 nM primer, 50 mM K+, 1.5 mM Mg2+, 0.6 mM dNTP
 
-Your region lies inside the inverted repeat (7001-9000 and 9501-11500), so the genome has it twice.
-A primer within the repeat binds both copies, unless they differ there.
+Your region lies inside the inverted repeat (7001-9000 and 9501-11500).
+Except where the copies differ, the genome has it twice, and a primer within the repeat binds both.
 To amplify just this copy from outside, the product has to span all 2000 of its bases.
 
 No pair meets your limits, and none of them was loosened.
