@@ -29,10 +29,19 @@ spec fn sequence_of(lines: [[u8]]) -> [u8] {
   lines.flat_map(line => if line.starts_with(">") { [] } else { letters_of(line) })
 }
 
+spec fn has_one_sequence(lines: [[u8]]) -> Bool {
+  every i in 0..lines.size {
+    if lines[i].starts_with(">") { sequence_of(lines[..i]).size == 0 }
+  }
+}
+
 pub fn parse(file: [u8]) -> Genome {
   // No base is dropped, added or changed, so positions are the file's.
   spec lines = lines_of(file.strip_prefix(byte_order_mark) else file)
   claim if succeeds { result.bases.map(base => base.letter) == sequence_of(lines) }
+
+  // Two sequences are never joined into one circle, since no base may come before a header.
+  claim if succeeds { has_one_sequence(lines) }
 
   text = (file.strip_prefix(byte_order_mark) else file).replace("\r\n", "\n").replace("\r", "\n")
   var name: Text? = none
@@ -40,6 +49,9 @@ pub fn parse(file: [u8]) -> Genome {
   for line in text.split('\n') {
     invariant 0 <= line_number <= lines.size and _rest.remaining() == lines[line_number..]
     invariant bases.map(base => base.letter) == sequence_of(lines[..line_number])
+    invariant every i in 0..line_number {
+      if lines[i].starts_with(">") { sequence_of(lines[..i]).size == 0 }
+    }
 
     line_number += 1
     if line.strip_prefix(">") is some(header) {

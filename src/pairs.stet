@@ -130,6 +130,7 @@ pub fn rank(
     }
   }
 
+  claim if succeeds and count >= 0 { result.size <= count }
   claim every pair: Pair {
     if count > 0 and is_candidate(pair, forwards, reverses, limits, longest_product) {
       succeeds and not result.is_empty()

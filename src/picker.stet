@@ -72,6 +72,8 @@ pub fn pick(index: Index, region: Span, limits: Limits, count: Int) -> Outcome {
     every repeat in result.repeats { repeat.fits(index.genome) }
   }
 
+  claim if succeeds and count >= 0 { result.suggestions.size <= count }
+
   // It suggests nothing only if no pair meets the limits.
   claim if succeeds and count > 0 {
     every pair: Pair {
