@@ -1,6 +1,7 @@
 #!/usr/bin/env python3
 """Runs the built program on an invented genome of the size and layout of rice's chloroplast, and
 checks what it prints against the sequence, with none of the program's code."""
+import math
 import os
 import random
 import re
@@ -54,9 +55,26 @@ def read(first, last, strand):
     return letters if strand == "+" else other_strand(letters)
 
 
+# SantaLucia 1998, table 2, in kcal/mol and cal/(K mol). The other six are these on the other strand.
+NEIGHBORS = {"AA": (-7.9, -22.2), "AT": (-7.2, -20.4), "TA": (-7.2, -21.3), "CA": (-8.5, -22.7),
+             "GT": (-8.4, -22.4), "CT": (-7.8, -21.0), "GA": (-8.2, -22.2), "CG": (-10.6, -27.2),
+             "GC": (-9.8, -24.4), "GG": (-8.0, -19.9)}
+
+
+def melting_temperature(primer):
+    """The formula as README.md states it."""
+    steps = [primer[i:i + 2] for i in range(len(primer) - 1)]
+    terms = [NEIGHBORS.get(step) or NEIGHBORS[other_strand(step)] for step in steps]
+    terms += [(0.1, -2.8) if end in "GC" else (2.3, 4.1) for end in (primer[0], primer[-1])]
+    enthalpy, entropy = map(sum, zip(*terms))
+    entropy += 0.368 * len(steps) * math.log(0.1638)
+    return 1000 * enthalpy / (entropy + 1.987 * math.log(50e-9 / 4)) - 273.15
+
+
 def check_primer(primer, first, last, strand, tm, gc, dots, *closest):
     assert primer == read(first, last, strand)
     assert 18 <= len(primer) <= 26 and 57 <= float(tm) <= 63 and 35 <= float(gc) <= 65
+    assert abs(float(tm) - melting_temperature(primer)) <= 0.055
     assert abs(float(gc) - 100 * sum(base in "GC" for base in primer) / len(primer)) <= 0.0501
 
     counts = sorted(mismatches_by_start(primer) + mismatches_by_start(other_strand(primer)))
