@@ -119,17 +119,8 @@ done = subprocess.run([os.environ["PROGRAM"], "-", "54500-54600"],
                       input=scattered, capture_output=True, text=True)
 assert done.returncode == 0 and "Inverted repeat  none of 1000 bases or more\n" in done.stdout, done
 
-
-def check_simple_sequence(unit, length):
-    """Scatters runs of the unit over both strands. Each seed in one has hits in all the others."""
-    simple = (unit * length)[:length]
-    letters = "".join(invent(300) + simple + invent(300) + other_strand(simple)
-                      for _ in range(size // (600 + 2 * length)))
-    done = subprocess.run([os.environ["PROGRAM"], "-", "150-160", "--max-product", "300"],
-                          input=letters, capture_output=True, text=True, timeout=20)
-    assert done.returncode == 0 and "Inverted repeat  none of 1000 bases" in done.stdout, done
-
-
-for unit in ["A", "AT", *(invent(period) for period in [3, 7, 30, 200])]:
-    for length in [60, 200]:
-        check_simple_sequence(unit, length)
+# Each seed in a run of A has hits in every run of T. slow/simple_sequence.py tries more kinds.
+runs = "".join(invent(300) + "A" * 200 + invent(300) + "T" * 200 for _ in range(50))
+done = subprocess.run([os.environ["PROGRAM"], "-", "150-160", "--max-product", "300"],
+                      input=runs, capture_output=True, text=True, timeout=20)
+assert done.returncode == 0 and "Inverted repeat  none of 1000 bases" in done.stdout, done
