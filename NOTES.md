@@ -21,6 +21,6 @@
 - A region inside the inverted repeat is still searched. If the limits allow unique primers, as when the product may span the whole copy, they're listed after the explanation.
 - A primer never has an ambiguous base.
 - The Tm limits apply to the temperature as it's printed, to a tenth of a degree. The GC limits apply before rounding.
-- If several unwanted matches are equally close, one of them is shown.
+- If several unwanted matches are equally close, one of them is shown. When no primer on a side is unique, the explanation names the closest match among those where the nearest primer could bind.
 - A file may have bare letters with no header, in either case. Lines may end with LF, CR LF or CR. A second sequence, a gap or any other character is refused.
 - Primers may be 12 to 60 bases long, and the tolerance may be 0 to 11.

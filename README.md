@@ -22,7 +22,7 @@ If the region is inside the inverted repeat, the report says so. If no pair meet
 
     out/primer-pairs examples/invented.fasta 7901-8000
 
-It exits with 0 if it lists pairs, 1 if there are none, 2 for bad input, and 3 if the index or the output failed.
+It exits with 0 if it lists pairs, 1 if there are none, 2 for bad input, and 3 if the index gave a wrong answer or the output failed. It exits with 2 as well if the Go library can't start, and with 101 if that crashes.
 
 | Limit | Default | Options |
 |-|-|-|
@@ -33,7 +33,7 @@ It exits with 0 if it lists pairs, 1 if there are none, 2 for bad input, and 3 i
 | Pairing, with itself or the partner | 7/4 | `--max-pairing`, `--max-end-pairing` |
 | Mismatch tolerance | 3 | `--mismatches` |
 
-On a genome of rice's size, a run takes under a second at these defaults, 3 seconds with `--max-product 10000`, and 40 seconds if the product may be the whole circle.
+On a genome of rice's size, a run takes about a second at these defaults, 4 seconds with `--max-product 10000`, and 40 seconds if the product may be the whole circle.
 
 ## The method
 - **Unique** means that every other site has more than 3 mismatches, and at least one of them is in the primer's last 12 bases. Matches with gaps aren't looked for, and nor are copies in the nuclear or mitochondrial genomes, of which rice has many.
@@ -47,15 +47,16 @@ examples/invented.fasta is made up, and src/invented.tests lists its planted rep
 These hold for every run that prints a report, going by the computed temperatures and pairings.
 
 **From your input to the search**
-- The search and the report get your limits, count and region just as the command line was read. The genome is the file's letters, with none dropped, added or changed.
+- The search and the report get your limits, count and region just as the command line was read. The genome is the file's letters, with none dropped, added or changed, and two sequences are never joined.
 - At most one report is printed. Exit code 0 means that it has pairs, and 1 that it has none.
 
 **The pairs**
-- Every listed pair is within all of the limits. Its pairings are never understated.
+- No more than `--count` pairs are listed, and each is within all of the limits. Its pairings are never understated.
 - Its primers face each other from outside the region, and its product doesn't lap the circle.
-- No primer can bind at any other position of either strand, including across the file's ends, and no other site has fewer mismatches than its closest match. That's checked on every run, by a search that's proved to miss nothing. If the Go index had missed a site, the run would stop with exit code 3.
+- No primer can bind at any other position of either strand, including across the file's ends, and no other site has fewer mismatches than its closest match. That's checked on every run, by a search that's proved to miss nothing. If the Go index had missed a site for a listed primer, the run would stop with exit code 3.
 - No position from the index is used unless the sequence has the stretch there. That's checked on every lookup too.
 - Each pair has the lowest penalty of all that meet the limits and are spaced apart from those above it.
+- When primers are ruled out because they could bind elsewhere, the site that's kept to explain it is one where that primer can bind, and no other such site has fewer mismatches.
 
 **What's printed**
 - A primer's letters are the file's at the position beside it, and a reverse primer's are the reverse complement, from 5' to 3'.
@@ -70,7 +71,7 @@ These hold for every run that prints a report, going by the computed temperature
 - The melting temperature, a single primer's penalty, the spacing of 3' ends, that pairings aren't overstated, and which bases an ambiguity code matches.
 - Reading the options from the command line's words, and opening the file that it names.
 - That good input gets a report, and doesn't stop with exit code 2 or 3.
-- The heading, the Tm, GC and self-pairing beside each primer, that no more than `--count` pairs are listed, and lining up the columns.
-- The reasons that follow "No pair" and the repeat's note, with their counts and the sites that they name.
+- The heading, the Tm, GC and self-pairing beside each primer, and lining up the columns.
+- The reasons that follow "No pair" and the repeat's note, with their counts, which primer is the nearest, and how the sites are written.
 
-src/report.tests types 300 sets of random limits into the command, on small circles, and compares each line of the report with a plain picker's. test/full_size.py checks printed reports against an invented genome of 134,525 bases. Nothing has been tried on a real genome, or in a lab.
+src/report.tests types 300 sets of random limits into the command, on small circles, and compares each line of the report with a plain picker's. test/full_size.py checks printed reports against an invented genome of 134,525 bases, with a Tm of its own. src/explain.tests plants damaged inverted repeats in 200 circles. slow/simple_sequence.py times genomes that are full of short repeats, and is run by hand. Nothing has been tried on a real genome, or in a lab.
