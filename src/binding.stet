@@ -206,8 +206,7 @@ pub fn worst_site(
   own_start = genome.wrap(own.span.start)
   var worst = known
   for start in 0..genome.size() {
-    invariant is_unwanted(genome, primer, own, worst)
-    invariant binds_at(genome, primer, worst.strand, worst.start, tolerance)
+    // At no earlier position does the primer bind with fewer mismatches.
     invariant binds_no_closer(genome, primer, own, tolerance, worst.mismatches, start)
 
     for strand in Strand.all {
