@@ -80,3 +80,28 @@ test "a wrong answer from the index stops the run" with scenarios {
     }
   })
 }
+
+const testdata = embed "../testdata/"
+
+fn test_file(name: Str) -> Text {
+  (_, contents) = testdata.first_where(file => file.0 == name) else panic("no such file")
+  contents.utf8_lossy()
+}
+
+// The report on testdata/NAME.fasta has to be testdata/NAME.txt.
+fn check_report(name: Str, arguments: Str, exit_code: u8 = 0) {
+  with_tool(() => {
+    expect run_command("- {arguments} -n 1", input: test_file("{name}.fasta"))
+      == CommandResult { exit_code, stdout: test_file("{name}.txt") }
+  })
+}
+
+test "a primer that matches the repeat's other copy but for a gap isn't offered" with scenarios {
+  check_report("gap_in_repeat", "701-760 --max-product 160", exit_code: 1)
+}
+
+test "a match with a gap that's beyond the tolerance is shown as the closest" with scenarios {
+  (name, tolerance) =
+    each(("three_mismatches_and_a_gap", 3), ("gap_across_ends", 3), ("gap_at_zero_tolerance", 0))
+  check_report(name, "201-260 --max-product 160 --mismatches {tolerance}")
+}

@@ -1,0 +1,6 @@
+>g
+GGGTACGAGAGACCGTGCCGAGCGCAATAATACCGTTGTCGGACACGCACCTGAACGGCATTGCCTGTTGTGTCACAGGAGCCCAGGACACCTAGCTTAT
+CCCGTCGCACGGAGAGGTCGGGGGGCTGTGGGTGATGTCGCTCCTACCCCACTACATAATTTGCTTGCCTGTTTCGGCTGTCTACGGTCCCCCGGAACAG
+GCGGCTTAGTTTGGGATAAGTTCAGATTACTCTGGCTACTTCGGGAAAACATTCTACGTGGACGCAGCTAGGCGGTCTAACGGGAGTCCCCCCTCAAAAA
+AATGAGTTAAGATAGTATGCTCGCTATTCAACTGTCTGATCTATGCGCGAGCTCAGTACTTCTATAGGCGAGGTTGGAGACTCTAGCTTACCCTAGGAGG
+ACACCCTTTATGACCGCCTATGGCGTTAGAAGATCGAAAAATATCGTCTCCGAGCAGCCCATGGGACATCGCGATGTGACGATAATTTCAGTTATGTAGG

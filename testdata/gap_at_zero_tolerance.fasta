@@ -1,0 +1,6 @@
+>g
+TCCCGCCACAGGACCCATAGCACCTCACGTGTTATAATCGTAGCTCGCTCAGGCCTACCCGTGGTACCTATAGCATTTACGGCCCTATATTCTACGGGAA
+GTTTGAATATGGCTGAACATCTGGGCGCGCCGAGACCAGCTTACAAGATCTGCCTATGCCCGCATGCTGACTGTGGCGGGATACAGACATTCTAAATTTC
+GTTCCTTTTCAACCACCCCACCCCCAACACATCCTAATGATTCAACACTACGGGAATGTACGATTAATCGTGGTTTGATACCCATGCTTTCGTTATTTTA
+GTGGACGACTAGAGGTCCGGCTCAGTTTACCAAAGATTTATTTCGGCTACATAGTATCCGCCATCATCTCATCGACCTCTCGCTATGAGAAGATGGAGAT
+TAAACTGAGCCGGATCCTCTAGTGCTAAAGAAGACTTTTGAGCCTCGAATTCAGGCGACCCTGACCTCGCGTTTAGCCAAACTTGGTGATTAATGTCTGA

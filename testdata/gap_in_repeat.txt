@@ -1,0 +1,30 @@
+Genome           g, a circle of 2600 bases
+Inverted repeat  201-1300 and 1401-2500
+Region           701-760, 60 bases
+Primers          18-26 bases, Tm 57.0-63.0 C, GC 35-65%
+Pairs            product 100-160 bases, Tm within 3.0 C
+Pairing          at most 7/4 base pairs in a row (anywhere/at a 3' end)
+Unique           no other site on either strand matches within 3 mismatches, or in all of the last 12 bases; one gap of one base counts as a mismatch
+Tm formula       nearest neighbor (SantaLucia 1998), 50 nM primer, 50 mM K+, 1.5 mM Mg2+, 0.6 mM dNTP
+
+Your region lies inside the inverted repeat (201-1300 and 1401-2500).
+Except where the copies differ, the genome has it twice, and a primer within the repeat binds both.
+To amplify just this copy from outside, the product has to span all 1100 of its bases.
+
+No pair meets your limits, and none of them was loosened.
+
+Forward  Reverse  Primer sites within --max-product, by the first limit that they break
+      0        0  have an ambiguous base
+    286      339  are outside --min-tm to --max-tm
+      0        7  are outside --min-gc to --max-gc
+      5       45  pair with themselves (--max-pairing, --max-end-pairing)
+    258      158  could bind elsewhere (--mismatches)
+      0        0  are usable
+
+Every forward primer that meets your other limits could bind elsewhere.
+The nearest, at 680-697 (+), also matches 2005-2021 (-) with 0 mismatches and a gap.
+That match is in the inverted repeat.
+
+Every reverse primer that meets your other limits could bind elsewhere.
+The nearest, at 762-781 (-), also matches 1920-1940 (+) with 0 mismatches and a gap.
+That match is in the inverted repeat.

@@ -1,0 +1,6 @@
+>g
+TTCTCTTTGCATCCTGATCGCAAGCTCCGAACACAGCATTAGGATGTAGTCCCTCGAAGCGCACTATGCCTGGCGAAGGCCTAGTCCATTATCTCCGACA
+TAGACCAGCATATTCAGAAGCTTACGAGGAGACACGCCATCTGTTCATTGCAACGTACCACTAATAGCCCAGCATCCATAGAGAACTCATCCCAACAAAG
+CTGGACGGAAGAAGCGCATGATTTGCTCTACTGCGCGATGTAAGCATTGCTTTAGGCAGGAGCTCATTGGTTAGGTGACACTGGTATTAGCAAACCACGT
+GCTTCGACTTGGAGGGCCACGGGGGTCCAATTGGCCCATCTTGTTGACTCCGTGTGCCATTTACCTAGCCTAGGCTGACTATGATAGACCTATCGAGAGA
+TTCTCATCCCAGTGTCTACCTAACCCATTGGCGTCATTGACCGCTTGGAGTGCGGATATACCAGGACACCCCCAATCTCTCGGAGCACCCTTTGGGATGG
