@@ -31,41 +31,111 @@ pub fn Job.read(self, place: Place) -> List<u8> {
 }
 
 // A place as a primer meets it. `dots` has a dot for each base that matches.
-pub data Alignment { place: Place, dots: Text, mismatches: Int }
+pub data Alignment { place: Place, dots: Text, mismatches: Int, has_gap: Bool }
+
+// The lower, the closer. A gap counts as a mismatch, and loses a tie.
+pub fn Alignment.distance(self) -> (Int, Bool) {
+  (@mismatches + if @has_gap { 1 } else { 0 }, @has_gap)
+}
+
+pub fn Alignment.is_anchored(self) -> Bool { not @has_gap and @dots.ends_with("............") }
 
 data Stretch { place: Place, letters: List<u8> }
 
-fn Job.stretches(self, size: Int) -> List<Stretch> {
+// Every place that a primer of this size could lie against.
+fn Job.stretches(self, primer_size: Int) -> List<Stretch> {
   var all = List<Stretch>()
-  for first in 1..=@letters.size {
-    for strand in ["+", "-"] {
-      place = @place(first, size, strand)
-      all.push(Stretch { place, letters: @read(place) })
+  for size in [primer_size, primer_size - 1, primer_size + 1] {
+    for first in 1..=@letters.size {
+      for strand in ["+", "-"] {
+        place = @place(first, size, strand)
+        all.push(Stretch { place, letters: @read(place) })
+      }
     }
   }
 
   all
 }
 
-fn align(primer: [u8], other: Stretch) -> Alignment {
-  var dots = "", mismatches = 0
-  for i, letter in other.letters {
-    is_match = letter == primer[i] or letter == 'N'
-    dots.push_char(if is_match { '.' } else { Char(letter) })
-    if not is_match { mismatches += 1 }
+fn is_match(in_primer: u8, in_genome: u8) -> Bool { in_genome == in_primer or in_genome == 'N' }
+
+fn dots_for(primer: [u8], letters: [u8]) -> Text {
+  var dots = ""
+  for i, letter in letters {
+    dots.push_char(if is_match(primer[i], letter) { '.' } else { Char(letter) })
   }
 
-  Alignment { place: other.place, dots, mismatches }
+  dots
+}
+
+// Each way to lay the primer against the stretch. If one is longer, any of its bases may be skipped.
+fn align(primer: [u8], other: Stretch) -> List<Alignment> {
+  letters = other.letters
+  has_gap = letters.size != primer.size
+  ways: List<Text> = if not has_gap {
+    [dots_for(primer, letters)]
+  } else if letters.size < primer.size {
+    List.filled_by(primer.size, i => {
+      dots_for(primer[..i], letters[..i]) + "-" + dots_for(primer[i + 1..], letters[i..])
+    })
+  } else {
+    List.filled_by(letters.size, i => {
+      extra = Char(letters[i]).lower_ascii()
+      "{dots_for(primer[..i], letters[..i])}{extra}{dots_for(primer[i..], letters[i + 1..])}"
+    })
+  }
+
+  ways.map(dots => {
+    mismatches = dots.bytes.count(mark => mark is 'A'..='Z')
+    Alignment { place: other.place, dots, mismatches, has_gap }
+  })
+}
+
+// The mismatches that remain wherever a gap falls. It only saves aligning hopeless stretches.
+fn sure_mismatches(primer: [u8], letters: [u8]) -> Int {
+  size = min(primer.size, letters.size)
+  (primer_end, letters_end) = (primer.last_items(size), letters.last_items(size))
+  var count = 0
+  for i in 0..size {
+    if not is_match(primer[i], letters[i]) and not is_match(primer_end[i], letters_end[i]) {
+      count += 1
+    }
+  }
+
+  count
 }
 
 pub fn Job.binds(self, other: Alignment) -> Bool {
-  other.mismatches <= @limits.mismatches or other.dots.ends_with("............")
+  other.distance().0 <= @limits.mismatches or other.is_anchored()
 }
 
-// Every place but the primer's own.
+fn Job.positions(self, place: Place) -> List<Int> {
+  List.filled_by(@length(place.first, place.last), i => @position(place.first + i))
+}
+
+fn Job.is_unwanted(self, own: Place, other: Alignment) -> Bool {
+  if not other.has_gap { return other.place != own }
+  taken = @positions(own)
+  other.place.strand != own.strand or not @positions(other.place).any(it => taken.has(it))
+}
+
+// Every unwanted match of the primer at `own`, leaving out gaps that could be better placed.
 pub fn Job.elsewhere(self, own: Place) -> List<Alignment> {
   primer = @read(own)
-  @stretches(primer.size).filter(other => other.place != own).map(other => align(primer, other))
+  @stretches(primer.size).flat_map(other => {
+    ways = align(primer, other)
+    fewest = ways.map(way => way.mismatches).min()
+    ways.filter(way => way.mismatches == fewest and @is_unwanted(own, way))
+  })
+}
+
+fn Job.binds_elsewhere(self, own: Place, stretches: [Stretch]) -> Bool {
+  primer = @read(own)
+  stretches.any(other => {
+    has_gap = other.letters.size != primer.size
+    if has_gap and sure_mismatches(primer, other.letters) >= @limits.mismatches { return false }
+    align(primer, other).first_where(way => @binds(way)) is some(way) and @is_unwanted(own, way)
+  })
 }
 
 // `gap` is the number of bases between the primer and the region. `gc` is in tenths of a percent,
@@ -128,7 +198,7 @@ pub fn Job.side(self, strand: Str) -> Side {
         side.gc += 1
       } else if @pairs_too_well(pairing) {
         side.self_pairing += 1
-      } else if stretches.any(other => other.place != place and @binds(align(letters, other))) {
+      } else if @binds_elsewhere(place, stretches) {
         side.not_unique.push(candidate)
       } else {
         side.usable.push(candidate)

@@ -5,7 +5,8 @@ import server/scenarios { run_command }
 import ./chemistry { Celsius }
 import ./invented { plant, random_bases }
 import ./main
-import ./plain { Candidate, Couple, Couples, Job, Side }
+import ./plain { Alignment, Candidate, Couple, Couples, Job, Side }
+import ./helpers
 
 // A small circle with a repeat, which may have an N. The limits fall on both sides of their
 // defaults.
@@ -41,6 +42,44 @@ fn random_job(seed: Int) -> Job {
   Job { letters: dna.spell(letters), first, last, limits, count: rng.between(1, 7) }
 }
 
+// One of the region's flanks is copied to the far side of the circle, with bases dropped, added and
+// changed. Or it's made of a short unit, so that its primers also match just beside themselves.
+fn job_with_gaps(seed: Int) -> Job {
+  var rng = random.new(-seed)
+  job = random_job(seed)
+  var letters = helpers.bases(job.letters)
+  flank = if rng.chance(0.5) { job.last } else { job.first - 41 + letters.size }
+  if rng.chance(0.25) {
+    unit = random_bases(-seed, rng.between(2, 30))
+    plant(edit letters, flank, damaged(edit rng, List.filled_by(45, i => unit[i % unit.size])))
+  } else {
+    var other = damaged(edit rng, (letters + letters + letters)[flank..flank + 40])
+    if rng.chance(0.5) { other = dna.reverse_complement(other) }
+    plant(edit letters, flank + letters.size / 2, other)
+  }
+
+  max_product = job.length(job.first, job.last) + job.limits.min_length + rng.between(30, 50)
+  Job {
+    ..job,
+    letters: dna.spell(letters),
+    limits: Limits { ..job.limits, min_product: 40, max_product },
+  }
+}
+
+fn damaged(edit rng: random.Rng, stretch: [dna.Base]) -> List<dna.Base> {
+  var letters = copy stretch
+  for _ in 0..rng.between(1, 4) {
+    (at, base) = (rng.below(letters.size), dna.Base.all[rng.below(4)])
+    match rng.below(3) {
+      0 => _ = letters.remove(at)
+      1 => letters.insert(at, base)
+      else => letters[at] = base
+    }
+  }
+
+  letters
+}
+
 fn command_line(job: Job) -> Text {
   limits = job.limits
   [
@@ -73,7 +112,7 @@ fn expected_heading(job: Job) -> List<Text> {
     "Primers {limits.min_length}-{limits.max_length} bases, Tm {limits.min_tm}-{limits.max_tm} C, GC {limits.min_gc}-{limits.max_gc}%",
     "Pairs product {limits.min_product}-{limits.max_product} bases, Tm within {limits.max_tm_difference} C",
     "Pairing at most {limits.max_pairing}/{limits.max_end_pairing} base pairs in a row (anywhere/at a 3' end)",
-    "Unique no other site on either strand matches within {mismatch_count(limits.mismatches)}, or in all of the last 12 bases",
+    "Unique no other site on either strand matches within {mismatch_count(limits.mismatches)}, or in all of the last 12 bases; one gap of one base counts as a mismatch",
     "Tm formula {chemistry.formula}",
   ]
 }
@@ -82,13 +121,19 @@ fn primer_line(label: Str, primer: Candidate) -> Text {
   "{label} 5'-{primer.letters}-3' {primer.place.label()} Tm {primer.tm} C, GC {primer.gc / 10}.{primer.gc % 10}%, self-pairing {primer.pairing.anywhere}/{primer.pairing.at_end}"
 }
 
+fn differences_of(other: Alignment) -> Text {
+  mismatch_count(other.mismatches) + if other.has_gap { " and a gap" } else { "" }
+}
+
+fn closest(others: [Alignment]) -> List<Alignment> {
+  least = others.map(other => other.distance()).min()
+  others.filter(other => other.distance() == least)
+}
+
 // Any of the closest matches may be shown.
 fn closest_lines(job: Job, primer: Candidate) -> List<Text> {
-  others = job.elsewhere(primer.place)
-  fewest = others.map(other => other.mismatches).min() else panic("there's another strand")
-  others
-    .filter(other => other.mismatches == fewest)
-    .map(other => "closest unwanted {other.dots} {other.place.label()} {mismatch_count(fewest)}")
+  closest(job.elsewhere(primer.place))
+    .map(other => "closest unwanted {other.dots} {other.place.label()} {differences_of(other)}")
 }
 
 // Returns the pair that the lines show, which has to be one of the best of `left`.
@@ -147,20 +192,20 @@ fn expected_misfits(couples: Couples) -> List<Text> {
   ]
 }
 
-// Each true way to say why a side has no usable primer. Of the places that bind, any with the
-// fewest mismatches may be named.
+// Each true way to say why a side has no usable primer. Of the places that bind, any of the closest
+// may be named.
 fn reasons(job: Job, name: Str, side: Side) -> List<List<Text>> {
   nearest = side.not_unique.min_by(primer => primer.gap) else return [
     ["No {name} primer meets the limits on its own bases, so none was searched for elsewhere."],
   ]
 
   bound = job.elsewhere(nearest.place).filter(other => job.binds(other))
-  bound.filter(other => bound.all(rival => other.mismatches <= rival.mismatches)).map(other => {
+  closest(bound).map(other => {
     var lines: List<Text> = [
       "Every {name} primer that meets your other limits could bind elsewhere.",
-      "The nearest, at {nearest.place.label()}, also matches {other.place.label()} with {mismatch_count(other.mismatches)}.",
+      "The nearest, at {nearest.place.label()}, also matches {other.place.label()} with {differences_of(other)}.",
     ]
-    if other.mismatches > 0 and other.dots.ends_with("............") {
+    if other.mismatches > 0 and other.is_anchored() {
       lines.push("Its last 12 bases match there, which is enough to prime.")
     }
 
@@ -233,30 +278,40 @@ fn check_run(job: Job) -> Text {
   result.stdout
 }
 
+// The jobs have to be varied enough for several reports to have each of the phrases.
+fn check_runs(jobs: [Job], phrases: [Str]) {
+  scenarios.run(main.main, autostart: false, () => {
+    reports = jobs.map(job => check_run(job))
+    for phrase in phrases { expect reports.count(report => report.contains(phrase)) >= 3 }
+  })
+}
+
 test "the report is the plain picker's, whatever limits are typed" with scenarios {
   set_time_limit(120s)
-  scenarios.run(main.main, autostart: false, () => {
-    var reports = List<Text>()
-    for seed in 0..300 { reports.push(check_run(random_job(seed))) }
+  check_runs(List.filled_by(300, seed => random_job(seed)), [
+    "Pair 1",
+    "Pair 3",
+    "Any other pair",
+    "No pair",
+    "across the file's ends",
+    "but --max-product is",
+    "lower position first",
+    "Combinations of",
+    "No forward primer",
+    "No reverse primer",
+    "Every forward primer",
+    "Every reverse primer",
+    "Its last 12 bases",
+    "That site has ambiguous",
+  ])
+}
 
-    // The jobs are varied enough to reach each kind of report.
-    for phrase in [
-      "Pair 1",
-      "Pair 3",
-      "Any other pair",
-      "No pair",
-      "across the file's ends",
-      "but --max-product is",
-      "lower position first",
-      "Combinations of",
-      "No forward primer",
-      "No reverse primer",
-      "Every forward primer",
-      "Every reverse primer",
-      "Its last 12 bases",
-      "That site has ambiguous",
-    ] {
-      expect reports.count(report => report.contains(phrase)) >= 3
-    }
-  })
+test "the report is the plain picker's, wherever a copy gains or loses bases" with scenarios {
+  set_time_limit(120s)
+  check_runs(List.filled_by(200, seed => job_with_gaps(1000 + seed)), [
+    "Pair 1",
+    "mismatches and a gap\n",
+    "with 0 mismatches and a gap.",
+    "with 1 mismatch and a gap.",
+  ])
 }
