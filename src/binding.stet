@@ -6,107 +6,98 @@ import ./genome { Genome, Site, Span, Strand }
 // loose, as it does when only its first few bases are outside a repeat.
 pub const anchor_size = 12
 
-// Whether the primer's base at `offset` matches, when the primer lies at `start` on `strand`.
-pub spec fn matches_at(
-  genome: Genome,
-  primer: [Base],
-  strand: Strand,
-  start: Int,
-  offset: Int,
-) -> Bool {
-  if not (0 <= offset < primer.size) { return false }
-  may_match(primer[offset], match strand {
-    :plus => genome.bases[(start + offset).floor_mod(genome.bases.size)]
-    :minus =>
-      complement(genome.bases[(start + primer.size - 1 - offset).floor_mod(genome.bases.size)])
+// A site may be a base shorter or longer than a primer. Then one base of the longer of the two is
+// skipped, and this is its offset from the 5' end. The other bases are paired off in order.
+pub type Gap = Size
+
+pub spec fn lines_up(primer: [Base], site: Site, gap: Gap?) -> Bool {
+  size = site.span.size
+  match gap {
+    none => size == primer.size
+    some(skipped) =>
+      (size == primer.size - 1 or size == primer.size + 1) and skipped < max(size, primer.size)
+  }
+}
+
+// Which of `size` bases is in the pair with that number, when they lie against `other_size` bases.
+pub spec fn paired_offset(size: Int, other_size: Int, gap: Gap?, pair: Int) -> Int {
+  if size > other_size and gap is some(skipped) and pair >= skipped { pair + 1 } else { pair }
+}
+
+// Whether the two bases of a pair match. Pairs are numbered from the 5' end.
+pub spec fn matches_at(genome: Genome, primer: [Base], site: Site, gap: Gap?, pair: Int) -> Bool {
+  (start, size) = (site.span.start, site.span.size)
+  in_primer = paired_offset(primer.size, size, gap, pair)
+  in_site = paired_offset(size, primer.size, gap, pair)
+  if not (0 <= in_primer < primer.size) { return false }
+  may_match(primer[in_primer], match site.strand {
+    :plus => genome.bases[(start + in_site).floor_mod(genome.bases.size)]
+    :minus => complement(genome.bases[(start + size - 1 - in_site).floor_mod(genome.bases.size)])
   })
 }
 
-// The mismatches among the primer's first `count` bases.
-pub spec fn mismatches_in(
-  genome: Genome,
-  primer: [Base],
-  strand: Strand,
-  start: Int,
-  count: Int,
-) -> Int {
+// The mismatches among the first `count` pairs.
+spec fn mismatches_in(genome: Genome, primer: [Base], site: Site, gap: Gap?, count: Int) -> Int {
+  claim result >= 0
+
   if count <= 0 { return 0 }
-  mismatches_in(genome, primer, strand, start, count - 1)
-    + if matches_at(genome, primer, strand, start, count - 1) { 0 } else { 1 }
+  mismatches_in(genome, primer, site, gap, count - 1)
+    + if matches_at(genome, primer, site, gap, count - 1) { 0 } else { 1 }
 }
 
-pub spec fn binds_at(
-  genome: Genome,
-  primer: [Base],
-  strand: Strand,
-  start: Int,
-  tolerance: Int,
-) -> Bool {
-  mismatches_in(genome, primer, strand, start, primer.size) <= tolerance
-    or every offset in max(0, primer.size - anchor_size)..primer.size {
-      matches_at(genome, primer, strand, start, offset)
-    }
+pub spec fn mismatches_at(genome: Genome, primer: [Base], site: Site, gap: Gap?) -> Int {
+  mismatches_in(genome, primer, site, gap, min(primer.size, site.span.size))
 }
 
-// A primer laid against the site of its own size that begins at `start`.
-pub data Match { strand: Strand, start: Int, mismatches: Size, is_anchored: Bool }
-
-pub fn Match.site(self, size: Size) -> Site {
-  Site { span: Span { start: @start, size }, strand: @strand }
-}
-
-pub fn Match.could_bind(self, tolerance: Int) -> Bool { @mismatches <= tolerance or @is_anchored }
-
-pub fn compare(genome: Genome, primer: [Base], strand: Strand, start: Int) -> Match {
-  claim result.strand == strand and result.start == start
-  claim result.mismatches == mismatches_in(genome, primer, strand, start, primer.size)
-  claim result.is_anchored == every offset in max(0, primer.size - anchor_size)..primer.size {
-    matches_at(genome, primer, strand, start, offset)
-  }
-
-  site = Site { span: Span { start, size: primer.size }, strand }
-  var mismatches: Size = 0, matching_from = 0
-  for offset, base in primer {
-    if not may_match(base, genome.base_in(site, offset)) {
-      mismatches += 1
-      matching_from = offset + 1
-    }
-  }
-
-  Match {
-    strand,
-    start,
-    mismatches,
-    is_anchored: matching_from <= max(0, primer.size - anchor_size),
+spec fn is_anchored_at(genome: Genome, primer: [Base], site: Site) -> Bool {
+  every pair in max(0, primer.size - anchor_size)..primer.size {
+    matches_at(genome, primer, site, none, pair)
   }
 }
 
-pub spec fn is_elsewhere(genome: Genome, own: Site, strand: Strand, start: Int) -> Bool {
-  0 <= start < genome.bases.size
-    and (strand != own.strand or start != own.span.start.floor_mod(genome.bases.size))
+// A primer laid against a site. `mismatches` leaves out the gap.
+pub data Match { site: Site, gap: Gap? = none, mismatches: Size, is_anchored: Bool }
+
+// `other` is a true account of one way to lay the primer against its site.
+pub spec fn is_true(genome: Genome, primer: [Base], other: Match) -> Bool {
+  lines_up(primer, other.site, other.gap)
+    and other.mismatches == mismatches_at(genome, primer, other.site, other.gap)
+    and other.is_anchored == (other.gap is none and is_anchored_at(genome, primer, other.site))
 }
 
-// `other` is a true account of a place that isn't the primer's own.
+// With a gap, a primer would nearly match just beside itself, so that doesn't count as elsewhere.
+pub spec fn is_elsewhere(genome: Genome, own: Site, other: Match) -> Bool {
+  span = other.site.span
+  0 <= span.start < genome.bases.size
+    and (other.site.strand != own.strand or match other.gap {
+      none => span.start != own.span.start.floor_mod(genome.bases.size)
+      some(_) => not genome.covers_any(own.span, span)
+    })
+}
+
 pub spec fn is_unwanted(genome: Genome, primer: [Base], own: Site, other: Match) -> Bool {
-  is_elsewhere(genome, own, other.strand, other.start)
-    and other.mismatches == mismatches_in(genome, primer, other.strand, other.start, primer.size)
+  is_true(genome, primer, other) and is_elsewhere(genome, own, other)
 }
 
-// Before `end`, on either strand, the primer can only bind at its own site, and every other place
-// has at least `fewest` mismatches.
-pub spec fn is_clear(
-  genome: Genome,
-  primer: [Base],
-  own: Site,
-  tolerance: Int,
-  fewest: Int,
-  end: Int,
-) -> Bool {
-  every strand: Strand, start: Int {
-    if start < end and is_elsewhere(genome, own, strand, start) {
-      not binds_at(genome, primer, strand, start, tolerance)
-        and fewest <= mismatches_in(genome, primer, strand, start, primer.size)
-    }
+// A gap counts as one mismatch.
+spec fn distance_of(other: Match) -> Int {
+  other.mismatches + if other.gap is none { 0 } else { 1 }
+}
+
+pub spec fn binds(other: Match, tolerance: Int) -> Bool {
+  distance_of(other) <= tolerance or other.is_anchored
+}
+
+// A tie goes to the match with no gap.
+spec fn is_closer(one: Match, other: Match) -> Bool {
+  distance_of(one) < distance_of(other)
+    or (distance_of(one) == distance_of(other) and one.gap is none and other.gap is not none)
+}
+
+// On either strand, with or without a gap, the primer can only bind at its own site.
+pub spec fn is_clear(genome: Genome, primer: [Base], own: Site, tolerance: Int) -> Bool {
+  every other: Match {
+    if is_unwanted(genome, primer, own, other) { not binds(other, tolerance) }
   }
 }
 
@@ -118,39 +109,43 @@ pub spec fn is_unique(
   closest: Match,
 ) -> Bool {
   is_unwanted(genome, primer, own, closest)
-    and is_clear(genome, primer, own, tolerance, closest.mismatches, genome.bases.size)
-}
-
-// Before `end`, on either strand, every other place where the primer can bind has at least `fewest`
-// mismatches.
-spec fn binds_no_closer(
-  genome: Genome,
-  primer: [Base],
-  own: Site,
-  tolerance: Int,
-  fewest: Int,
-  end: Int,
-) -> Bool {
-  every strand: Strand, start: Int {
-    if start < end
-        and is_elsewhere(genome, own, strand, start)
-        and binds_at(genome, primer, strand, start, tolerance) {
-      fewest <= mismatches_in(genome, primer, strand, start, primer.size)
+    and is_clear(genome, primer, own, tolerance)
+    and every other: Match {
+      if is_unwanted(genome, primer, own, other) { not is_closer(other, closest) }
     }
-  }
 }
 
-// The primer can bind at `other`, and at no other place with fewer mismatches.
+// The primer can bind at `worst`, and at no other place that's a closer match.
 pub spec fn is_worst_site(
   genome: Genome,
   primer: [Base],
   own: Site,
   tolerance: Int,
-  other: Match,
+  worst: Match,
 ) -> Bool {
-  is_unwanted(genome, primer, own, other)
-    and binds_at(genome, primer, other.strand, other.start, tolerance)
-    and binds_no_closer(genome, primer, own, tolerance, other.mismatches, genome.bases.size)
+  is_unwanted(genome, primer, own, worst) and binds(worst, tolerance) and every other: Match {
+    if is_unwanted(genome, primer, own, other) and binds(other, tolerance) {
+      not is_closer(other, worst)
+    }
+  }
+}
+
+pub fn Match.could_bind(self, tolerance: Int) -> Bool { @mismatches <= tolerance or @is_anchored }
+
+pub fn compare(genome: Genome, primer: [Base], strand: Strand, start: Int) -> Match {
+  claim result.site.strand == strand and result.site.span.start == start and result.gap is none
+  claim is_true(genome, primer, result)
+
+  site = Site { span: Span { start, size: primer.size }, strand }
+  var mismatches: Size = 0, matching_from = 0
+  for offset, base in primer {
+    if not may_match(base, genome.base_in(site, offset)) {
+      mismatches += 1
+      matching_from = offset + 1
+    }
+  }
+
+  Match { site, mismatches, is_anchored: matching_from <= max(0, primer.size - anchor_size) }
 }
 
 pub type Verdict = unique(closest: Match) | also_binds(Match)
@@ -159,8 +154,7 @@ pub type Verdict = unique(closest: Match) | also_binds(Match)
 pub fn search_circle(genome: Genome, primer: [Base], own: Site, tolerance: Int) -> Verdict {
   claim if result is :unique(closest) { is_unique(genome, primer, own, tolerance, closest) }
   claim if result is :also_binds(other) {
-    is_unwanted(genome, primer, own, other)
-      and binds_at(genome, primer, other.strand, other.start, tolerance)
+    is_unwanted(genome, primer, own, other) and binds(other, tolerance)
   }
 
   own_start = genome.wrap(own.span.start)
@@ -168,18 +162,7 @@ pub fn search_circle(genome: Genome, primer: [Base], own: Site, tolerance: Int) 
   for start in 0..genome.size() {
     invariant is_unwanted(genome, primer, own, closest)
 
-    // Every earlier position has been searched, on both strands.
-    invariant is_clear(genome, primer, own, tolerance, closest.mismatches, start)
-
-    for done, strand in Strand.all {
-      invariant is_clear(genome, primer, own, tolerance, closest.mismatches, start)
-      invariant every searched in Strand.all[..done] {
-        if is_elsewhere(genome, own, searched, start) {
-          not binds_at(genome, primer, searched, start, tolerance)
-            and closest.mismatches <= mismatches_in(genome, primer, searched, start, primer.size)
-        }
-      }
-
+    for strand in Strand.all {
       if strand == own.strand and start == own_start { continue }
       here = compare(genome, primer, strand, start)
       if here.could_bind(tolerance) { return :also_binds(here) }
@@ -199,16 +182,12 @@ pub fn worst_site(
   tolerance: Int,
   known: Match,
 ) -> Match {
-  proved require is_unwanted(genome, primer, own, known),
-    binds_at(genome, primer, known.strand, known.start, tolerance)
+  proved require is_unwanted(genome, primer, own, known), binds(known, tolerance)
   claim is_worst_site(genome, primer, own, tolerance, result)
 
   own_start = genome.wrap(own.span.start)
   var worst = known
   for start in 0..genome.size() {
-    // At no earlier position does the primer bind with fewer mismatches.
-    invariant binds_no_closer(genome, primer, own, tolerance, worst.mismatches, start)
-
     for strand in Strand.all {
       if strand == own.strand and start == own_start { continue }
       here = compare(genome, primer, strand, start)

@@ -5,18 +5,22 @@ fn verdict(ring: Genome, own: Site, tolerance: Int = 3) -> Verdict {
   search_circle(ring, ring.bases_at(own), own, tolerance)
 }
 
+fn bound_site(ring: Genome, own: Site) -> Site? {
+  if verdict(ring, own) is :also_binds(other) { other.site } else { none }
+}
+
 test "each planted repeat is found" {
   ring = invented_genome()
   expect verdict(ring, plus(500, 20)) is :unique(_)
-  expect verdict(ring, plus(1100, 20)) is :also_binds(Match { strand: :plus, start: 4100, .. })
-  expect verdict(ring, minus(1100, 20)) is :also_binds(Match { strand: :minus, start: 4100, .. })
-  expect verdict(ring, plus(7000, 20)) is :also_binds(Match { strand: :minus, start: 11_480, .. })
-  expect verdict(ring, plus(3140, 20)) is :also_binds(Match { strand: :plus, start: 11_990, .. })
-  expect verdict(ring, minus(-10, 20)) is :also_binds(Match { strand: :minus, start: 3140, .. })
+  expect bound_site(ring, plus(1100, 20)) == plus(4100, 20)
+  expect bound_site(ring, minus(1100, 20)) == minus(4100, 20)
+  expect bound_site(ring, plus(7000, 20)) == minus(11_480, 20)
+  expect bound_site(ring, plus(3140, 20)) == plus(11_990, 20)
+  expect bound_site(ring, minus(-10, 20)) == minus(3140, 20)
 }
 
 test "the tolerance decides whether a near match counts" {
-  near = Match { strand: :minus, start: 5100, mismatches: 2, is_anchored: false }
+  near = Match { site: minus(5100, 20), mismatches: 2, is_anchored: false }
   expect verdict(invented_genome(), plus(2180, 20), 2) == :also_binds(near)
   expect verdict(invented_genome(), plus(2180, 20), 1) == :unique(near)
 }
@@ -26,15 +30,14 @@ test "a match of the last 12 bases counts, whatever the rest is" {
   plant(edit bases, 200, bases[100..109].map(base => complement(base)) + bases[109..121])
   ring = Genome { name: "", bases }
   expect verdict(ring, plus(101, 20))
-    == :also_binds(Match { strand: :plus, start: 201, mismatches: 8, is_anchored: true })
+    == :also_binds(Match { site: plus(201, 20), mismatches: 8, is_anchored: true })
   expect verdict(ring, plus(100, 20)) is :unique(_)
 }
 
 test "a palindrome binds the other strand of its own site" {
   var bases = random_bases(2, 300)
   plant(edit bases, 110, dna.reverse_complement(bases[100..110]))
-  expect verdict(Genome { name: "", bases }, plus(100, 20))
-    is :also_binds(Match { strand: :minus, start: 100, .. })
+  expect bound_site(Genome { name: "", bases }, plus(100, 20)) == minus(100, 20)
 }
 
 test "unknown bases may hide a match" {

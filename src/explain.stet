@@ -121,7 +121,7 @@ fn why_no_primer(genome: Genome, side: Str, flank: Flank, repeats: [InvertedRepe
   (primer, other) = flank.nearest_not_unique
     else return "No {side} primer meets the limits on its own bases, so none was searched for elsewhere.\n"
 
-  site = other.site(primer.bases.size)
+  site = other.site
   mismatches = other.mismatches.with_noun("mismatch", "mismatches")
   var lines: List<Text> = [
     "Every {side} primer that meets your other limits could bind elsewhere.",

@@ -95,8 +95,7 @@ fn Index.likely_starts(self, primer: [Base], strand: Strand, tolerance: Size) ->
 // Some place other than its own where the primer could bind.
 pub fn Index.other_site(self, primer: [Base], own: Site, tolerance: Size) -> Match? {
   claim if succeeds and result is some(other) {
-    binding.is_unwanted(@genome, primer, own, other)
-      and binding.binds_at(@genome, primer, other.strand, other.start, tolerance)
+    binding.is_unwanted(@genome, primer, own, other) and binding.binds(other, tolerance)
   }
 
   own_start = @genome.wrap(own.span.start)

@@ -31,7 +31,7 @@ test "a hit is extended to a near match on the other strand" {
   index = Index(invented_genome())
   own = minus(2180, 20)
   expect index.other_site(index.genome.bases_at(own), own, 2)
-    == Match { strand: :plus, start: 5100, mismatches: 2, is_anchored: false }
+    == Match { site: plus(5100, 20), mismatches: 2, is_anchored: false }
   expect index.other_site(index.genome.bases_at(own), own, 1) is none
 }
 

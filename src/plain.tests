@@ -68,7 +68,8 @@ fn dots_for(primer: [u8], letters: [u8]) -> Text {
   dots
 }
 
-// Each way to lay the primer against the stretch. If one is longer, any of its bases may be skipped.
+// Each way to lay the primer against the stretch. If one is longer, any of its bases may be
+// skipped.
 fn align(primer: [u8], other: Stretch) -> List<Alignment> {
   letters = other.letters
   has_gap = letters.size != primer.size

@@ -39,7 +39,7 @@ pub spec fn is_sound(primer: Primer, genome: Genome, limits: Limits) -> Bool {
 // The primer meets every limit on its own, and can't bind anywhere else on either strand.
 pub spec fn is_usable(primer: Primer, genome: Genome, limits: Limits) -> Bool {
   is_sound(primer, genome, limits)
-    and binding.is_clear(genome, primer.bases, primer.site, limits.mismatches, 0, genome.bases.size)
+    and binding.is_clear(genome, primer.bases, primer.site, limits.mismatches)
 }
 
 pub fn allows(limits: Limits, pairing: Pairing) -> Bool {

@@ -49,5 +49,5 @@ test "no primer within a repeat is usable" {
 
   expect flank.usable.is_empty()
   expect flank.nearest_not_unique is some((primer, other))
-    and other.start == primer.site.span.start + 3000
+    and other.site.span.start == primer.site.span.start + 3000
 }

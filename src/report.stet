@@ -130,6 +130,20 @@ spec fn letters_to_order(genome: Genome, site: Site) -> [u8] {
   }
 }
 
+// What's shown of another site in one column: a dot if it matches the primer there, and otherwise
+// its own base. That's `-` if it has none, and in lower case if the primer has none.
+spec fn mark_at(genome: Genome, primer: [dna.Base], other: Match, column: Int) -> u8 {
+  letters = letters_to_order(genome, other.site)
+  size = other.site.span.size
+  if other.gap is some(skipped) and column == skipped {
+    return if size < primer.size { '-' } else { letters[column].lower_ascii() }
+  }
+
+  pair = if other.gap is some(skipped) and column > skipped { column - 1 } else { column }
+  if binding.matches_at(genome, primer, other.site, other.gap, pair) { return '.' }
+  letters[binding.paired_offset(size, primer.size, other.gap, pair)]
+}
+
 fn describe(genome: Genome, rank: Int, suggestion: Suggestion) -> Text {
   proved require is_about(genome, suggestion.pair.forward, suggestion.forward_match)
   proved require is_about(genome, suggestion.pair.reverse, suggestion.reverse_match)
@@ -165,25 +179,18 @@ fn primer_rows(genome: Genome, label: Str, primer: Primer, closest: Match) -> Li
   claim result[0][2] == genome.place(primer.site)
 
   // The second row has the other site's dots, its place, and its true number of mismatches.
-  spec size = primer.bases.size
-  spec elsewhere = Site { span: Span { start: closest.start, size }, strand: closest.strand }
-  claim result[1][1].size == 3 + size and every i in 0..size {
-    result[1][1][3 + i]
-      == if binding.matches_at(genome, primer.bases, closest.strand, closest.start, i) {
-        '.'
-      } else {
-        letters_to_order(genome, elsewhere)[i]
-      }
+  spec columns = max(primer.bases.size, closest.site.span.size)
+  claim result[1][1].size == 3 + columns and every column in 0..columns {
+    result[1][1][3 + column] == mark_at(genome, primer.bases, closest, column)
   }
 
-  claim result[1][2] == genome.place(elsewhere)
-  claim result[1][3].starts_with(
-    decimal_with_commas(
-      binding.mismatches_in(genome, primer.bases, closest.strand, closest.start, size)
-    ) + " mismatch"
-  )
+  claim result[1][2] == genome.place(closest.site)
 
-  other = closest.site(primer.bases.size)
+  spec count = binding.mismatches_at(genome, primer.bases, closest.site, closest.gap)
+  claim result[1][3].starts_with(decimal_with_commas(count) + " mismatch")
+  claim result[1][3].ends_with(" and a gap") == (closest.gap is not none)
+
+  other = closest.site
   [
     [
       "  {label}",
