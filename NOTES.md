@@ -2,25 +2,23 @@
 
 ## Open questions
 - **Should unknown bases count as matches?** The spec doesn't mention N or the other ambiguity codes. Here a code matches every base that it may stand for, since nobody can rule out that a primer binds there. So just 12 Ns in a row, anywhere in the genome, leave no unique primers at all. The alternative is to warn of such runs and leave them out of the search.
-- **Should matches with gaps count?** The spec only speaks of mismatches, so gaps aren't looked for. If the repeat's copies differ by one inserted base, a primer across that place is called unique, though it would probably bind both. The report warns of that for a region inside the repeat, and nowhere else. Looking for a gap of one base would rule such primers out.
-- **Is one unique primer enough?** A pair with one primer in the inverted repeat can still give a single product, and people use that to amplify a junction. Here both primers have to be unique.
 
 ## Rules that must always hold
-1. A primer is only called unique after both strands of the whole circle have been searched, including across the point where the file begins and ends.
+1. A primer is only called unique after both strands of the whole circle have been searched, with and without a gap, including across the point where the file begins and ends.
 2. Every primer is printed as I'd order it, 5' to 3'. A reverse primer is the reverse complement of the file's bases at its position.
 3. Every pair meets all of my limits. They're never loosened.
 4. A pair's primers face each other from either side of my region, and the product length is what they'd amplify.
-5. No unwanted match is closer than the one that's shown.
+5. No unwanted match, with or without a gap, is closer than the one that's shown.
 6. No position from the Go index is believed until it's been confirmed against the sequence.
-7. If my region is inside the inverted repeat, or no pair meets my limits, I'm told so, and why.
+7. If my region is inside the inverted repeat, or no pair meets my limits, I'm told so, and why. I'm only told that no pair does when none does.
 
 ## Other rules
-- Primers lie wholly outside the region.
+- Primers lie wholly outside the region, and both have to be unique.
 - Each listed pair is the best whose 3' ends are both at least 10 bases from those of the pairs above it, so the list has real alternatives. It has 5 pairs unless `--count` says otherwise, and says so if it runs out.
 - The inverted repeat is found from the sequence: any one of at least 1,000 bases counts. Its copies may differ, by up to 100 bases at a time, with about 20 or more that match in between. A longer difference cuts it into pieces. The heading lists each repeat or piece, longest first.
 - A region inside the inverted repeat is still searched. If the limits allow unique primers, as when the product may span the whole copy, they're listed after the explanation.
 - A primer never has an ambiguous base.
 - The Tm limits apply to the temperature as it's printed, to a tenth of a degree. The GC limits apply before rounding.
-- If several unwanted matches are equally close, one of them is shown. When no primer on a side is unique, the explanation names the closest match among those where the nearest primer could bind.
+- If several unwanted matches are equally close, one of them is shown, and it has no gap if any of them has none. When no primer on a side is unique, the explanation names the closest match among those where the nearest primer could bind.
 - A file may have bare letters with no header, in either case. Lines may end with LF, CR LF or CR. A second sequence, a gap or any other character is refused.
 - Primers may be 12 to 60 bases long, and the tolerance may be 0 to 11.

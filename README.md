@@ -16,7 +16,7 @@ The genome is a FASTA file with one sequence. The region counts from 1 and inclu
       Reverse             5'-TACAGAGACCCTTTAAGCGCC-3'   832-852 (-)    Tm 59.8 C, GC 52.4%, self-pairing 4/1
         closest unwanted     ..TG..T...A.A.T.A..G.      1450-1470 (+)  8 mismatches
 
-Both primers are written 5' to 3', ready to order. Positions are always the file's, and (+) is the file's strand. Under each primer is the other site with the fewest mismatches, with a dot where it matches. Pairing of 3/1 means at most 3 base pairs in a row, and 1 in a run that includes a 3' end.
+Both primers are written 5' to 3', ready to order. Positions are always the file's, and (+) is the file's strand. Under each primer is the closest other site, with a dot where it matches. If it has a gap, as in "3 mismatches and a gap", then `-` stands for a base that it lacks, and an extra base is in lower case. Pairing of 3/1 means at most 3 base pairs in a row, and 1 in a run that includes a 3' end.
 
 If the region is inside the inverted repeat, the report says so. If no pair meets the limits, it counts the candidates that each limit ruled out, and loosens none:
 
@@ -36,7 +36,8 @@ It exits with 0 if it lists pairs, 1 if there are none, 2 for bad input, and 3 i
 On a genome of rice's size, a run takes about a second at these defaults, 4 seconds with `--max-product 10000`, and 40 seconds if the product may be the whole circle.
 
 ## The method
-- **Unique** means that every other site has more than 3 mismatches, and at least one of them is in the primer's last 12 bases. Matches with gaps aren't looked for, and nor are copies in the nuclear or mitochondrial genomes, of which rice has many.
+- **Unique** means that every other site has more than 3 mismatches, and that each with no gap has one in the primer's last 12 bases. Copies in the nuclear or mitochondrial genomes, of which rice has many, aren't looked for.
+- **A gap** of one base counts as one mismatch. The site is then a base shorter or longer than the primer, and it doesn't count if it's on the primer's strand and overlaps the primer's own site. Longer gaps, and two gaps, aren't looked for.
 - **Melting temperature** is by nearest neighbors (SantaLucia 1998): Tm = ΔH / (ΔS + 0.368 (N − 1) ln[Na⁺] + R ln(C/4)) − 273.15, for N bases and C = 50 nM of primer. [Na⁺] is 163.8 mM, which stands for 50 mM K⁺, 1.5 mM Mg²⁺ and 0.6 mM dNTP (von Ahsen and others 2001).
 - **The penalty** ranks the pairs, lowest first. Each primer adds 1 for each degree, and 0.1 for each point of GC, from the middle of your limits. The pair adds 1 for each degree between its primers. Each of the three pairings adds 0.2 for each base of its longest run, and 0.3 for each base of its longest at a 3' end.
 - **The search** uses Go's index/suffixarray to look up parts of every candidate. Each position is confirmed against the sequence, and extended to a near match. Before a primer is printed, it's also compared with every position of both strands, without the index.

@@ -130,15 +130,24 @@ pub spec fn is_worst_site(
   }
 }
 
-pub fn Match.could_bind(self, tolerance: Int) -> Bool { @mismatches <= tolerance or @is_anchored }
+fn Match.distance(self) -> Int {
+  if @gap is none { @mismatches } else { @mismatches + 1 }
+}
 
-pub fn compare(genome: Genome, primer: [Base], strand: Strand, start: Int) -> Match {
-  claim result.site.strand == strand and result.site.span.start == start and result.gap is none
-  claim is_true(genome, primer, result)
+pub fn Match.could_bind(self, tolerance: Int) -> Bool { @distance() <= tolerance or @is_anchored }
 
-  site = Site { span: Span { start, size: primer.size }, strand }
+pub fn Match.differences(self) -> Text {
+  @mismatches.with_noun("mismatch", "mismatches") + if @gap is none { "" } else { " and a gap" }
+}
+
+fn compare(genome: Genome, primer: [Base], site: Site) -> Match {
+  proved require site.span.size == primer.size
+  claim result.site == site and is_true(genome, primer, result)
+
   var mismatches: Size = 0, matching_from = 0
   for offset, base in primer {
+    invariant mismatches == mismatches_in(genome, primer, site, none, offset)
+
     if not may_match(base, genome.base_in(site, offset)) {
       mismatches += 1
       matching_from = offset + 1
@@ -148,33 +157,101 @@ pub fn compare(genome: Genome, primer: [Base], strand: Strand, start: Int) -> Ma
   Match { site, mismatches, is_anchored: matching_from <= max(0, primer.size - anchor_size) }
 }
 
-pub type Verdict = unique(closest: Match) | also_binds(Match)
-
-// Tries the primer at every position of both strands.
-pub fn search_circle(genome: Genome, primer: [Base], own: Site, tolerance: Int) -> Verdict {
-  claim if result is :unique(closest) { is_unique(genome, primer, own, tolerance, closest) }
-  claim if result is :also_binds(other) {
-    is_unwanted(genome, primer, own, other) and binds(other, tolerance)
+// Puts the gap where it leaves the fewest mismatches. It's none if the distance is over `reach`.
+fn compare_with_gap(genome: Genome, primer: [Base], site: Site, reach: Int) -> Match? {
+  proved require site.span.size == primer.size - 1 or site.span.size == primer.size + 1
+  claim if result is some(best) { best.site == site and is_true(genome, primer, best) }
+  claim every gap: Gap {
+    (result?.mismatches else reach) <= mismatches_at(genome, primer, site, gap)
   }
 
-  own_start = genome.wrap(own.span.start)
-  var closest = compare(genome, primer, own.strand.other(), own_start)
-  for start in 0..genome.size() {
-    invariant is_unwanted(genome, primer, own, closest)
+  pairs = min(primer.size, site.span.size)
+  (primer_shift, site_shift) = (primer.size - pairs, site.span.size - pairs)
 
-    for strand in Strand.all {
-      if strand == own.strand and start == own_start { continue }
-      here = compare(genome, primer, strand, start)
-      if here.could_bind(tolerance) { return :also_binds(here) }
-      if here.mismatches < closest.mismatches { closest = here }
+  // The pairs so far have `straight` mismatches if the gap is still to come, and at best `fewest`.
+  var straight: Size = 0, fewest: Size = 0, best_gap: Gap = 0
+  for pair in 0..pairs {
+    invariant best_gap <= pair and fewest == mismatches_in(genome, primer, site, best_gap, pair)
+    invariant every gap: Gap { fewest <= mismatches_in(genome, primer, site, gap, pair) }
+    invariant every gap: Gap {
+      if gap >= pair { straight == mismatches_in(genome, primer, site, gap, pair) }
+    }
+
+    if not may_match(primer[pair], genome.base_in(site, pair)) { straight += 1 }
+    if not may_match(primer[pair + primer_shift], genome.base_in(site, pair + site_shift)) {
+      fewest += 1
+    }
+
+    if straight < fewest {
+      fewest = straight
+      best_gap = pair + 1
+    }
+
+    if fewest >= reach {
+      prove every gap: Gap { reach <= mismatches_in(genome, primer, site, gap, pairs) } by {
+        mismatches_only_grow(genome, primer, site, gap, pair + 1, pairs)
+      }
+
+      return none
     }
   }
 
-  :unique(closest)
+  Match { site, gap: best_gap, mismatches: fewest, is_anchored: false }
 }
 
-// Of all the places where a primer binds by mistake, one with the fewest mismatches. `known` is any
-// one of them.
+proof fn mismatches_only_grow(
+  genome: Genome,
+  primer: [Base],
+  site: Site,
+  gap: Gap,
+  fewer: Int,
+  more: Int,
+) {
+  require fewer <= more
+  claim mismatches_in(genome, primer, site, gap, fewer)
+    <= mismatches_in(genome, primer, site, gap, more)
+}
+
+// The primer's best match at `site`, unless that's its own place. A match with a gap is slow to
+// work out, so it's left out too if its distance is over `reach`.
+pub fn unwanted_at(genome: Genome, primer: [Base], own: Site, site: Site, reach: Int) -> Match? {
+  require site.span.size > 0, own.span.size > 0
+  proved require 0 <= site.span.start < genome.bases.size,
+    primer.size - 1 <= site.span.size <= primer.size + 1
+  claim if result is some(best) { is_unwanted(genome, primer, own, best) }
+  claim every other: Match {
+    if is_unwanted(genome, primer, own, other) and other.site == site {
+      match result {
+        some(best) => best.is_anchored == other.is_anchored and not is_closer(other, best)
+        none => other.gap is not none and distance_of(other) > reach
+      }
+    }
+  }
+
+  if site.span.size == primer.size {
+    if site.strand == own.strand and site.span.start == genome.wrap(own.span.start) { return none }
+    return compare(genome, primer, site)
+  }
+
+  best = try compare_with_gap(genome, primer, site, reach)
+  if site.strand == own.strand and genome.overlaps(own.span, site.span) { none } else { best }
+}
+
+// A match that binds is worse than any that doesn't. Otherwise the closer one is worse.
+spec fn is_worse(one: Match, other: Match, tolerance: Int) -> Bool {
+  if binds(one, tolerance) == binds(other, tolerance) {
+    is_closer(one, other)
+  } else {
+    binds(one, tolerance)
+  }
+}
+
+fn Match.safety(self, tolerance: Int) -> (Bool, Int, Bool) {
+  (not @could_bind(tolerance), @distance(), @gap is not none)
+}
+
+// Tries the primer at every site of both strands. It returns the closest match that binds, or if
+// none does, the closest of all. `known` is any unwanted match, and wins a tie.
 pub fn worst_site(
   genome: Genome,
   primer: [Base],
@@ -182,18 +259,73 @@ pub fn worst_site(
   tolerance: Int,
   known: Match,
 ) -> Match {
-  proved require is_unwanted(genome, primer, own, known), binds(known, tolerance)
-  claim is_worst_site(genome, primer, own, tolerance, result)
+  proved require is_unwanted(genome, primer, own, known)
+  claim if binds(known, tolerance) or binds(result, tolerance) {
+    is_worst_site(genome, primer, own, tolerance, result)
+  } else {
+    is_unique(genome, primer, own, tolerance, result)
+  }
 
-  own_start = genome.wrap(own.span.start)
   var worst = known
   for start in 0..genome.size() {
-    for strand in Strand.all {
-      if strand == own.strand and start == own_start { continue }
-      here = compare(genome, primer, strand, start)
-      if here.could_bind(tolerance) and here.mismatches < worst.mismatches { worst = here }
+    invariant is_worst_before(genome, primer, own, tolerance, worst, start, 0)
+    invariant not is_worse(known, worst, tolerance)
+
+    for size in primer.size - 1..primer.size + 2 {
+      invariant is_worst_before(genome, primer, own, tolerance, worst, start, size)
+      invariant not is_worse(known, worst, tolerance)
+
+      for done, strand in Strand.all {
+        invariant is_worst_before(genome, primer, own, tolerance, worst, start, size)
+        invariant not is_worse(known, worst, tolerance)
+        invariant every other: Match {
+          if is_unwanted(genome, primer, own, other)
+              and other.site.span == Span { start, size }
+              and Int(other.site.strand) < done {
+            not is_worse(other, worst, tolerance)
+          }
+        }
+
+        site = Site { span: Span { start, size }, strand }
+        here = unwanted_at(genome, primer, own, site, worst.distance() - 1) else continue
+        if here.safety(tolerance) < worst.safety(tolerance) { worst = here }
+      }
     }
   }
 
   worst
+}
+
+// No unwanted match is worse, of those that begin before `start`, or there and with under `size`
+// bases.
+spec fn is_worst_before(
+  genome: Genome,
+  primer: [Base],
+  own: Site,
+  tolerance: Int,
+  worst: Match,
+  start: Int,
+  size: Int,
+) -> Bool {
+  is_unwanted(genome, primer, own, worst) and every other: Match {
+    span = other.site.span
+    if is_unwanted(genome, primer, own, other)
+        and (span.start < start or (span.start == start and span.size < size)) {
+      not is_worse(other, worst, tolerance)
+    }
+  }
+}
+
+pub type Verdict = unique(closest: Match) | also_binds(Match)
+
+pub fn search_circle(genome: Genome, primer: [Base], own: Site, tolerance: Int) -> Verdict {
+  claim if result is :unique(closest) { is_unique(genome, primer, own, tolerance, closest) }
+  claim if result is :also_binds(other) {
+    is_unwanted(genome, primer, own, other) and binds(other, tolerance)
+  }
+
+  span = Span { start: genome.wrap(own.span.start), size: primer.size }
+  opposite = compare(genome, primer, Site { span, strand: own.strand.other() })
+  worst = worst_site(genome, primer, own, tolerance, opposite)
+  if worst.could_bind(tolerance) { :also_binds(worst) } else { :unique(worst) }
 }

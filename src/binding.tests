@@ -1,4 +1,4 @@
-import ./helpers { minus, plus }
+import ./helpers { circle, minus, plus }
 import ./invented { invented_genome, plant, random_bases }
 
 fn verdict(ring: Genome, own: Site, tolerance: Int = 3) -> Verdict {
@@ -44,4 +44,40 @@ test "unknown bases may hide a match" {
   var bases = random_bases(2, 300)
   plant(edit bases, 200, List.filled(20, Base.n))
   expect verdict(Genome { name: "", bases }, plus(100, 20)) is :also_binds(_)
+}
+
+const primer_letters = "GTTTCACGCCGGCTAACGAT"
+
+// The primer begins at 30, and `other` at 80.
+fn verdict_beside(other: Str) -> Verdict {
+  filler = "A".repeat(30)
+  verdict(circle(filler + primer_letters + filler + other), plus(30, 20))
+}
+
+test "a gap counts as one mismatch" {
+  expect verdict_beside("GTATCACGCCGGTAACCAT")
+    == :also_binds(Match { site: plus(80, 19), gap: 12, mismatches: 2, is_anchored: false })
+  expect verdict_beside("GTATCTCGCCGGTAACCAT")
+    == :unique(Match { site: plus(80, 19), gap: 12, mismatches: 3, is_anchored: false })
+  expect verdict_beside("GTATCACGCCTGGCTAACCAT")
+    == :also_binds(Match { site: plus(80, 21), gap: 10, mismatches: 2, is_anchored: false })
+}
+
+test "of two equally close sites, the one with no gap is kept" {
+  expect verdict_beside("GTTTCACGCCGGTAACGAT" + "GTTTCACGCCGGGTAACGAT")
+    == :also_binds(Match { site: plus(99, 20), mismatches: 1, is_anchored: false })
+}
+
+test "a site with a gap doesn't count if it shares a position with the primer, on its strand" {
+  ring = Genome { name: "", bases: random_bases(2, 100) }
+  own = plus(-10, 20)
+  (site, counts) = each(
+    (plus(9, 19), false),
+    (plus(10, 19), true),
+    (plus(70, 21), false),
+    (plus(69, 21), true),
+    (plus(91, 20), true),
+    (minus(90, 19), true),
+  )
+  expect (unwanted_at(ring, ring.bases_at(own), own, site, 21) is not none) == counts
 }

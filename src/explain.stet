@@ -122,10 +122,9 @@ fn why_no_primer(genome: Genome, side: Str, flank: Flank, repeats: [InvertedRepe
     else return "No {side} primer meets the limits on its own bases, so none was searched for elsewhere.\n"
 
   site = other.site
-  mismatches = other.mismatches.with_noun("mismatch", "mismatches")
   var lines: List<Text> = [
     "Every {side} primer that meets your other limits could bind elsewhere.",
-    "The nearest, at {genome.place(primer.site)}, also matches {genome.place(site)} with {mismatches}.",
+    "The nearest, at {genome.place(primer.site)}, also matches {genome.place(site)} with {other.differences()}.",
   ]
 
   if other.mismatches > 0 and other.is_anchored {

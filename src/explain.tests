@@ -55,10 +55,20 @@ test "it's still explained if the product may reach out of the repeat" {
   expect text.contains("unique all the same") and not text.contains("has to span")
 }
 
-test "primers that are unique only by a one-base insertion aren't promised a single product" {
+// One copy of the repeat has `extra` on each side of the region.
+fn told_with_insertions(extra: [Base]) -> Text {
   bases = invented_genome().bases
-  longer = bases[..7880] + [Base.c] + bases[7880..8040] + [Base.c] + bases[8040..]
-  text = told(7900, 100, short, Genome { name: "", bases: longer })
+  longer = bases[..7880] + extra + bases[7880..8040] + extra + bases[8040..]
+  told(7900, 100, short, Genome { name: "", bases: longer })
+}
+
+test "a one-base insertion doesn't make a primer in the repeat unique" {
+  text = told_with_insertions([:c])
+  expect text.contains("lies inside the inverted repeat") and text.contains("No pair meets")
+}
+
+test "primers that are unique only by a longer insertion aren't promised a single product" {
+  text = told_with_insertions([:c, :c])
   expect text.contains("lies inside the inverted repeat") and text.contains("Pair 1:")
   expect text.contains("may still bind both") and not text.contains("only the product")
 }

@@ -58,7 +58,8 @@ pub fn Index.find(self, stretch: [Base], limit: Size? = none) -> List<Int> {
 }
 
 // Parts of a primer, one of which matches exactly wherever it could bind. There's one more part
-// than there may be mismatches, and the last lies within the 3' anchor.
+// than there may be mismatches, and the last lies within the 3' anchor. A gap counts as a mismatch,
+// and like one it spoils at most one part.
 fn seeds(primer_size: Size, tolerance: Size) -> List<Span> {
   require tolerance < primer_size
 
@@ -69,7 +70,8 @@ fn seeds(primer_size: Size, tolerance: Size) -> List<Span> {
   })
 }
 
-// Where a primer could start on `strand`, if it's to bind there.
+// Where a primer could start on `strand`, if it's to bind there. With a gap, that holds for the
+// bases on one side of it.
 fn Index.likely_starts(self, primer: [Base], strand: Strand, tolerance: Size) -> List<Int> {
   var starts = List<Int>()
   for seed in seeds(primer.size, tolerance) {
@@ -92,19 +94,24 @@ fn Index.likely_starts(self, primer: [Base], strand: Strand, tolerance: Size) ->
   starts
 }
 
+// How a site's start and size may differ from those at a likely start. A gap moves one of its ends
+// by a base.
+const shifts = [(0, 0), (0, -1), (0, 1), (1, -1), (-1, 1)]
+
 // Some place other than its own where the primer could bind.
 pub fn Index.other_site(self, primer: [Base], own: Site, tolerance: Size) -> Match? {
   claim if succeeds and result is some(other) {
     binding.is_unwanted(@genome, primer, own, other) and binding.binds(other, tolerance)
   }
 
-  own_start = @genome.wrap(own.span.start)
   for strand in Strand.all {
-    for likely in @likely_starts(primer, strand, tolerance) {
-      start = @genome.wrap(likely)
-      if strand == own.strand and start == own_start { continue }
-      here = binding.compare(@genome, primer, strand, start)
-      if here.could_bind(tolerance) { return here }
+    starts = @likely_starts(primer, strand, tolerance)
+    for (later, longer) in shifts {
+      for start in starts {
+        span = Span { start: @genome.wrap(start + later), size: primer.size + longer }
+        here = binding.unwanted_at(@genome, primer, own, Site { span, strand }, tolerance)
+        if here is some(other) and other.could_bind(tolerance) { return other }
+      }
     }
   }
 

@@ -37,6 +37,7 @@ test "a hit is extended to a near match on the other strand" {
 
 // Each trial plants a damaged copy of the primer on a small circle, often across the file's ends.
 test "the index finds another site just when a search of every position does" {
+  size_change = each(0, -1, 1)
   var rng = random.new(7), unique_count = 0
   for trial in 0..3000 {
     var letters = random_bases(trial, 120)
@@ -48,6 +49,8 @@ test "the index finds another site just when a search of every position does" {
       damaged[rng.below(size)] = Base.all[rng.below(if trial % 3 == 0 { 15 } else { 4 })]
     }
 
+    if size_change < 0 { _ = damaged.remove(rng.below(size)) }
+    if size_change > 0 { damaged.insert(rng.below(size), Base.all[rng.below(4)]) }
     if rng.chance(0.5) { damaged = dna.reverse_complement(damaged) }
     plant(edit letters, rng.between(70, 130), damaged)
     index = Index(Genome { name: "", bases: letters })

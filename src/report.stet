@@ -100,7 +100,7 @@ fn heading(genome: Genome, region: Span, limits: Limits, repeats: [InvertedRepea
     ],
     [
       "Unique",
-      "no other site on either strand matches within {tolerated}, or in all of the last {anchor_size} bases",
+      "no other site on either strand matches within {tolerated}, or in all of the last {anchor_size} bases; one gap of one base counts as a mismatch",
     ],
     ["Tm formula", chemistry.formula],
   ]
@@ -190,7 +190,6 @@ fn primer_rows(genome: Genome, label: Str, primer: Primer, closest: Match) -> Li
   claim result[1][3].starts_with(decimal_with_commas(count) + " mismatch")
   claim result[1][3].ends_with(" and a gap") == (closest.gap is not none)
 
-  other = closest.site
   [
     [
       "  {label}",
@@ -200,15 +199,23 @@ fn primer_rows(genome: Genome, label: Str, primer: Primer, closest: Match) -> Li
     ],
     [
       "    closest unwanted",
-      "   {differences(primer.bases, genome.bases_at(other))}",
-      genome.place(other),
-      closest.mismatches.with_noun("mismatch", "mismatches"),
+      "   {marks(primer.bases, genome.bases_at(closest.site), closest.gap)}",
+      genome.place(closest.site),
+      closest.differences(),
     ],
   ]
 }
 
+// A base that the other site lacks is shown as `-`, and an extra one in lower case.
+fn marks(primer: [dna.Base], other: [dna.Base], gap: binding.Gap?) -> Text {
+  at = gap else return dots(primer, other)
+  before = dots(primer[..at], other[..at])
+  if other.size < primer.size { return before + "-" + dots(primer[at + 1..], other[at..]) }
+  before + dna.spell([other[at]]).lower_ascii() + dots(primer[at..], other[at + 1..])
+}
+
 // The other site with a dot for each base that matches, so that it can't be mistaken for a primer.
-fn differences(primer: [dna.Base], other: [dna.Base]) -> Text {
+fn dots(primer: [dna.Base], other: [dna.Base]) -> Text {
   claim result.size == other.size and every i in 0..other.size {
     result[i] == if dna.may_match(primer[i], other[i]) { '.' } else { other[i].letter }
   }

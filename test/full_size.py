@@ -1,6 +1,8 @@
 #!/usr/bin/env python3
 """Runs the built program on an invented genome of the size and layout of rice's chloroplast, and
 checks what it prints against the sequence, with none of the program's code."""
+import functools
+import itertools
 import math
 import os
 import random
@@ -38,16 +40,52 @@ def stretch(first, last):
     return laps[first - 1:first + (last - first) % size]
 
 
+DIFFERS = {base: laps.encode().translate(bytes(code != ord(base) for code in range(256)))
+           for base in "ACGT"}
+
+
+@functools.cache
+def differs_by_start(base, offset):
+    return int.from_bytes(DIFFERS[base][offset:offset + size], "big")
+
+
 def mismatches_by_start(letters):
-    """Counts mismatches at every start of the circle at once, with a byte of one number for each."""
-    differs = {base: laps.encode().translate(bytes(code != ord(base) for code in range(256)))
-               for base in "ACGT"}
-    total = sum(int.from_bytes(differs[base][i:i + size], "big") for i, base in enumerate(letters))
-    return total.to_bytes(size, "big")
+    """Counts mismatches at every start of the circle at once, with a byte of one number for each.
+    A ? matches any base."""
+    total = sum(differs_by_start(base, i) for i, base in enumerate(letters) if base != "?")
+    return bytearray(total.to_bytes(size, "big"))
+
+
+def closest_distance(primer, start, strand):
+    """The fewest differences at any unwanted site, and whether it takes a gap to have so few."""
+    shorter = [primer[:i] + primer[i + 1:] for i in range(len(primer))]
+    longer = [primer[:i] + "?" + primer[i:] for i in range(len(primer) + 1)]
+    distances = []
+    for letters, side in itertools.product([primer, *shorter, *longer], "+-"):
+        has_gap = letters != primer
+        counts = mismatches_by_start(letters if side == "+" else other_strand(letters))
+        if side == strand:
+            for own in range(start - len(letters) + 1, start + len(primer)) if has_gap else [start]:
+                counts[own % size] = 255
+        distances.append((next(n for n in range(255) if n in counts) + has_gap, has_gap))
+    return min(distances)
+
+
+def marks(primer, site):
+    """Each way to show the site under the primer."""
+    def dots(one, other):
+        return "".join("." if a == b else b for a, b in zip(one, other))
+
+    if len(site) < len(primer):
+        return [dots(primer, site[:i] + "-" + site[i:]) for i in range(len(primer))]
+    if len(site) > len(primer):
+        return [dots(primer, site[:i]) + site[i].lower() + dots(primer[i:], site[i + 1:])
+                for i in range(len(site))]
+    return [dots(primer, site)]
 
 
 PRIMER = (r" +5'-(\w+)-3' +(\d+)-(\d+) \((.)\) +Tm (\S+) C, GC (\S+)%.*\n"
-          r" +closest unwanted +(\S+) +(\d+)-(\d+) \((.)\) +(\d+) mismatches\n")
+          r" +closest unwanted +(\S+) +(\d+)-(\d+) \((.)\) +(\d+) mismatches( and a gap)?\n")
 
 
 def read(first, last, strand):
@@ -77,10 +115,10 @@ def check_primer(primer, first, last, strand, tm, gc, dots, *closest):
     assert abs(float(tm) - melting_temperature(primer)) <= 0.055
     assert abs(float(gc) - 100 * sum(base in "GC" for base in primer) / len(primer)) <= 0.0501
 
-    counts = sorted(mismatches_by_start(primer) + mismatches_by_start(other_strand(primer)))
-    assert counts[0] == 0 and counts[1] == int(closest[3]) > 3
-    assert dots == "".join("." if a == b else b for a, b in zip(primer, read(*closest[:3])))
-    assert len(dots) - dots.count(".") == counts[1]
+    site, mismatches, has_gap = read(*closest[:3]), int(closest[3]), bool(closest[4])
+    assert closest_distance(primer, int(first) - 1, strand) == (mismatches + has_gap, has_gap)
+    assert mismatches + has_gap > 3 and abs(len(site) - len(primer)) == has_gap
+    assert dots in marks(primer, site) and sum(map(str.isupper, dots)) == mismatches
     circle, anchor = laps[:size + 11], primer[-12:]
     assert circle.count(anchor) + circle.count(other_strand(anchor)) == 1
 

@@ -4,7 +4,7 @@ Region           7901-8000, 100 bases
 Primers          18-26 bases, Tm 57.0-63.0 C, GC 35-65%
 Pairs            product 100-1000 bases, Tm within 3.0 C
 Pairing          at most 7/4 base pairs in a row (anywhere/at a 3' end)
-Unique           no other site on either strand matches within 3 mismatches, or in all of the last 12 bases
+Unique           no other site on either strand matches within 3 mismatches, or in all of the last 12 bases; one gap of one base counts as a mismatch
 Tm formula       nearest neighbor (SantaLucia 1998), 50 nM primer, 50 mM K+, 1.5 mM Mg2+, 0.6 mM dNTP
 
 Your region lies inside the inverted repeat (7001-9000 and 9501-11500).
