@@ -7,7 +7,12 @@ import ./suffix_array { SuffixArray }
 
 pub const longest_stretch = 24
 
-pub type Index { pub readonly genome: Genome, array: SuffixArray, unknown_positions: List<Int> }
+pub type Index {
+  pub readonly genome: Genome,
+  array: SuffixArray,
+  unknown_positions: List<Int>,
+  here_or_next: List<u8>,  // the options of each base and the next together, for two laps
+}
 
 // The index gave an answer that the sequence contradicts.
 pub data WrongIndex {}
@@ -20,7 +25,11 @@ pub fn Index.new(take genome: Genome) -> Index {
     if not base.is_known() { unknown_positions.push(position) }
   }
 
-  Index { genome, array: SuffixArray.build(text), unknown_positions }
+  here_or_next = List.filled_by(2 * genome.size(), position => {
+    genome.at(position).options | genome.at(position + 1).options
+  })
+
+  Index { genome, array: SuffixArray.build(text), unknown_positions, here_or_next }
 }
 
 fn holds(genome: Genome, stretch: [Base], start: Int) -> Bool {
@@ -94,9 +103,44 @@ fn Index.likely_starts(self, primer: [Base], strand: Strand, tolerance: Size) ->
   starts
 }
 
-// How a site's start and size may differ from those at a likely start. A gap moves one of its ends
-// by a base.
-const shifts = [(0, 0), (0, -1), (0, 1), (1, -1), (-1, 1)]
+// On one side of a gap a primer lies at `start`, and on the other a base later. This counts its
+// bases that match in neither place, and no match there is closer than that, even with no gap.
+// `laid` has their options, as they lie on the plus strand.
+fn Index.sure_differences(self, laid: [u8], start: Int) -> Int {
+  from = @genome.wrap(start)
+  beneath = @here_or_next[from..from + laid.size]
+  var count = 0
+  for i, options in laid {
+    if (options & beneath[i]) == 0 { count += 1 }
+  }
+
+  count
+}
+
+// The spans where a primer could bind on `strand`, with or without a gap. Most hits are by chance,
+// and a quick count rules those out.
+fn Index.likely_spans(self, primer: [Base], strand: Strand, tolerance: Size) -> List<Span> {
+  require anchor_size <= primer.size <= @genome.size()
+
+  on_plus = if strand == :plus { copy primer } else { dna.reverse_complement(primer) }
+  laid = on_plus.map(base => base.options)
+  anchor = if strand == :plus { primer.size - anchor_size } else { 0 }
+  var spans = List<Span>()
+  for likely in @likely_starts(primer, strand, tolerance) {
+    if @sure_differences(laid, likely) <= tolerance
+        or @sure_differences(laid[anchor..anchor + anchor_size], likely + anchor) == 0 {
+      spans.push(Span { start: likely, size: primer.size })
+    }
+
+    for start in [likely - 1, likely] {
+      if @sure_differences(laid, start) > tolerance { continue }
+      spans.push(Span { start, size: primer.size + 1 })
+      spans.push(Span { start: start + 1, size: primer.size - 1 })
+    }
+  }
+
+  spans
+}
 
 // Some place other than its own where the primer could bind.
 pub fn Index.other_site(self, primer: [Base], own: Site, tolerance: Size) -> Match? {
@@ -105,13 +149,10 @@ pub fn Index.other_site(self, primer: [Base], own: Site, tolerance: Size) -> Mat
   }
 
   for strand in Strand.all {
-    starts = @likely_starts(primer, strand, tolerance)
-    for (later, longer) in shifts {
-      for start in starts {
-        span = Span { start: @genome.wrap(start + later), size: primer.size + longer }
-        here = binding.unwanted_at(@genome, primer, own, Site { span, strand }, tolerance)
-        if here is some(other) and other.could_bind(tolerance) { return other }
-      }
+    for span in @likely_spans(primer, strand, tolerance) {
+      site = Site { span: Span { ..span, start: @genome.wrap(span.start) }, strand }
+      here = binding.unwanted_at(@genome, primer, own, site, tolerance) else continue
+      if here.could_bind(tolerance) { return here }
     }
   }
 
