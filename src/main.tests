@@ -105,3 +105,16 @@ test "a match with a gap that's beyond the tolerance is shown as the closest" wi
     each(("three_mismatches_and_a_gap", 3), ("gap_across_ends", 3), ("gap_at_zero_tolerance", 0))
   check_report(name, "201-260 --max-product 160 --mismatches {tolerance}")
 }
+
+test "100 Ns far from the region get a warning, and don't rule out every primer" with scenarios {
+  check_report("draft_assembly", "101-160 --max-product 160")
+}
+
+test "runs of 10 Ns are named, also across the file's ends, and 9 still match" with scenarios {
+  check_report("runs_of_n", "201-260 --max-product 160")
+}
+
+test "a site that overlaps a run of N can still bind" with scenarios {
+  limits = "--min-length 20 --max-length 20 --max-product 100"
+  check_report("site_overlaps_run", "101-160 {limits}", exit_code: 1)
+}

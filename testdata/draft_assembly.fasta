@@ -1,0 +1,7 @@
+>g
+GAAATGCAGATGAAGAGACCCCTACTTAGGACATAAAAAACCTCCGTCTTCCCATGGCACGCGGAAATCCCGAGTGTCTAAAATATGACCCCGATCGACC
+GTCAAAACCACCACTCTGGAAACAAAGCCAATATGGCCCCTCTTAGTATTATAGGGTGAAGGTCATGCCCGTTCCAAGCTCATCAAGCACCTTGCTGGAT
+GTAAGAGTATTCCGTGGAAAACCTTGCCCTAGTATATCTGGGAGAAACACCCTTGCACGACATTCACGTACGTTCCTTACAGCCCCATAGTGATGGCGGA
+CGCTTAGACGCGAATTGAAATCACTACCGACTAAAACGGGAGTTGGCCGGCTTAATTTAAAAACGATTAATCAAGTTCCCCAAAGGGTACCGTACCCATT
+NNNNNNNNNNNNNNNNNNNNNNNNNNNNNNNNNNNNNNNNNNNNNNNNNNNNNNNNNNNNNNNNNNNNNNNNNNNNNNNNNNNNNNNNNNNNNNNNNNNN
+ATTGCTTCTAAGAGGCCGAGTTGTGACAGAATAAGTTGAATTTTACTGCTTTGTAGATACGAATAAGTCAGACCGGAGACGCCTTGACGACGAGACTTCG

@@ -1,0 +1,6 @@
+>g
+NNNNNNCGTAAGTGTCCTAGGGGATGGTCACACATGATATACGTTGCTCACATACTTCATCCCTCCAAGGCGGAGAGACTAAGTGATTTCCTAGATCTGT
+TGGGAGGGGGGAAGAATTCTTCGATACTGAAGCTGTTAAAGACAATCGTCTAATGTATTCGCTGCACGGCTAGCATTATGGAGACATAGATGCCTCGGCC
+TGAGCCCAAGTGCGCTCGCANNNNNNNNNNNNNNNNNNNNGTAGAAGGGTTACAGATCCCTTTGCTCCAATAATCTAATCGCTCTCATTATATGGGTTGC
+GAGGCTGAAAATAGCGGACGAACCTCGGAAGGATAAATCGTACTATTCAGTATGTTGTCCGCAAATGTTCAAGACGGGGAAGCCGATATTTCAGCTGTCC
+NNNNNNNNNCCCGGTCTCTATGTGTGCCCATGAATGCGTACTCTTACTGTGATTCAGGCCCTGTCGAGCTCACGTAAGTATAAACCGCTAACTCTGNNNN

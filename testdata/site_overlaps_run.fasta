@@ -1,0 +1,5 @@
+>g
+GTTACTACTCTAAACTGTGACATCTGGGCTATGCTCAGTACCGGAGATTTCCGCTGCCGAAATAGGGGTAGTCATGCCTCTGTCTGCCTTCAATGGCACA
+GAACGAGATGGGCGGACAATAGGGCATTTTAACTCGTCACAACGTATCTCTACTTTAGGTTCACCACAGCTGCCTCTACTCTCGGACTAGACACGAGGAT
+CACATTGCGCGAGGGCATTGGCTGAGCAGCAAACTCTTATAGTCAATCCTGCTGGACACTGAGCGTGTCGCACCACTCCGATTATGACGAATACCGAGAA
+NNNNNNNNNNTTCAATGGCACAGGTCCCTAGATGCGCTAGTCCGATGCCGTGCAATGCGCTCTCAAACTCGGCCATGATTGTATTGGGGACATTCCTGTT
