@@ -1,6 +1,7 @@
 // Reads a genome from a FASTA file with one record, or from bare letters.
 import ./dna
 import ./genome { Genome }
+import ./n_runs
 
 pub type FastaError = no_bases | second_record(line: Int) | not_a_base(line: Int, column: Int)
 
@@ -42,6 +43,13 @@ pub fn parse(file: [u8]) -> Genome {
 
   // Two sequences are never joined into one circle, since no base may come before a header.
   claim if succeeds { has_one_sequence(lines) }
+
+  // A base matches nothing just when it's in a long run of N.
+  claim if succeeds {
+    every position, base in result.bases {
+      (base.options == 0) == n_runs.is_in_run(sequence_of(lines), position)
+    }
+  }
 
   text = (file.strip_prefix(byte_order_mark) else file).replace("\r\n", "\n").replace("\r", "\n")
   var name: Text? = none

@@ -27,11 +27,11 @@ pub fn Job.read(self, place: Place) -> List<u8> {
   laps = @letters.repeat(2)
   plus = laps.bytes[place.first - 1..place.first - 1 + @length(place.first, place.last)]
   if place.strand == "+" { return plus }
-  plus.reversed().map(letter => "TGCAN"["ACGTN".find(letter) else panic("not a letter")])
+  plus.reversed().map(letter => "TGCANX"["ACGTNX".find(letter) else panic("not a letter")])
 }
 
 // A place as a primer meets it. `dots` has a dot for each base that matches.
-pub data Alignment { place: Place, dots: Text, mismatches: Int, has_gap: Bool }
+pub data Alignment { place: Place, dots: Text, mismatches: Int, has_gap: Bool, is_ambiguous: Bool }
 
 // The lower, the closer. A gap counts as a mismatch, and loses a tie.
 pub fn Alignment.distance(self) -> (Int, Bool) {
@@ -42,14 +42,30 @@ pub fn Alignment.is_anchored(self) -> Bool { not @has_gap and @dots.ends_with(".
 
 data Stretch { place: Place, letters: List<u8> }
 
-// Every place that a primer of this size could lie against.
+// The runs of 10 or more Ns, in order of their first positions. Some letter has to be another.
+pub fn Job.runs_of_n(self) -> List<Place> {
+  laps = @letters.repeat(3)
+  var runs = List<Place>()
+  for first in 1..=@letters.size {
+    at = @letters.size + first - 1
+    size = laps.skip(at, "N") - at
+    if laps[at - 1] != 'N' and size >= 10 { runs.push(@place(first, size, "+")) }
+  }
+
+  runs
+}
+
+// Every place that a primer of this size could lie against. An N that matches nothing is an X here.
 fn Job.stretches(self, primer_size: Int) -> List<Stretch> {
+  var letters = copy @letters.bytes
+  for position in @runs_of_n().flat_map(run => @positions(run)) { letters[position - 1] = 'X' }
+  searched = Job { ..self, letters: letters.utf8_lossy() }
   var all = List<Stretch>()
   for size in [primer_size, primer_size - 1, primer_size + 1] {
     for first in 1..=@letters.size {
       for strand in ["+", "-"] {
         place = @place(first, size, strand)
-        all.push(Stretch { place, letters: @read(place) })
+        all.push(Stretch { place, letters: searched.read(place) })
       }
     }
   }
@@ -88,7 +104,7 @@ fn align(primer: [u8], other: Stretch) -> List<Alignment> {
 
   ways.map(dots => {
     mismatches = dots.bytes.count(mark => mark is 'A'..='Z')
-    Alignment { place: other.place, dots, mismatches, has_gap }
+    Alignment { place: other.place, dots: dots.replace("X", "N").replace("x", "n"), mismatches, has_gap, is_ambiguous: letters.has('N') }
   })
 }
 

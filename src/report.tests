@@ -80,6 +80,20 @@ fn damaged(edit rng: random.Rng, stretch: [dna.Base]) -> List<dna.Base> {
   letters
 }
 
+// Runs of N, on both sides of 10 long, fall anywhere, and often at the file's ends.
+fn job_with_runs(seed: Int) -> Job {
+  var rng = random.new(7 * seed)
+  job = job_with_gaps(seed)
+  var letters = helpers.bases(job.letters)
+  for _ in 0..rng.between(1, 3) {
+    size = if rng.chance(0.7) { rng.between(8, 11) } else { rng.between(1, 30) }
+    start = letters.size - rng.below(if rng.chance(0.3) { size + 1 } else { letters.size })
+    plant(edit letters, start, List.filled(size, dna.Base.n))
+  }
+
+  Job { ..job, letters: dna.spell(letters) }
+}
+
 fn command_line(job: Job) -> Text {
   limits = job.limits
   [
@@ -105,7 +119,7 @@ fn expected_heading(job: Job) -> List<Text> {
   limits = job.limits
   size = job.length(job.first, job.last)
   across = if job.first > job.last { ", across the file's ends" } else { "" }
-  [
+  var lines: List<Text> = [
     "Genome unnamed, a circle of {job.letters.size} bases",
     "Inverted repeat none of 1000 bases or more",
     "Region {job.first}-{job.last}, {size} base{if size == 1 { "" } else { "s" }}{across}",
@@ -115,6 +129,13 @@ fn expected_heading(job: Job) -> List<Text> {
     "Unique no other site on either strand matches within {mismatch_count(limits.mismatches)}, or in all of the last 12 bases; one gap of one base counts as a mismatch",
     "Tm formula {chemistry.formula}",
   ]
+
+  named = job.runs_of_n().map(run => "{run.first}-{run.last}").join("; ")
+  if not named.is_empty() {
+    lines.insert(2, "Runs of N {named} (not searched, and their true lengths may differ)")
+  }
+
+  lines
 }
 
 fn primer_line(label: Str, primer: Candidate) -> Text {
@@ -209,7 +230,7 @@ fn reasons(job: Job, name: Str, side: Side) -> List<List<Text>> {
       lines.push("Its last 12 bases match there, which is enough to prime.")
     }
 
-    if job.read(other.place).has('N') {
+    if other.is_ambiguous {
       lines.push(
         "That site has ambiguous bases, which count as matching whatever they may stand for."
       )
@@ -313,5 +334,15 @@ test "the report is the plain picker's, wherever a copy gains or loses bases" wi
     "mismatches and a gap\n",
     "with 0 mismatches and a gap.",
     "with 1 mismatch and a gap.",
+  ])
+}
+
+test "the report is the plain picker's, wherever there are runs of N" with scenarios {
+  set_time_limit(120s)
+  check_runs(List.filled_by(200, seed => job_with_runs(2000 + seed)), [
+    "Pair 1",
+    "Runs of N",
+    "N.",
+    "That site has ambiguous",
   ])
 }
