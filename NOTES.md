@@ -1,7 +1,7 @@
 # Notes
 
 ## Open questions
-- **Should unknown bases count as matches?** The spec doesn't mention N or the other ambiguity codes. Here a code matches every base that it may stand for, since nobody can rule out that a primer binds there. So just 12 Ns in a row, anywhere in the genome, leave no unique primers at all. The alternative is to warn of such runs and leave them out of the search.
+None.
 
 ## Rules that must always hold
 1. A primer is only called unique after both strands of the whole circle have been searched, with and without a gap, including across the point where the file begins and ends.
@@ -11,13 +11,15 @@
 5. No unwanted match, with or without a gap, is closer than the one that's shown.
 6. No position from the Go index is believed until it's been confirmed against the sequence.
 7. If my region is inside the inverted repeat, or no pair meets my limits, I'm told so, and why. I'm only told that no pair does when none does.
+8. Every run of N that's treated as matching nothing is named in the report.
 
 ## Other rules
 - Primers lie wholly outside the region, and both have to be unique.
 - Each listed pair is the best whose 3' ends are both at least 10 bases from those of the pairs above it, so the list has real alternatives. It has 5 pairs unless `--count` says otherwise, and says so if it runs out.
 - The inverted repeat is found from the sequence: any one of at least 1,000 bases counts. Its copies may differ, by up to 100 bases at a time, with about 20 or more that match in between. A longer difference cuts it into pieces. The heading lists each repeat or piece, longest first.
 - A region inside the inverted repeat is still searched. If the limits allow unique primers, as when the product may span the whole copy, they're listed after the explanation.
-- A primer never has an ambiguous base.
+- A primer never has an N or another ambiguous base.
+- A circle of nothing but N is one run from position 1, if it has at least 10 bases.
 - The Tm limits apply to the temperature as it's printed, to a tenth of a degree. The GC limits apply before rounding.
 - If several unwanted matches are equally close, one of them is shown, and it has no gap if any of them has none. When no primer on a side is unique, the explanation names the closest match among those where the nearest primer could bind.
 - A file may have bare letters with no header, in either case. Lines may end with LF, CR LF or CR. A second sequence, a gap or any other character is refused.

@@ -38,6 +38,7 @@ On a genome of rice's size, a run takes about a second at these defaults, 4 seco
 ## The method
 - **Unique** means that every other site has more than 3 mismatches, and that each with no gap has one in the primer's last 12 bases. Copies in the nuclear or mitochondrial genomes, of which rice has many, aren't looked for.
 - **A gap** of one base counts as one mismatch. The site is then a base shorter or longer than the primer, and it doesn't count if it's on the primer's strand and overlaps the primer's own site. Longer gaps, and two gaps, aren't looked for.
+- **Ambiguity codes** match whatever they may stand for, except in a run of 10 or more Ns, counted around the circle. There each N matches nothing, and is shown as `N` among the dots. The heading lists such runs, since a primer could bind in the sequence that they hide. A region or a product may have one, and counts it at its length in the file.
 - **Melting temperature** is by nearest neighbors (SantaLucia 1998): Tm = ΔH / (ΔS + 0.368 (N − 1) ln[Na⁺] + R ln(C/4)) − 273.15, for N bases and C = 50 nM of primer. [Na⁺] is 163.8 mM, which stands for 50 mM K⁺, 1.5 mM Mg²⁺ and 0.6 mM dNTP (von Ahsen and others 2001).
 - **The penalty** ranks the pairs, lowest first. Each primer adds 1 for each degree, and 0.1 for each point of GC, from the middle of your limits. The pair adds 1 for each degree between its primers. Each of the three pairings adds 0.2 for each base of its longest run, and 0.3 for each base of its longest at a 3' end.
 - **The search** uses Go's index/suffixarray to look up parts of every candidate. Each position is confirmed against the sequence, and extended to a near match. Before a primer is printed, it's also compared with every position of both strands, without the index.

@@ -42,7 +42,7 @@ test "a palindrome binds the other strand of its own site" {
 
 test "unknown bases may hide a match" {
   var bases = random_bases(2, 300)
-  plant(edit bases, 200, List.filled(20, Base.n))
+  plant(edit bases, 200, bases[100..111] + List.filled(9, Base.n))
   expect verdict(Genome { name: "", bases }, plus(100, 20)) is :also_binds(_)
 }
 

@@ -135,7 +135,7 @@ fn why_no_primer(genome: Genome, side: Str, flank: Flank, repeats: [InvertedRepe
     lines.push("That match is in the inverted repeat.")
   }
 
-  if not genome.bases_at(site).all(base => base.is_known()) {
+  if genome.bases_at(site).any(base => base.is_ambiguous()) {
     lines.push(
       "That site has ambiguous bases, which count as matching whatever they may stand for."
     )

@@ -127,9 +127,9 @@ test "usable primers that don't fit together" {
   expect text.contains("No pair meets") and text.contains("Combinations of usable primers")
 }
 
-test "a run of unknown bases is named as the cause" {
+test "ambiguous bases are named as the cause" {
   var bases = copy invented_genome().bases
-  plant(edit bases, 3500, List.filled(50, Base.n))
+  plant(edit bases, 3500, List.filled_by(50, i => if i % 10 == 0 { Base.r } else { Base.n }))
   expect told(500, 100, short, Genome { name: "", bases }).contains("That site has ambiguous bases")
 }
 

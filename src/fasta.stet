@@ -78,5 +78,5 @@ pub fn parse(file: [u8]) -> Genome {
   }
 
   if bases.is_empty() { fail FastaError.no_bases }
-  Genome { name: name else "unnamed", bases }
+  Genome { name: name else "unnamed", bases: n_runs.blank_out(bases) }
 }

@@ -22,7 +22,8 @@ expect parse(">aligned\nAC-GT\n") fails :not_a_base(2, 3)
 expect parse("LOCUS       NC_001320") fails :not_a_base(1, 1)
 
 test "what's written is read back" (first: dna.Base, rest: List<dna.Base>) {
-  expect parse(">x\n{dna.spell([first])}\n{dna.spell(rest)}").bases == [first] + rest
+  genome = parse(">x\n{dna.spell([first])}\n{dna.spell(rest)}")
+  expect dna.spell(genome.bases) == dna.spell([first] + rest)
 }
 
 test "any mix of line endings gives the same genome, and the same line for a mistake" {

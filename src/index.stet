@@ -10,7 +10,7 @@ pub const longest_stretch = 24
 pub type Index {
   pub readonly genome: Genome,
   array: SuffixArray,
-  unknown_positions: List<Int>,
+  ambiguous_positions: List<Int>,
   here_or_next: List<u8>,  // the options of each base and the next together, for two laps
 }
 
@@ -20,16 +20,16 @@ pub data WrongIndex {}
 pub fn Index.new(take genome: Genome) -> Index {
   // The file's first bases are repeated at its end, so that a stretch across that point is found.
   text = List.filled_by(genome.size() + longest_stretch - 1, position => genome.at(position).letter)
-  var unknown_positions = List<Int>()
+  var ambiguous_positions = List<Int>()
   for position, base in genome.bases {
-    if not base.is_known() { unknown_positions.push(position) }
+    if base.is_ambiguous() { ambiguous_positions.push(position) }
   }
 
   here_or_next = List.filled_by(2 * genome.size(), position => {
     genome.at(position).options | genome.at(position + 1).options
   })
 
-  Index { genome, array: SuffixArray.build(text), unknown_positions, here_or_next }
+  Index { genome, array: SuffixArray.build(text), ambiguous_positions, here_or_next }
 }
 
 fn holds(genome: Genome, stretch: [Base], start: Int) -> Bool {
@@ -95,7 +95,7 @@ fn Index.likely_starts(self, primer: [Base], strand: Strand, tolerance: Size) ->
 
   // A lookup can't see through an ambiguity code, so each site that covers one is tried too.
   var untried = -primer.size
-  for position in @unknown_positions {
+  for position in @ambiguous_positions {
     for start in max(untried, position - primer.size + 1)..=position { starts.push(start) }
     untried = position + 1
   }

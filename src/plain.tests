@@ -104,7 +104,13 @@ fn align(primer: [u8], other: Stretch) -> List<Alignment> {
 
   ways.map(dots => {
     mismatches = dots.bytes.count(mark => mark is 'A'..='Z')
-    Alignment { place: other.place, dots: dots.replace("X", "N").replace("x", "n"), mismatches, has_gap, is_ambiguous: letters.has('N') }
+    Alignment {
+      place: other.place,
+      dots: dots.replace("X", "N").replace("x", "n"),
+      mismatches,
+      has_gap,
+      is_ambiguous: letters.has('N'),
+    }
   })
 }
 

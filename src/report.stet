@@ -7,6 +7,7 @@ import ./explain
 import ./genome { Genome, Site, Span }
 import ./inverted_repeat { InvertedRepeat }
 import ./limits { Limits }
+import ./n_runs
 import ./pairs
 import ./picker { Outcome, Suggestion }
 import ./primers { Primer }
@@ -74,6 +75,19 @@ fn findings(
 
 // Every report states the limits and the formula, so that it can go in a lab book as it is.
 fn heading(genome: Genome, region: Span, limits: Limits, repeats: [InvertedRepeat]) -> Text {
+  unicode.format_table(heading_rows(genome, region, limits, repeats), [])
+}
+
+fn heading_rows(
+  genome: Genome,
+  region: Span,
+  limits: Limits,
+  repeats: [InvertedRepeat],
+) -> List<List<Text>> {
+  claim if genome.bases.any(base => base.options == 0) {
+    result[2][0] == "Runs of N" and result[2][1] == runs_of_n(genome)
+  }
+
   copies: Text = if repeats.is_empty() {
     "none of {inverted_repeat.shortest_repeat} bases or more"
   } else {
@@ -82,7 +96,7 @@ fn heading(genome: Genome, region: Span, limits: Limits, repeats: [InvertedRepea
 
   across = if region.end() > genome.size() { ", across the file's ends" } else { "" }
   tolerated = limits.mismatches.with_noun("mismatch", "mismatches")
-  rows: List<List<Text>> = [
+  var rows: List<List<Text>> = [
     ["Genome", "{genome.name}, a circle of {bases(genome.size())}"],
     ["Inverted repeat", copies],
     ["Region", "{genome.coordinates(region)}, {bases(region.size)}{across}"],
@@ -105,7 +119,16 @@ fn heading(genome: Genome, region: Span, limits: Limits, repeats: [InvertedRepea
     ["Tm formula", chemistry.formula],
   ]
 
-  unicode.format_table(rows, [])
+  if runs_of_n(genome) is some(warning) { rows.insert(2, ["Runs of N", warning]) }
+  rows
+}
+
+// It's none only if every base was searched.
+fn runs_of_n(genome: Genome) -> Text? {
+  found = n_runs.find(genome)
+  if found.is_empty() { return none }
+  found.map(run => genome.coordinates(run)).join("; ")
+    + " (not searched, and their true lengths may differ)"
 }
 
 fn bases(count: Int) -> Text {

@@ -91,6 +91,13 @@ fn job_with_runs(seed: Int) -> Job {
     plant(edit letters, start, List.filled(size, dna.Base.n))
   }
 
+  // A good primer's closest match runs into one, and ends with a mismatch so that it can't prime.
+  if rng.chance(0.4) and job.side("+").usable.min_by(it => it.penalty) is some(primer) {
+    var rest = helpers.bases(primer.letters[job.limits.mismatches + 1..])
+    rest[rest.size - 1] = dna.complement(rest[rest.size - 1])
+    plant(edit letters, job.first + letters.size / 2, List.filled(10, dna.Base.n) + rest)
+  }
+
   Job { ..job, letters: dna.spell(letters) }
 }
 
@@ -303,7 +310,8 @@ fn check_run(job: Job) -> Text {
 fn check_runs(jobs: [Job], phrases: [Str]) {
   scenarios.run(main.main, autostart: false, () => {
     reports = jobs.map(job => check_run(job))
-    for phrase in phrases { expect reports.count(report => report.contains(phrase)) >= 3 }
+    rare = phrases.filter(phrase => reports.count(report => report.contains(phrase)) < 3)
+    expect rare.is_empty()
   })
 }
 

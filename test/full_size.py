@@ -149,6 +149,14 @@ assert "more than the whole genome" in run(
 # A product that spans the second copy of the repeat, and so the file's ends too.
 check_pairs(113_700, 50, "--max-product", "23000", longest=23_000)
 
+# A draft assembly gets the same pairs, in about the same time, however much of it is missing.
+draft = "N" * 20_000 + "".join(genome[at:at + 30] + "N" * 10 for at in range(20_000, 40_000, 40))
+done = subprocess.run([os.environ["PROGRAM"], "-", "54095-54600"],
+                      input=draft + genome[40_000:], capture_output=True, text=True, timeout=20)
+named = "; ".join(f"{found.start() + 1}-{found.end()}" for found in re.finditer("N+", draft))
+assert done.returncode == 0 and f"Runs of N        {named} (not searched" in done.stdout, done
+assert re.findall("Pair .*", done.stdout) == re.findall("Pair .*", run("54095-54600"))
+
 # Saying that there's no inverted repeat takes a search of every position, here among many short ones.
 units = [invent(300) for _ in range(12)]
 scattered = "".join(invent(1200) + rng.choice([str, other_strand])(rng.choice(units))
