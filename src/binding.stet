@@ -147,6 +147,9 @@ fn compare(genome: Genome, primer: [Base], site: Site) -> Match {
   var mismatches: Size = 0, matching_from = 0
   for offset, base in primer {
     invariant mismatches == mismatches_in(genome, primer, site, none, offset)
+    invariant 0 <= matching_from <= offset
+    invariant matching_from == 0 or not matches_at(genome, primer, site, none, matching_from - 1)
+    invariant every pair in matching_from..offset { matches_at(genome, primer, site, none, pair) }
 
     if not may_match(base, genome.base_in(site, offset)) {
       mismatches += 1
@@ -280,7 +283,8 @@ pub fn worst_site(
         invariant not is_worse(known, worst, tolerance)
         invariant every other: Match {
           if is_unwanted(genome, primer, own, other)
-              and other.site.span == Span { start, size }
+              and other.site.span.start == start
+              and other.site.span.size == size
               and Int(other.site.strand) < done {
             not is_worse(other, worst, tolerance)
           }

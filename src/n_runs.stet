@@ -12,7 +12,14 @@ spec fn begins_run(letters: [u8], start: Int) -> Bool {
 
 // The letter is one of at least `shortest_run` Ns in a row, counted around the circle.
 pub spec fn is_in_run(letters: [u8], position: Int) -> Bool {
-  any back in 0..shortest_run { begins_run(letters, position - back) }
+  is_in_run_before(letters, position, letters.size)
+}
+
+// The same, of the Ns in a row that begin before `end`.
+spec fn is_in_run_before(letters: [u8], position: Int, end: Int) -> Bool {
+  any start in 0..end {
+    begins_run(letters, start) and (position - start).floor_mod(letters.size) < shortest_run
+  }
 }
 
 pub fn blank_out(bases: [Base]) -> List<Base> {
@@ -25,10 +32,29 @@ pub fn blank_out(bases: [Base]) -> List<Base> {
   var blanked = copy bases
   if bases.size < shortest_run { return blanked }
   for start in 0..bases.size {
+    invariant blanked.size == bases.size and every position, base in bases {
+      blanked[position] == if is_in_run_before(letters, position, start) { :blank } else { base }
+    }
+
     var count = 0
-    while count < shortest_run and bases[(start + count) % bases.size] == :n { count += 1 }
+    while count < shortest_run and bases[(start + count) % bases.size] == :n {
+      invariant every i in 0..count { letters[(start + i).floor_mod(bases.size)] == 'N' }
+
+      count += 1
+    }
+
+    prove count == shortest_run or letters[(start + count).floor_mod(bases.size)] != 'N'
+    prove begins_run(letters, start) == (count == shortest_run)
     if count < shortest_run { continue }
-    for i in 0..shortest_run { blanked[(start + i) % bases.size] = :blank }
+    spec before = blanked
+    for i in 0..shortest_run {
+      invariant blanked.size == bases.size and every position in 0..bases.size {
+        blanked[position]
+          == if (position - start).floor_mod(bases.size) < i { :blank } else { before[position] }
+      }
+
+      blanked[(start + i) % bases.size] = :blank
+    }
   }
 
   blanked
@@ -40,21 +66,55 @@ pub fn find(genome: Genome) -> List<Span> {
     (base.options == 0) == any run in result { genome.covers(run, position) }
   }
 
-  var runs = List<Span>()
-  for position, base in genome.bases {
-    if base != :blank { continue }
-    if runs.last()?.end() == position {
-      runs[runs.size - 1].size += 1
-    } else {
-      runs.push(Span { start: position, size: 1 })
-    }
+  claim every run in result { 1 <= run.size <= genome.bases.size }
+
+  runs = runs_in_file(genome)
+  if runs.size < 2 { return runs }
+  (first, last) = (runs[0], runs[runs.size - 1])
+  if first.start > 0 or last.end() < genome.size() { return runs }
+
+  // The run at the file's end goes on into the one at its beginning.
+  across = Span { start: last.start, size: last.size + first.size }
+  prove every position in 0..genome.bases.size {
+    genome.covers(across, position)
+      == (genome.covers(first, position) or genome.covers(last, position))
   }
 
-  // A run at the file's end goes on into one at its beginning.
-  if runs.size > 1 and runs[0].start == 0 and runs[runs.size - 1].end() == genome.size() {
-    rest = runs.remove(0)
-    runs[runs.size - 1].size += rest.size
+  joined = runs[1..runs.size - 1] + [across]
+  prove joined[runs.size - 2] == across
+  prove every i in 1..runs.size - 1 { runs[i] == joined[i - 1] }
+  joined
+}
+
+fn runs_in_file(genome: Genome) -> List<Span> {
+  claim are_runs_before(result, genome, genome.bases.size)
+
+  var runs = List<Span>(), end = 0
+  while end < genome.size() {
+    invariant 0 <= end <= genome.bases.size and are_runs_before(runs, genome, end)
+
+    start = end
+    end += 1
+    if genome.bases[start] != :blank { continue }
+    while end < genome.size() and genome.bases[end] == :blank {
+      invariant start < end <= genome.bases.size
+      invariant every position in start..end { genome.bases[position] == :blank }
+
+      end += 1
+    }
+
+    runs.push(Span { start, size: end - start })
   }
 
   runs
+}
+
+// The runs follow each other, and have just the blanks that are before `end`.
+spec fn are_runs_before(runs: [Span], genome: Genome, end: Int) -> Bool {
+  every run in runs { 0 <= run.start < run.start + run.size <= end }
+    and every i in 1..runs.size { runs[0].start + runs[0].size <= runs[i].start }
+    and every position, base in genome.bases {
+      (position < end and base == :blank)
+        == any run in runs { run.start <= position < run.start + run.size }
+    }
 }

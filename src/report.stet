@@ -123,8 +123,16 @@ fn heading_rows(
   rows
 }
 
-// It's none only if every base was searched.
 fn runs_of_n(genome: Genome) -> Text? {
+  // Each base that matches nothing is in a run that's named.
+  claim every position, base in genome.bases {
+    if base.options == 0 {
+      result is some(warning) and any run in n_runs.find(genome) {
+        genome.covers(run, position) and warning.contains(genome.coordinates(run))
+      }
+    }
+  }
+
   found = n_runs.find(genome)
   if found.is_empty() { return none }
   found.map(run => genome.coordinates(run)).join("; ")
