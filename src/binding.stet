@@ -10,7 +10,7 @@ pub const anchor_size = 12
 // skipped, and this is its offset from the 5' end. The other bases are paired off in order.
 pub type Gap = Size
 
-pub spec fn lines_up(primer: [Base], site: Site, gap: Gap?) -> Bool {
+spec fn lines_up(primer: [Base], site: Site, gap: Gap?) -> Bool {
   size = site.span.size
   match gap {
     none => size == primer.size
@@ -59,14 +59,14 @@ spec fn is_anchored_at(genome: Genome, primer: [Base], site: Site) -> Bool {
 pub data Match { site: Site, gap: Gap? = none, mismatches: Size, is_anchored: Bool }
 
 // `other` is a true account of one way to lay the primer against its site.
-pub spec fn is_true(genome: Genome, primer: [Base], other: Match) -> Bool {
+spec fn is_true(genome: Genome, primer: [Base], other: Match) -> Bool {
   lines_up(primer, other.site, other.gap)
     and other.mismatches == mismatches_at(genome, primer, other.site, other.gap)
     and other.is_anchored == (other.gap is none and is_anchored_at(genome, primer, other.site))
 }
 
 // With a gap, a primer would nearly match just beside itself, so that doesn't count as elsewhere.
-pub spec fn is_elsewhere(genome: Genome, own: Site, other: Match) -> Bool {
+spec fn is_elsewhere(genome: Genome, own: Site, other: Match) -> Bool {
   span = other.site.span
   0 <= span.start < genome.bases.size
     and (other.site.strand != own.strand or match other.gap {
@@ -249,6 +249,7 @@ spec fn is_worse(one: Match, other: Match, tolerance: Int) -> Bool {
   }
 }
 
+// The lower, the worse.
 fn Match.safety(self, tolerance: Int) -> (Bool, Int, Bool) {
   (not @could_bind(tolerance), @distance(), @gap is not none)
 }
@@ -271,16 +272,12 @@ pub fn worst_site(
 
   var worst = known
   for start in 0..genome.size() {
+    // Every earlier position has been searched, on both strands, with and without a gap.
     invariant is_worst_before(genome, primer, own, tolerance, worst, start, 0)
-    invariant not is_worse(known, worst, tolerance)
 
     for size in primer.size - 1..primer.size + 2 {
-      invariant is_worst_before(genome, primer, own, tolerance, worst, start, size)
-      invariant not is_worse(known, worst, tolerance)
-
       for done, strand in Strand.all {
         invariant is_worst_before(genome, primer, own, tolerance, worst, start, size)
-        invariant not is_worse(known, worst, tolerance)
         invariant every other: Match {
           if is_unwanted(genome, primer, own, other)
               and other.site.span.start == start

@@ -25,6 +25,7 @@ spec fn is_in_run_before(letters: [u8], position: Int, end: Int) -> Bool {
 pub fn blank_out(bases: [Base]) -> List<Base> {
   spec letters = bases.map(base => base.letter)
   proved require not bases.has(:blank)
+  claim result.map(base => base.letter) == letters
   claim result.size == bases.size and every position, base in bases {
     result[position] == if is_in_run(letters, position) { :blank } else { base }
   }
@@ -74,16 +75,7 @@ pub fn find(genome: Genome) -> List<Span> {
   if first.start > 0 or last.end() < genome.size() { return runs }
 
   // The run at the file's end goes on into the one at its beginning.
-  across = Span { start: last.start, size: last.size + first.size }
-  prove every position in 0..genome.bases.size {
-    genome.covers(across, position)
-      == (genome.covers(first, position) or genome.covers(last, position))
-  }
-
-  joined = runs[1..runs.size - 1] + [across]
-  prove joined[runs.size - 2] == across
-  prove every i in 1..runs.size - 1 { runs[i] == joined[i - 1] }
-  joined
+  runs[1..runs.size - 1] + [Span { start: last.start, size: last.size + first.size }]
 }
 
 fn runs_in_file(genome: Genome) -> List<Span> {
@@ -91,17 +83,10 @@ fn runs_in_file(genome: Genome) -> List<Span> {
 
   var runs = List<Span>(), end = 0
   while end < genome.size() {
-    invariant 0 <= end <= genome.bases.size and are_runs_before(runs, genome, end)
-
     start = end
     end += 1
     if genome.bases[start] != :blank { continue }
-    while end < genome.size() and genome.bases[end] == :blank {
-      invariant start < end <= genome.bases.size
-      invariant every position in start..end { genome.bases[position] == :blank }
-
-      end += 1
-    }
+    while end < genome.size() and genome.bases[end] == :blank { end += 1 }
 
     runs.push(Span { start, size: end - start })
   }

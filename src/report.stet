@@ -213,6 +213,8 @@ fn primer_rows(genome: Genome, label: Str, primer: Primer, closest: Match) -> Li
   spec columns = max(primer.bases.size, closest.site.span.size)
   claim result[1][1].size == 3 + columns and every column in 0..columns {
     result[1][1][3 + column] == mark_at(genome, primer.bases, closest, column)
+  } by {
+    cases closest.gap
   }
 
   claim result[1][2] == genome.place(closest.site)
