@@ -117,26 +117,22 @@ fn Index.sure_differences(self, laid: [u8], start: Int) -> Int {
   count
 }
 
-// The spans where a primer could bind on `strand`, with or without a gap. Most hits are by chance,
-// and a quick count rules those out.
-fn Index.likely_spans(self, primer: [Base], strand: Strand, tolerance: Size) -> List<Span> {
-  require anchor_size <= primer.size <= @genome.size()
+// The spans at or beside a likely start where a primer could bind, with or without a gap. Most hits
+// are by chance, and a quick count rules those out.
+fn Index.spans_near(self, likely: Int, laid: [u8], strand: Strand, tolerance: Size) -> List<Span> {
+  require anchor_size <= laid.size <= @genome.size()
 
-  on_plus = if strand == :plus { copy primer } else { dna.reverse_complement(primer) }
-  laid = on_plus.map(base => base.options)
-  anchor = if strand == :plus { primer.size - anchor_size } else { 0 }
+  anchor = if strand == :plus { laid.size - anchor_size } else { 0 }
   var spans = List<Span>()
-  for likely in @likely_starts(primer, strand, tolerance) {
-    if @sure_differences(laid, likely) <= tolerance
-        or @sure_differences(laid[anchor..anchor + anchor_size], likely + anchor) == 0 {
-      spans.push(Span { start: likely, size: primer.size })
-    }
+  if @sure_differences(laid, likely) <= tolerance
+      or @sure_differences(laid[anchor..anchor + anchor_size], likely + anchor) == 0 {
+    spans.push(Span { start: likely, size: laid.size })
+  }
 
-    for start in [likely - 1, likely] {
-      if @sure_differences(laid, start) > tolerance { continue }
-      spans.push(Span { start, size: primer.size + 1 })
-      spans.push(Span { start: start + 1, size: primer.size - 1 })
-    }
+  for start in [likely - 1, likely] {
+    if @sure_differences(laid, start) > tolerance { continue }
+    spans.push(Span { start, size: laid.size + 1 })
+    spans.push(Span { start: start + 1, size: laid.size - 1 })
   }
 
   spans
@@ -149,10 +145,14 @@ pub fn Index.other_site(self, primer: [Base], own: Site, tolerance: Size) -> Mat
   }
 
   for strand in Strand.all {
-    for span in @likely_spans(primer, strand, tolerance) {
-      site = Site { span: Span { ..span, start: @genome.wrap(span.start) }, strand }
-      here = binding.unwanted_at(@genome, primer, own, site, tolerance) else continue
-      if here.could_bind(tolerance) { return here }
+    on_plus = if strand == :plus { copy primer } else { dna.reverse_complement(primer) }
+    laid = on_plus.map(base => base.options)
+    for likely in @likely_starts(primer, strand, tolerance) {
+      for span in @spans_near(likely, laid, strand, tolerance) {
+        site = Site { span: Span { ..span, start: @genome.wrap(span.start) }, strand }
+        here = binding.unwanted_at(@genome, primer, own, site, tolerance) else continue
+        if here.could_bind(tolerance) { return here }
+      }
     }
   }
 
