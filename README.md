@@ -33,7 +33,7 @@ It exits with 0 if it lists pairs, 1 if there are none, 2 for bad input, and 3 i
 | Pairing, with itself or the partner | 7/4 | `--max-pairing`, `--max-end-pairing` |
 | Mismatch tolerance | 3 | `--mismatches` |
 
-On a genome of rice's size, a run takes about a second at these defaults, 4 seconds with `--max-product 10000`, and 40 seconds if the product may be the whole circle.
+On a genome of rice's size, a run takes about a second at these defaults, 5 seconds with `--max-product 10000`, and a minute if the product may be the whole circle. Each further pair adds about a tenth of a second.
 
 ## The method
 - **Unique** means that every other site has more than 3 mismatches, and that each with no gap has one in the primer's last 12 bases. Copies in the nuclear or mitochondrial genomes, of which rice has many, aren't looked for.
@@ -50,21 +50,23 @@ These hold for every run that prints a report, going by the computed temperature
 
 **From your input to the search**
 - The search and the report get your limits, count and region just as the command line was read. The genome is the file's letters, with none dropped, added or changed, and two sequences are never joined.
+- A base matches nothing just when it's in a run of 10 or more Ns, counted around the circle.
 - At most one report is printed. Exit code 0 means that it has pairs, and 1 that it has none.
 
 **The pairs**
 - No more than `--count` pairs are listed, and each is within all of the limits. Its pairings are never understated.
 - Its primers face each other from outside the region, and its product doesn't lap the circle.
-- No primer can bind at any other position of either strand, including across the file's ends, and no other site has fewer mismatches than its closest match. That's checked on every run, by a search that's proved to miss nothing. If the Go index had missed a site for a listed primer, the run would stop with exit code 3.
+- No primer can bind at any other site of either strand, with or without a gap, including across the file's ends. No other site is closer than its closest match, which only has a gap if every site as close has one. That's checked on every run, by a search that's proved to miss nothing. If the Go index had missed a site for a listed primer, the run would stop with exit code 3.
 - No position from the index is used unless the sequence has the stretch there. That's checked on every lookup too.
 - Each pair has the lowest penalty of all that meet the limits and are spaced apart from those above it.
-- When primers are ruled out because they could bind elsewhere, the site that's kept to explain it is one where that primer can bind, and no other such site has fewer mismatches.
+- When primers are ruled out because they could bind elsewhere, the site that's kept to explain it is one where that primer can bind, and no other such site is closer.
 
 **What's printed**
 - A primer's letters are the file's at the position beside it, and a reverse primer's are the reverse complement, from 5' to 3'.
 - A pair's positions count from 1 and include both ends, also across the file's ends. Typed back as a region, they name the same bases.
 - The product's length and positions run from one primer's 5' end to the other's.
-- Under each primer are its own closest match's position, dots and number of mismatches.
+- Under each primer are its own closest match's position, dots and number of mismatches, with "and a gap" just when it has one.
+- Every base that matches nothing is in a run that the heading's "Runs of N" row names.
 - "No pair meets your limits" is said just when no two primers of the genome do. "Any other pair…" is said just when the list is short, and it's true. Neither relies on the Go index.
 - Of the repeats that were found, "inside the inverted repeat" is said just when one copy has every base of the region, and "Part of your region" just when the copies have some of it but none has all.
 
@@ -73,7 +75,7 @@ These hold for every run that prints a report, going by the computed temperature
 - The melting temperature, a single primer's penalty, the spacing of 3' ends, that pairings aren't overstated, and which bases an ambiguity code matches.
 - Reading the options from the command line's words, and opening the file that it names.
 - That good input gets a report, and doesn't stop with exit code 2 or 3.
-- The heading, the Tm, GC and self-pairing beside each primer, and lining up the columns.
+- That each run of N is listed whole and in order, the rest of the heading, the Tm, GC and self-pairing beside each primer, and lining up the columns.
 - The reasons that follow "No pair" and the repeat's note, with their counts, which primer is the nearest, and how the sites are written.
 
-src/report.tests types 300 sets of random limits into the command, on small circles, and compares each line of the report with a plain picker's. test/full_size.py checks printed reports against an invented genome of 134,525 bases, with a Tm of its own. src/explain.tests plants damaged inverted repeats in 200 circles. slow/simple_sequence.py times genomes that are full of short repeats, and is run by hand. Nothing has been tried on a real genome, or in a lab.
+src/report.tests types 700 sets of random limits into the command, on small circles with planted repeats, gaps and runs of N, and compares each line of the report with a plain picker's. test/full_size.py checks printed reports against an invented genome of 134,525 bases, with a Tm of its own. src/explain.tests plants damaged inverted repeats in 200 circles. slow/simple_sequence.py times genomes that are full of short repeats, and is run by hand. Nothing has been tried on a real genome, or in a lab.
