@@ -22,5 +22,5 @@ None.
 - A circle of nothing but N is one run from position 1, if it has at least 10 bases.
 - The Tm limits apply to the temperature as it's printed, to a tenth of a degree. The GC limits apply before rounding.
 - If several unwanted matches are equally close, one of them is shown, and it has no gap if any of them has none. When no primer on a side is unique, the explanation names the closest match among those where the nearest primer could bind.
-- A file may have bare letters with no header, in either case. Lines may end with LF, CR LF or CR. A second sequence, a gap or any other character is refused.
+- A file may have bare letters with no header, in either case. Lines may end with LF, CR LF or CR. A second sequence, a `-` or any other character is refused.
 - Primers may be 12 to 60 bases long, and the tolerance may be 0 to 11.
