@@ -10,14 +10,20 @@ None.
 4. A pair's primers face each other from either side of my region, and the product length is what they'd amplify.
 5. No unwanted match, with or without a gap, is closer than the one that's shown.
 6. No position from the Go index is believed until it's been confirmed against the sequence.
-7. If my region is inside the inverted repeat, or no pair meets my limits, I'm told so, and why. I'm only told that no pair does when none does.
+7. If my region is inside the inverted repeat, or no pair meets my limits, I'm told so, and why. With or without `--by-product`, I'm only told that no pair does when none does.
 8. Every run of N that's treated as matching nothing is named in the report.
+9. With `--by-product`, no listed pair makes a different product within the reach, from any two sites, including across the file's ends, and all of its same products are listed.
+10. A listed primer is marked "not unique" just when it could bind elsewhere, and without `--by-product` none could.
 
 ## Other rules
-- Primers lie wholly outside the region, and both have to be unique.
+- Primers lie wholly outside the region. Without `--by-product`, both have to be unique, and a report with no pair ends by naming that option if any primer could bind elsewhere.
+- `--reach` is refused without `--by-product`, or below `--max-product`. One message covers both, and names all three options.
+- With `--by-product`, a pair's own product may have an ambiguous base or a run of N. Any other product is then different, even if its letters are equal.
+- With `--by-product`, a different product is the last limit that a pair is tried against. If there's no pair, the report names the one with the lowest penalty that broke only that limit, and its shortest different product. Ties go either way.
+- A primer's closest unwanted match is the closest, even if it can't bind there and could at a site that's less close.
 - Each listed pair is the best whose 3' ends are both at least 10 bases from those of the pairs above it, so the list has real alternatives. It has 5 pairs unless `--count` says otherwise, and says so if it runs out.
 - The inverted repeat is found from the sequence: any one of at least 1,000 bases counts. Its copies may differ, by up to 100 bases at a time, with about 20 or more that match in between. A longer difference cuts it into pieces. The heading lists each repeat or piece, longest first.
-- A region inside the inverted repeat is still searched. If the limits allow unique primers, as when the product may span the whole copy, they're listed after the explanation.
+- A region inside the inverted repeat is still searched. Any pairs are listed after the explanation, which only calls their primers unique if they all are.
 - A primer never has an N or another ambiguous base.
 - A circle of nothing but N is one run from position 1, if it has at least 10 bases.
 - The Tm limits apply to the temperature as it's printed, to a tenth of a degree. The GC limits apply before rounding.
