@@ -240,6 +240,24 @@ pub fn unwanted_at(genome: Genome, primer: [Base], own: Site, site: Site, reach:
   if site.strand == own.strand and genome.overlaps(own.span, site.span) { none } else { best }
 }
 
+// Some way to lay the primer against the site binds. It may be the primer's own.
+pub spec fn binds_at(genome: Genome, primer: [Base], site: Site, tolerance: Int) -> Bool {
+  any way: Match {
+    way.site == site and is_true(genome, primer, way) and binds(way, tolerance)
+  }
+}
+
+pub fn could_bind_at(genome: Genome, primer: [Base], site: Site, tolerance: Int) -> Bool {
+  claim result == binds_at(genome, primer, site, tolerance)
+
+  match (site.span.size - primer.size).abs() {
+    0 => compare(genome, primer, site).could_bind(tolerance)
+    1 => compare_with_gap(genome, primer, site, tolerance) is some(best)
+      and best.could_bind(tolerance)
+    else => false
+  }
+}
+
 // A match that binds is worse than any that doesn't. Otherwise the closer one is worse.
 spec fn is_worse(one: Match, other: Match, tolerance: Int) -> Bool {
   if binds(one, tolerance) == binds(other, tolerance) {

@@ -3,6 +3,7 @@
 import ./binding { Match, anchor_size }
 import ./dna { Base }
 import ./genome { Genome, Site, Span, Strand }
+import ./sites
 import ./suffix_array { SuffixArray }
 
 pub const longest_stretch = 24
@@ -103,6 +104,11 @@ fn Index.likely_starts(self, primer: [Base], strand: Strand, tolerance: Size) ->
   starts
 }
 
+fn laid_on_plus(primer: [Base], strand: Strand) -> List<u8> {
+  on_plus = if strand == :plus { copy primer } else { dna.reverse_complement(primer) }
+  on_plus.map(base => base.options)
+}
+
 // On one side of a gap a primer lies at `start`, and on the other a base later. This counts its
 // bases that match in neither place, and no match there is closer than that, even with no gap.
 // `laid` has their options, as they lie on the plus strand.
@@ -145,8 +151,7 @@ pub fn Index.other_site(self, primer: [Base], own: Site, tolerance: Size) -> Mat
   }
 
   for strand in Strand.all {
-    on_plus = if strand == :plus { copy primer } else { dna.reverse_complement(primer) }
-    laid = on_plus.map(base => base.options)
+    laid = laid_on_plus(primer, strand)
     for likely in @likely_starts(primer, strand, tolerance) {
       for span in @spans_near(likely, laid, strand, tolerance) {
         site = Site { span: Span { ..span, start: @genome.wrap(span.start) }, strand }
@@ -157,4 +162,24 @@ pub fn Index.other_site(self, primer: [Base], own: Site, tolerance: Size) -> Mat
   }
 
   none
+}
+
+// The primer's sites on one strand, in no particular order.
+pub fn Index.sites_on(self, strand: Strand, primer: [Base], tolerance: Size) -> List<Site> {
+  claim if succeeds {
+    every site in result { sites.is_site(@genome, primer, site, tolerance) }
+  }
+
+  // Several seeds may lead to the same span.
+  laid = laid_on_plus(primer, strand)
+  var spans = Set<Span>()
+  for likely in @likely_starts(primer, strand, tolerance) {
+    for span in @spans_near(likely, laid, strand, tolerance) {
+      spans.add(Span { ..span, start: @genome.wrap(span.start) })
+    }
+  }
+
+  spans
+    .map(span => Site { span, strand })
+    .filter(site => sites.counts(@genome, primer, site, tolerance))
 }

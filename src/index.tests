@@ -35,25 +35,30 @@ test "a hit is extended to a near match on the other strand" {
   expect index.other_site(index.genome.bases_at(own), own, 1) is none
 }
 
-// Each trial plants a damaged copy of the primer on a small circle, often across the file's ends.
+// Plants a damaged copy of a primer on a small circle, often across the file's ends. It returns the
+// index, the primer's own site and a tolerance.
+fn random_trial(edit rng: random.Rng, trial: Int, size_change: Int) -> (Index, Site, Size) {
+  var letters = random_bases(trial, 120)
+  size = rng.between(12, 30)
+  tolerance = rng.below(6)
+  own = if rng.chance(0.5) { plus(40, size) } else { minus(40, size) }
+  var damaged = copy letters[40..40 + size]
+  for _ in 0..rng.below(10) {
+    damaged[rng.below(size)] = Base.all[rng.below(if trial % 3 == 0 { 15 } else { 4 })]
+  }
+
+  if size_change < 0 { _ = damaged.remove(rng.below(size)) }
+  if size_change > 0 { damaged.insert(rng.below(size), Base.all[rng.below(4)]) }
+  if rng.chance(0.5) { damaged = dna.reverse_complement(damaged) }
+  plant(edit letters, rng.between(70, 130), damaged)
+  (Index(Genome { name: "", bases: letters }), own, tolerance)
+}
+
 test "the index finds another site just when a search of every position does" {
   size_change = each(0, -1, 1)
   var rng = random.new(7), unique_count = 0
   for trial in 0..3000 {
-    var letters = random_bases(trial, 120)
-    size = rng.between(12, 30)
-    tolerance = rng.below(6)
-    own = if rng.chance(0.5) { plus(40, size) } else { minus(40, size) }
-    var damaged = copy letters[40..40 + size]
-    for _ in 0..rng.below(10) {
-      damaged[rng.below(size)] = Base.all[rng.below(if trial % 3 == 0 { 15 } else { 4 })]
-    }
-
-    if size_change < 0 { _ = damaged.remove(rng.below(size)) }
-    if size_change > 0 { damaged.insert(rng.below(size), Base.all[rng.below(4)]) }
-    if rng.chance(0.5) { damaged = dna.reverse_complement(damaged) }
-    plant(edit letters, rng.between(70, 130), damaged)
-    index = Index(Genome { name: "", bases: letters })
+    (index, own, tolerance) = random_trial(edit rng, trial, size_change)
     primer = index.genome.bases_at(own)
     is_unique = binding.search_circle(index.genome, primer, own, tolerance) is :unique(_)
     expect (index.other_site(primer, own, tolerance) is none) == is_unique
@@ -61,4 +66,19 @@ test "the index finds another site just when a search of every position does" {
   }
 
   expect 500 < unique_count < 2500
+}
+
+test "the index finds all of the sites that a search of every position does" {
+  size_change = each(0, -1, 1)
+  var rng = random.new(8)
+  for trial in 0..2000 {
+    (index, own, tolerance) = random_trial(edit rng, trial, size_change)
+    primer = index.genome.bases_at(own)
+    found = Strand.all.flat_map(strand => index.sites_on(strand, primer, tolerance))
+    all = sites.search_circle(index.genome, primer, tolerance)
+    expect found.size == all.size and Set.of(found) == Set.of(all)
+
+    // Leaving out some sites with a gap never makes a primer look unique.
+    expect (all == [own]) == (index.other_site(primer, own, tolerance) is none)
+  }
 }
