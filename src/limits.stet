@@ -25,10 +25,23 @@ pub data Limits {
   max_end_pairing: Size = 4,  // the same, for a run that includes a 3' end
   // a primer isn't unique if another site has this many mismatches or fewer
   mismatches: Tolerance = 3,
+  // a primer needn't be unique, but a pair may make no different product
+  by_product: Bool = false,
+  // the longest product that --by-product looks for (3000 by default, or --max-product if that's
+  // larger)
+  reach: Size? = none,
 }
   where min_length <= max_length, "--min-length is above --max-length",
     min_tm <= max_tm, "--min-tm is above --max-tm",
     min_gc <= max_gc, "--min-gc is above --max-gc",
-    min_product <= max_product, "--min-product is above --max-product"
+    min_product <= max_product, "--min-product is above --max-product",
+    reach is not some(most) or (by_product and most >= max_product),
+    "--reach needs --by-product, and can't be below --max-product"
 
 pub Limits is cli.Cli
+
+pub fn Limits.product_reach(self) -> Size {
+  claim result >= @max_product
+
+  @reach else max(3000, @max_product)
+}

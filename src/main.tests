@@ -65,6 +65,8 @@ test "a limit that can't be kept as it's typed is refused, and not adjusted" wit
     ("--min-tm 57.04", "--min-tm has to be a number with at most 1 decimal places"),
     ("--min-gc 35.5", "--min-gc has to be an integer"),
     ("--mismatches 12", "--mismatches must be 0 to 11"),
+    ("--by-product --reach 999", "--reach needs --by-product, and can't be below --max-product"),
+    ("--reach 3000", "--reach needs --by-product, and can't be below --max-product"),
   )
   with_tool(() => {
     expect run_command("genome 501-600 {option}") == refusal("{message} (see --help)")
