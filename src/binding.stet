@@ -101,6 +101,12 @@ pub spec fn is_clear(genome: Genome, primer: [Base], own: Site, tolerance: Int) 
   }
 }
 
+pub spec fn is_closest(genome: Genome, primer: [Base], own: Site, closest: Match) -> Bool {
+  is_unwanted(genome, primer, own, closest) and every other: Match {
+    if is_unwanted(genome, primer, own, other) { not is_closer(other, closest) }
+  }
+}
+
 pub spec fn is_unique(
   genome: Genome,
   primer: [Base],
@@ -108,11 +114,7 @@ pub spec fn is_unique(
   tolerance: Int,
   closest: Match,
 ) -> Bool {
-  is_unwanted(genome, primer, own, closest)
-    and is_clear(genome, primer, own, tolerance)
-    and every other: Match {
-      if is_unwanted(genome, primer, own, other) { not is_closer(other, closest) }
-    }
+  is_clear(genome, primer, own, tolerance) and is_closest(genome, primer, own, closest)
 }
 
 // The primer can bind at `worst`, and at no other place that's a closer match.
@@ -333,6 +335,15 @@ spec fn is_worst_before(
       not is_worse(other, worst, tolerance)
     }
   }
+}
+
+// The closest unwanted match, whether or not the primer could bind there. `known` wins a tie.
+pub fn closest_site(genome: Genome, primer: [Base], own: Site, known: Match) -> Match {
+  proved require is_unwanted(genome, primer, own, known)
+  claim is_closest(genome, primer, own, result)
+
+  // With this tolerance, every match that's as close as `known` binds.
+  worst_site(genome, primer, own, known.distance(), known)
 }
 
 pub type Verdict = unique(closest: Match) | also_binds(Match)

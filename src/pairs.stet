@@ -3,6 +3,8 @@ import ./chemistry { Pairing }
 import ./genome { Span }
 import ./limits { Limits }
 import ./primers { Penalty, Primer }
+import ./products
+import ./screen { Screen }
 
 // A primer whose 3' end is nearer than this to a listed one's is the same primer for most purposes,
 // and would fail with it.
@@ -55,19 +57,45 @@ spec fn is_candidate(
     and is_compatible(pair, limits, longest_product)
 }
 
+// Nor does it make a different product, if there's a screen for those.
+spec fn is_eligible(
+  pair: Pair,
+  forwards: [Primer],
+  reverses: [Primer],
+  limits: Limits,
+  longest_product: Int,
+  screen: Screen?,
+) -> Bool {
+  is_candidate(pair, forwards, reverses, limits, longest_product)
+    and if screen is some(it) {
+      products.is_specific(it.genome, pair.forward, pair.reverse, it.limits)
+    }
+}
+
 // How many combinations broke each limit, by the first that they broke.
-pub data Misfits { product: Int = 0, tm_difference: Int = 0, pairing: Int = 0 }
+pub data Misfits {
+  product: Int = 0,
+  tm_difference: Int = 0,
+  pairing: Int = 0,
+  different_product: Int = 0,
+  runner_up: Pair? = none,  // the best of those that make a different product
+}
 
 // The pair with the lowest penalty. If there's no pair, every combination has been tried.
-fn best_pair(forwards: [Primer], reverses: [Primer], limits: Limits, longest_product: Int) -> Pair
-    fails Misfits {
+fn best_pair(
+  forwards: [Primer],
+  reverses: [Primer],
+  limits: Limits,
+  longest_product: Int,
+  screen: Screen?,
+) -> Pair fails Misfits {
   proved require is_by_penalty(reverses)
   claim if succeeds {
     is_candidate(result, forwards, reverses, limits, longest_product)
   }
 
   claim every pair: Pair {
-    if is_candidate(pair, forwards, reverses, limits, longest_product) {
+    if is_eligible(pair, forwards, reverses, limits, longest_product, screen) {
       succeeds and result.penalty <= pair.penalty
     }
   }
@@ -76,7 +104,7 @@ fn best_pair(forwards: [Primer], reverses: [Primer], limits: Limits, longest_pro
   var misfits = Misfits {}
   for row, forward in forwards {
     invariant every pair: Pair {
-      if is_candidate(pair, forwards[..row], reverses, limits, longest_product) {
+      if is_eligible(pair, forwards[..row], reverses, limits, longest_product, screen) {
         best is some(known) and known.penalty <= pair.penalty
       }
     }
@@ -105,6 +133,15 @@ fn best_pair(forwards: [Primer], reverses: [Primer], limits: Limits, longest_pro
         + Penalty.units(10 * difference.units)
         + primers.pairing_penalty(pairing)
       if best is some(known) and penalty >= known.penalty { continue }
+      if screen is some(it) and it.rules_out(forward, reverse) {
+        misfits.different_product += 1
+        if misfits.runner_up is not some(known) or penalty < known.penalty {
+          misfits.runner_up = Pair { forward, reverse, pairing, penalty }
+        }
+
+        continue
+      }
+
       best = Pair { forward, reverse, pairing, penalty }
     }
   }
@@ -123,6 +160,7 @@ pub fn rank(
   limits: Limits,
   longest_product: Int,
   count: Int,
+  screen: Screen? = none,
 ) -> List<Pair> fails Misfits {
   claim if succeeds {
     every pair in result {
@@ -132,7 +170,7 @@ pub fn rank(
 
   claim if succeeds and count >= 0 { result.size <= count }
   claim every pair: Pair {
-    if count > 0 and is_candidate(pair, forwards, reverses, limits, longest_product) {
+    if count > 0 and is_eligible(pair, forwards, reverses, limits, longest_product, screen) {
       succeeds and not result.is_empty()
     }
   }
@@ -145,7 +183,7 @@ pub fn rank(
   claim if succeeds {
     every i in 0..result.size {
       every pair: Pair {
-        if is_candidate(pair, forwards, reverses, limits, longest_product)
+        if is_eligible(pair, forwards, reverses, limits, longest_product, screen)
             and is_alternative(pair, result[..i]) {
           result[i].penalty <= pair.penalty
         }
@@ -155,7 +193,7 @@ pub fn rank(
 
   claim if succeeds and result.size < count {
     every pair: Pair {
-      if is_candidate(pair, forwards, reverses, limits, longest_product) {
+      if is_eligible(pair, forwards, reverses, limits, longest_product, screen) {
         not is_alternative(pair, result)
       }
     }
@@ -184,14 +222,14 @@ pub fn rank(
     invariant every i in 0..ranked.size { is_alternative(ranked[i], ranked[..i]) }
     invariant every i in 0..ranked.size {
       every pair: Pair {
-        if is_candidate(pair, forwards, reverses, limits, longest_product)
+        if is_eligible(pair, forwards, reverses, limits, longest_product, screen)
             and is_alternative(pair, ranked[..i]) {
           ranked[i].penalty <= pair.penalty
         }
       }
     }
 
-    pair = best_pair(forwards_left, reverses_left, limits, longest_product) catch misfits {
+    pair = best_pair(forwards_left, reverses_left, limits, longest_product, screen) catch misfits {
       if ranked.is_empty() { fail misfits }
       break
     }

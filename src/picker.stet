@@ -7,31 +7,68 @@ import ./inverted_repeat { InvertedRepeat }
 import ./limits { Limits }
 import ./pairs { Misfits, Pair }
 import ./primers { Flank, Primer }
+import ./products
+import ./screen { Screen }
 
-// A pair, with each primer's closest unwanted match.
-pub data Suggestion { pair: Pair, forward_match: Match, reverse_match: Match }
+// A primer's closest unwanted match. It may be able to bind at another that's less close.
+pub data Uniqueness { closest: Match, is_unique: Bool }
 
-// `misfits` is only counted if there are no suggestions.
+pub data Suggestion {
+  pair: Pair,
+  forward: Uniqueness,
+  reverse: Uniqueness,
+  same_products: List<Span>,
+}
+
+// `misfits` is only counted if there are no suggestions. `different_product` is then the shortest
+// that its runner-up makes.
 pub data Outcome {
   repeats: List<InvertedRepeat>,
   forward: Flank,
   reverse: Flank,
   suggestions: List<Suggestion> = [],
   misfits: Misfits = Misfits {},
+  different_product: Span? = none,
+}
+
+pub spec fn is_true_of(found: Uniqueness, primer: Primer, genome: Genome, limits: Limits) -> Bool {
+  binding.is_closest(genome, primer.bases, primer.site, found.closest)
+    and found.is_unique == binding.is_clear(genome, primer.bases, primer.site, limits.mismatches)
 }
 
 // The index has passed this primer, but confirming its hits can't show that it left none out. So a
 // primer is searched for at every position before it's suggested. That also finds the closest
 // match, which is beyond what the index was asked for.
-fn closest_match(genome: Genome, primer: Primer, limits: Limits) -> Match {
+fn uniqueness(genome: Genome, primer: Primer, limits: Limits) -> Uniqueness {
   claim if succeeds {
-    binding.is_unique(genome, primer.bases, primer.site, limits.mismatches, result)
+    is_true_of(result, primer, genome, limits) and (limits.by_product or result.is_unique)
   }
 
   match binding.search_circle(genome, primer.bases, primer.site, limits.mismatches) {
-    :unique(closest) => closest
+    :unique(closest) => Uniqueness { closest, is_unique: true }
+    :also_binds(other) if limits.by_product => Uniqueness {
+      closest: binding.closest_site(genome, primer.bases, primer.site, other),
+      is_unique: false,
+    }
     :also_binds(_) => fail WrongIndex {}
   }
+}
+
+// With --by-product, the pair makes no different product, and `listed` has all of its same ones.
+spec fn has_only(listed: [Span], pair: Pair, genome: Genome, limits: Limits) -> Bool {
+  if not limits.by_product { return listed.is_empty() }
+  products.is_specific(genome, pair.forward, pair.reverse, limits)
+    and products.lists_others(listed, genome, pair.forward, pair.reverse, limits)
+}
+
+// The screen has passed this pair, but it too only has the sites that the index found.
+fn same_products(genome: Genome, pair: Pair, limits: Limits) -> List<Span> {
+  claim if succeeds { has_only(result, pair, genome, limits) }
+
+  if not limits.by_product { return [] }
+  found = products.search_circle(genome, pair.forward, pair.reverse, limits)
+  if found.shortest_different is not none { fail WrongIndex {} }
+  found.same
 }
 
 pub spec fn is_right(suggestion: Suggestion, genome: Genome, region: Span, limits: Limits) -> Bool {
@@ -42,12 +79,10 @@ pub spec fn is_right(suggestion: Suggestion, genome: Genome, region: Span, limit
     and primers.is_sound(forward, genome, limits)
     and primers.is_sound(backward, genome, limits)
     and pairs.is_compatible(suggestion.pair, limits, min(limits.max_product, genome.bases.size))
-    and binding.is_unique(
-      genome, forward.bases, forward.site, limits.mismatches, suggestion.forward_match,
-    )
-    and binding.is_unique(
-      genome, backward.bases, backward.site, limits.mismatches, suggestion.reverse_match,
-    )
+    and is_true_of(suggestion.forward, forward, genome, limits)
+    and is_true_of(suggestion.reverse, backward, genome, limits)
+    and (limits.by_product or (suggestion.forward.is_unique and suggestion.reverse.is_unique))
+    and has_only(suggestion.same_products, suggestion.pair, genome, limits)
 }
 
 // Any two primers of the genome that would do. It says nothing of how they'd be found.
@@ -57,6 +92,9 @@ spec fn is_acceptable(pair: Pair, genome: Genome, region: Span, limits: Limits) 
     and primers.is_usable(pair.forward, genome, limits)
     and primers.is_usable(pair.reverse, genome, limits)
     and pairs.is_compatible(pair, limits, min(limits.max_product, genome.bases.size))
+    and if limits.by_product {
+      products.is_specific(genome, pair.forward, pair.reverse, limits)
+    }
 }
 
 pub fn pick(index: Index, region: Span, limits: Limits, count: Int) -> Outcome {
@@ -108,17 +146,34 @@ pub fn pick(index: Index, region: Span, limits: Limits, count: Int) -> Outcome {
   forward = primers.survey(index, region, :plus, limits)
   backward = primers.survey(index, region, :minus, limits)
   longest = primers.longest_product(genome, limits)
-  ranked = pairs.rank(forward.usable, backward.usable, limits, longest, count) catch misfits {
-    return Outcome { repeats, forward, reverse: backward, misfits }
+  screen: Screen? = if limits.by_product {
+    Screen(index, forward.usable + backward.usable, limits)
+  } else {
+    none
+  }
+
+  ranked = pairs.rank(
+    forward.usable, backward.usable, limits, longest, count, screen,
+  ) catch misfits {
+    different_product = if misfits.runner_up is some(pair) {
+      products.search_circle(genome, pair.forward, pair.reverse, limits).shortest_different
+    } else {
+      none
+    }
+
+    return Outcome { repeats, forward, reverse: backward, misfits, different_product }
   }
 
   var suggestions = List<Suggestion>()
   for done, pair in ranked {
     invariant suggestions.map(suggestion => suggestion.pair) == ranked[..done]
 
-    forward_match = closest_match(genome, pair.forward, limits)
-    reverse_match = closest_match(genome, pair.reverse, limits)
-    suggestions.push(Suggestion { pair, forward_match, reverse_match })
+    suggestions.push(Suggestion {
+      pair,
+      forward: uniqueness(genome, pair.forward, limits),
+      reverse: uniqueness(genome, pair.reverse, limits),
+      same_products: same_products(genome, pair, limits),
+    })
   }
 
   Outcome { repeats, forward, reverse: backward, suggestions }

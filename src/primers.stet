@@ -36,10 +36,12 @@ pub spec fn is_sound(primer: Primer, genome: Genome, limits: Limits) -> Bool {
       == distance_from_ideal(primer.bases, primer.tm, limits) + pairing_penalty(primer.pairing)
 }
 
-// The primer meets every limit on its own, and can't bind anywhere else on either strand.
+// The primer meets every limit on its own, and can't bind anywhere else on either strand, unless
+// it's to be judged by its pair's products.
 pub spec fn is_usable(primer: Primer, genome: Genome, limits: Limits) -> Bool {
   is_sound(primer, genome, limits)
-    and binding.is_clear(genome, primer.bases, primer.site, limits.mismatches)
+    and (limits.by_product
+      or binding.is_clear(genome, primer.bases, primer.site, limits.mismatches))
 }
 
 pub fn allows(limits: Limits, pairing: Pairing) -> Bool {
@@ -140,7 +142,8 @@ pub fn survey(index: Index, region: Span, strand: Strand, limits: Limits) -> Fla
         continue
       }
 
-      if index.other_site(primer.bases, site, limits.mismatches) is some(other) {
+      if not limits.by_product
+          and index.other_site(primer.bases, site, limits.mismatches) is some(other) {
         flank.flaws.increment(:not_unique)
         if flank.nearest_not_unique is none {
           worst = binding.worst_site(index.genome, primer.bases, site, limits.mismatches, other)

@@ -176,8 +176,8 @@ spec fn mark_at(genome: Genome, primer: [dna.Base], other: Match, column: Int) -
 }
 
 fn describe(genome: Genome, rank: Int, suggestion: Suggestion) -> Text {
-  proved require is_about(genome, suggestion.pair.forward, suggestion.forward_match)
-  proved require is_about(genome, suggestion.pair.reverse, suggestion.reverse_match)
+  proved require is_about(genome, suggestion.pair.forward, suggestion.forward.closest)
+  proved require is_about(genome, suggestion.pair.reverse, suggestion.reverse.closest)
   proved require suggestion.pair.forward.site.span.start + 1
     < suggestion.pair.reverse.site.span.start
 
@@ -189,15 +189,15 @@ fn describe(genome: Genome, rank: Int, suggestion: Suggestion) -> Text {
   claim result
     == "Pair {rank}: product of {last - first + 1} bases at {genome.number(first)}-{genome.number(last)}, pairing {shown.pairing.anywhere}/{shown.pairing.at_end}, penalty {shown.penalty}\n"
       + unicode.format_table(
-        primer_rows(genome, "Forward", shown.forward, suggestion.forward_match)
-          + primer_rows(genome, "Reverse", shown.reverse, suggestion.reverse_match),
+        primer_rows(genome, "Forward", shown.forward, suggestion.forward.closest)
+          + primer_rows(genome, "Reverse", shown.reverse, suggestion.reverse.closest),
         [],
       )
 
   pair = suggestion.pair
   product = pairs.product(pair.forward, pair.reverse)
-  rows = primer_rows(genome, "Forward", pair.forward, suggestion.forward_match)
-    + primer_rows(genome, "Reverse", pair.reverse, suggestion.reverse_match)
+  rows = primer_rows(genome, "Forward", pair.forward, suggestion.forward.closest)
+    + primer_rows(genome, "Reverse", pair.reverse, suggestion.reverse.closest)
   "Pair {rank}: product of {bases(product.size)} at {genome.coordinates(product)}, pairing {runs(pair.pairing)}, penalty {pair.penalty}\n"
     + unicode.format_table(rows, [])
 }
