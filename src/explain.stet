@@ -4,6 +4,7 @@ import ./binding
 import ./genome { Genome, Span }
 import ./inverted_repeat { InvertedRepeat }
 import ./limits { Limits }
+import ./pairs
 import ./picker { Outcome }
 import ./primers { Flank, Flaw }
 
@@ -24,15 +25,21 @@ pub fn repeat_note(genome: Genome, region: Span, outcome: Outcome) -> Text? {
   }
 
   if outcome.repeats.first_where(it => it.placement(genome, region) == :inside) is some(repeat) {
-    return paragraph([
+    var lines: List<Text> = [
       "Your region lies inside the inverted repeat ({repeat.coordinates(genome)}).",
       "Except where the copies differ, the genome has it twice, and a primer within the repeat binds both.",
-      if outcome.suggestions.is_empty() {
+    ]
+    if outcome.suggestions.is_empty() {
+      lines.push(
         "To amplify just this copy from outside, the product has to span all {enclosing_size(genome, repeat, region)} of its bases."
-      } else {
+      )
+    } else if outcome.suggestions.all(it => it.forward.is_unique and it.reverse.is_unique) {
+      lines.push(
         "The primers below are unique all the same, but one that spans a small insertion or deletion may still bind both."
-      },
-    ])
+      )
+    }
+
+    return paragraph(lines)
   }
 
   repeat = try outcome.repeats.first_where(it => it.placement(genome, region) == :partly_inside)
@@ -59,7 +66,7 @@ pub fn why_no_pair(genome: Genome, region: Span, limits: Limits, outcome: Outcom
   verdict = "No pair meets your limits, and none of them was loosened.\n"
   if lack_of_room(genome, region, limits) is some(reason) { return verdict + reason }
 
-  var sections: List<Text> = [verdict, flaw_table(outcome)]
+  var sections: List<Text> = [verdict, flaw_table(outcome, limits)]
   for (side, flank) in [("forward", outcome.forward), ("reverse", outcome.reverse)] {
     if flank.usable.is_empty() {
       sections.push(why_no_primer(genome, side, flank, outcome.repeats))
@@ -67,7 +74,14 @@ pub fn why_no_pair(genome: Genome, region: Span, limits: Limits, outcome: Outcom
   }
 
   if not outcome.forward.usable.is_empty() and not outcome.reverse.usable.is_empty() {
-    sections.push(misfit_table(outcome))
+    sections.push(misfit_table(outcome, limits))
+  }
+
+  if outcome.misfits.runner_up is some(pair) and outcome.different_product is some(other) {
+    own = pairs.product(pair.forward, pair.reverse)
+    sections.push(
+      "The best of those, at {genome.coordinates(own)}, also makes a different product of {other.size} bases at {genome.coordinates(other)}.\n"
+    )
   }
 
   sections.join("\n")
@@ -104,12 +118,13 @@ table flaw_label(flaw: Flaw) -> Str {
   :not_unique   => "could bind elsewhere (--mismatches)"
 }
 
-fn flaw_table(outcome: Outcome) -> Text {
+fn flaw_table(outcome: Outcome, limits: Limits) -> Text {
   flanks = [outcome.forward, outcome.reverse]
   var rows: List<List<Text>> = [
     ["Forward", "Reverse", "Primer sites within --max-product, by the first limit that they break"],
   ]
   for flaw in Flaw.all {
+    if flaw == :not_unique and limits.by_product { continue }
     rows.push(flanks.map(flank => "{flank.flaws.get(flaw) else 0}") + [Text(flaw_label(flaw))])
   }
 
@@ -144,9 +159,9 @@ fn why_no_primer(genome: Genome, side: Str, flank: Flank, repeats: [InvertedRepe
   paragraph(lines)
 }
 
-fn misfit_table(outcome: Outcome) -> Text {
+fn misfit_table(outcome: Outcome, limits: Limits) -> Text {
   misfits = outcome.misfits
-  rows: List<List<Text>> = [
+  var rows: List<List<Text>> = [
     ["Pairs", "Combinations of usable primers, by the first limit that they break"],
     [
       "{misfits.product}",
@@ -155,6 +170,10 @@ fn misfit_table(outcome: Outcome) -> Text {
     ["{misfits.tm_difference}", "differ by more than --max-tm-difference"],
     ["{misfits.pairing}", "pair with each other (--max-pairing, --max-end-pairing)"],
   ]
+
+  if limits.by_product {
+    rows.push(["{misfits.different_product}", "also make a different product (--reach)"])
+  }
 
   unicode.format_table(rows, [:right])
 }

@@ -55,6 +55,18 @@ test "it's still explained if the product may reach out of the repeat" {
   expect text.contains("unique all the same") and not text.contains("has to span")
 }
 
+test "by product, the primers are only called unique if they all are" {
+  limits = Limits { max_product: 2200, min_length: 22, max_length: 22, by_product: true }
+  whole_copy = told(7000, 2000, limits)
+  expect whole_copy.contains("unique all the same") and not whole_copy.contains("not unique")
+
+  // Just one primer of each pair is outside the repeat.
+  at_edge = told(7000, 100, Limits { ..limits, max_product: 300 })
+  expect at_edge.contains("lies inside")
+    and at_edge.count("not unique") == at_edge.count("Pair ") > 0
+  expect not at_edge.contains("unique all the same")
+}
+
 // One copy of the repeat has `extra` on each side of the region.
 fn told_with_insertions(extra: [Base]) -> Text {
   bases = invented_genome().bases

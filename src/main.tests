@@ -90,10 +90,10 @@ fn test_file(name: Str) -> Text {
   contents.utf8_lossy()
 }
 
-// The report on testdata/NAME.fasta has to be testdata/NAME.txt.
-fn check_report(name: Str, arguments: Str, exit_code: u8 = 0) {
+// The report on testdata/NAME.fasta has to be testdata/NAME.txt, unless another `genome` is named.
+fn check_report(name: Str, arguments: Str, exit_code: u8 = 0, count: Int = 1, genome: Str? = none) {
   with_tool(() => {
-    expect run_command("- {arguments} -n 1", input: test_file("{name}.fasta"))
+    expect run_command("- {arguments} -n {count}", input: test_file("{genome else name}.fasta"))
       == CommandResult { exit_code, stdout: test_file("{name}.txt") }
   })
 }
@@ -119,4 +119,28 @@ test "runs of 10 Ns are named, also across the file's ends, and 9 still match" w
 test "a site that overlaps a run of N can still bind" with scenarios {
   limits = "--min-length 20 --max-length 20 --max-product 100"
   check_report("site_overlaps_run", "101-160 {limits}", exit_code: 1)
+}
+
+const by_product = "--max-product 200 --by-product"
+
+test "a junction gets a pair with one primer that isn't unique" with scenarios {
+  check_report("junction", "3181-3220 {by_product}")
+}
+
+test "a same product is listed, also across the file's ends" with scenarios {
+  check_report("same_in_repeat", "4181-4220 {by_product}", count: 2)
+  check_report("direct_repeat", "1501-1540 {by_product} --reach 300")
+}
+
+test "if the repeat's copies differ in the region, the different product is named" with scenarios {
+  check_report("copies_differ", "3681-3720 {by_product}", exit_code: 1)
+}
+
+test "one more base of reach rules out a primer that makes a product alone" with scenarios {
+  reach = each(3253, 3254)
+  check_report("reach_{reach}", "4181-4220 {by_product} --reach {reach}", genome: "mirror_image")
+}
+
+test "a copy with an ambiguous base is a different product" with scenarios {
+  check_report("ambiguous_copy", "201-240 {by_product} --reach 200", exit_code: 1)
 }

@@ -9,7 +9,7 @@ import ./inverted_repeat { InvertedRepeat }
 import ./limits { Limits }
 import ./n_runs
 import ./pairs
-import ./picker { Outcome, Suggestion }
+import ./picker { Outcome, Suggestion, Uniqueness }
 import ./primers { Primer }
 
 const no_more =
@@ -116,9 +116,16 @@ fn heading_rows(
       "Unique",
       "no other site on either strand matches within {tolerated}, or in all of the last {anchor_size} bases; one gap of one base counts as a mismatch",
     ],
-    ["Tm formula", chemistry.formula],
   ]
 
+  if limits.by_product {
+    rows.push([
+      "Products",
+      "a primer needn't be unique, but a pair may make no different product of up to {bases(limits.product_reach())}",
+    ])
+  }
+
+  rows.push(["Tm formula", chemistry.formula])
   if runs_of_n(genome) is some(warning) { rows.insert(2, ["Runs of N", warning]) }
   rows
 }
@@ -189,27 +196,35 @@ fn describe(genome: Genome, rank: Int, suggestion: Suggestion) -> Text {
   claim result
     == "Pair {rank}: product of {last - first + 1} bases at {genome.number(first)}-{genome.number(last)}, pairing {shown.pairing.anywhere}/{shown.pairing.at_end}, penalty {shown.penalty}\n"
       + unicode.format_table(
-        primer_rows(genome, "Forward", shown.forward, suggestion.forward.closest)
-          + primer_rows(genome, "Reverse", shown.reverse, suggestion.reverse.closest),
+        primer_rows(genome, "Forward", shown.forward, suggestion.forward)
+          + primer_rows(genome, "Reverse", shown.reverse, suggestion.reverse),
         [],
       )
+      + suggestion.same_products
+        .map(same => "  Same product at {genome.coordinates(same)}\n")
+        .join("")
 
   pair = suggestion.pair
   product = pairs.product(pair.forward, pair.reverse)
-  rows = primer_rows(genome, "Forward", pair.forward, suggestion.forward.closest)
-    + primer_rows(genome, "Reverse", pair.reverse, suggestion.reverse.closest)
+  rows = primer_rows(genome, "Forward", pair.forward, suggestion.forward)
+    + primer_rows(genome, "Reverse", pair.reverse, suggestion.reverse)
   "Pair {rank}: product of {bases(product.size)} at {genome.coordinates(product)}, pairing {runs(pair.pairing)}, penalty {pair.penalty}\n"
     + unicode.format_table(rows, [])
+    + suggestion.same_products
+      .map(same => "  Same product at {genome.coordinates(same)}\n")
+      .join("")
 }
 
-fn primer_rows(genome: Genome, label: Str, primer: Primer, closest: Match) -> List<List<Text>> {
-  proved require is_about(genome, primer, closest)
+fn primer_rows(genome: Genome, label: Str, primer: Primer, found: Uniqueness) -> List<List<Text>> {
+  proved require is_about(genome, primer, found.closest)
   claim result.size == 2 and result[0].size == 4 and result[1].size == 4
   claim result[0][0] == "  " + label
   claim result[0][1] == "5'-" + letters_to_order(genome, primer.site) + "-3'"
   claim result[0][2] == genome.place(primer.site)
+  claim result[0][3].ends_with(", not unique") == not found.is_unique
 
   // The second row has the other site's dots, its place, and its true number of mismatches.
+  spec closest = found.closest
   spec columns = max(primer.bases.size, closest.site.span.size)
   claim result[1][1].size == 3 + columns and every column in 0..columns {
     result[1][1][3 + column] == mark_at(genome, primer.bases, closest, column)
@@ -223,18 +238,19 @@ fn primer_rows(genome: Genome, label: Str, primer: Primer, closest: Match) -> Li
   claim result[1][3].starts_with(decimal_with_commas(count) + " mismatch")
   claim result[1][3].ends_with(" and a gap") == (closest.gap is not none)
 
+  remark = if found.is_unique { "" } else { ", not unique" }
   [
     [
       "  {label}",
       "5'-{dna.spell(primer.bases)}-3'",
       genome.place(primer.site),
-      "Tm {primer.tm} C, GC {primers.gc_percent(primer.bases)}%, self-pairing {runs(primer.pairing)}",
+      "Tm {primer.tm} C, GC {primers.gc_percent(primer.bases)}%, self-pairing {runs(primer.pairing)}{remark}",
     ],
     [
       "    closest unwanted",
-      "   {marks(primer.bases, genome.bases_at(closest.site), closest.gap)}",
-      genome.place(closest.site),
-      closest.differences(),
+      "   {marks(primer.bases, genome.bases_at(found.closest.site), found.closest.gap)}",
+      genome.place(found.closest.site),
+      found.closest.differences(),
     ],
   ]
 }
