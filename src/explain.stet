@@ -84,6 +84,12 @@ pub fn why_no_pair(genome: Genome, region: Span, limits: Limits, outcome: Outcom
     )
   }
 
+  if outcome.forward.flaws.has(:not_unique) or outcome.reverse.flaws.has(:not_unique) {
+    sections.push(
+      "With --by-product, a primer may bind elsewhere if its pair makes no different product.\n"
+    )
+  }
+
   sections.join("\n")
 }
 

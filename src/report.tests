@@ -278,13 +278,16 @@ fn check_explanation(
 
   expect shown[..2] == [[verdict], expected_flaws(forward, backward)]
   bare = [("forward", forward), ("reverse", backward)].filter(((_, side)) => side.usable.is_empty())
-  if bare.is_empty() {
-    expect shown[2..] == [expected_misfits(couples)]
-    return
+  var endings = bare.map(((name, side)) => reasons(job, name, side))
+  if bare.is_empty() { endings.push([expected_misfits(couples)]) }
+  if forward.not_unique.size + backward.not_unique.size > 0 {
+    endings.push([
+      ["With --by-product, a primer may bind elsewhere if its pair makes no different product."],
+    ])
   }
 
-  expect shown.size == 2 + bare.size
-  for i, (name, side) in bare { expect reasons(job, name, side).has(shown[2 + i]) }
+  expect shown.size == 2 + endings.size
+  for i, allowed in endings { expect allowed.has(shown[2 + i]) }
 }
 
 // Returns the report.
@@ -331,6 +334,7 @@ test "the report is the plain picker's, whatever limits are typed" with scenario
     "Every forward primer",
     "Every reverse primer",
     "Its last 12 bases",
+    "With --by-product",
     "That site has ambiguous",
   ])
 }

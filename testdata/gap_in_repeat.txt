@@ -28,3 +28,5 @@ That match is in the inverted repeat.
 Every reverse primer that meets your other limits could bind elsewhere.
 The nearest, at 762-781 (-), also matches 1920-1940 (+) with 0 mismatches and a gap.
 That match is in the inverted repeat.
+
+With --by-product, a primer may bind elsewhere if its pair makes no different product.

@@ -28,3 +28,5 @@ That match is in the inverted repeat.
 Every reverse primer that meets your other limits could bind elsewhere.
 The nearest, at 8032-8056 (-), also matches 10445-10469 (+) with 0 mismatches.
 That match is in the inverted repeat.
+
+With --by-product, a primer may bind elsewhere if its pair makes no different product.

@@ -21,3 +21,5 @@ Forward  Reverse  Primer sites within --max-product, by the first limit that the
 Every forward primer that meets your other limits could bind elsewhere.
 The nearest, at 81-100 (+), also matches 303-322 (+) with 8 mismatches.
 Its last 12 bases match there, which is enough to prime.
+
+With --by-product, a primer may bind elsewhere if its pair makes no different product.
