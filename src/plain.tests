@@ -136,10 +136,14 @@ fn Job.positions(self, place: Place) -> List<Int> {
   List.filled_by(@length(place.first, place.last), i => @position(place.first + i))
 }
 
+fn Job.overlap(self, one: Place, other: Place) -> Bool {
+  taken = @positions(one)
+  @positions(other).any(it => taken.has(it))
+}
+
 fn Job.is_unwanted(self, own: Place, other: Alignment) -> Bool {
   if not other.has_gap { return other.place != own }
-  taken = @positions(own)
-  other.place.strand != own.strand or not @positions(other.place).any(it => taken.has(it))
+  other.place.strand != own.strand or not @overlap(own, other.place)
 }
 
 // Every unwanted match of the primer at `own`, leaving out gaps that could be better placed.
@@ -152,17 +156,33 @@ pub fn Job.elsewhere(self, own: Place) -> List<Alignment> {
   })
 }
 
+// A way for the primer at `own` to bind at the stretch, unless that's its own place.
+fn Job.binding_at(self, own: Place, primer: [u8], other: Stretch) -> Alignment? {
+  has_gap = other.letters.size != primer.size
+  if has_gap and sure_mismatches(primer, other.letters) >= @limits.mismatches { return none }
+  ways = align(primer, other)
+  way = try ways.first_where(it => @binds(it))
+  if @is_unwanted(own, way) { way } else { none }
+}
+
 fn Job.binds_elsewhere(self, own: Place, stretches: [Stretch]) -> Bool {
   primer = @read(own)
-  stretches.any(other => {
-    has_gap = other.letters.size != primer.size
-    if has_gap and sure_mismatches(primer, other.letters) >= @limits.mismatches { return false }
-    align(primer, other).first_where(way => @binds(way)) is some(way) and @is_unwanted(own, way)
-  })
+  stretches.any(other => @binding_at(own, primer, other) is not none)
+}
+
+// Its own and the others where it could bind, less those with a gap that overlap one with none.
+fn Job.sites(self, own: Place, stretches: [Stretch]) -> List<Place> {
+  primer = @read(own)
+  others = stretches.filter_map(other => @binding_at(own, primer, other))
+  gapless = [own] + others.filter(way => not way.has_gap).map(way => way.place)
+  gapless + others
+    .filter(way => way.has_gap)
+    .map(way => way.place)
+    .filter(place => not gapless.any(it => it.strand == place.strand and @overlap(it, place)))
 }
 
 // `gap` is the number of bases between the primer and the region. `gc` is in tenths of a percent,
-// and `penalty` in hundredths.
+// and `penalty` in hundredths. `sites` is only filled in with --by-product.
 pub data Candidate {
   place: Place,
   gap: Int,
@@ -171,6 +191,8 @@ pub data Candidate {
   gc: Int,
   pairing: Pairing,
   penalty: Int,
+  is_unique: Bool = true,
+  sites: List<Place> = [],
 }
 
 // The sites on one side of the region, by the first limit that they break.
@@ -221,6 +243,9 @@ pub fn Job.side(self, strand: Str) -> Side {
         side.gc += 1
       } else if @pairs_too_well(pairing) {
         side.self_pairing += 1
+      } else if limits.by_product {
+        is_unique = not @binds_elsewhere(place, stretches)
+        side.usable.push(Candidate { ..candidate, is_unique, sites: @sites(place, stretches) })
       } else if @binds_elsewhere(place, stretches) {
         side.not_unique.push(candidate)
       } else {
@@ -232,13 +257,45 @@ pub fn Job.side(self, strand: Str) -> Side {
   side
 }
 
-pub data Couple { forward: Candidate, reverse: Candidate, pairing: Pairing, penalty: Int }
+// `same` and `different` are its other products, in order of their first positions.
+pub data Couple {
+  forward: Candidate,
+  reverse: Candidate,
+  pairing: Pairing,
+  penalty: Int,
+  same: List<Place>,
+  different: List<Place>,
+}
+
+pub fn Job.reach(self) -> Int {
+  @limits.reach else if @limits.max_product > 3000 { @limits.max_product } else { 3000 }
+}
+
+fn Job.products(self, sites: [Place]) -> List<Place> {
+  var products = Set<Place>()
+  for plus in sites.filter(site => site.strand == "+") {
+    for minus in sites.filter(site => site.strand == "-") {
+      if @length(plus.first, minus.last) <= @reach() and not @overlap(plus, minus) {
+        products.add(Place { first: plus.first, last: minus.last, strand: "+" })
+      }
+    }
+  }
+
+  products.keys().sorted_by(product => product.first)
+}
+
+fn Job.is_same(self, own: Place, other: Place) -> Bool {
+  letters = @read(own)
+  not letters.has('N')
+    and (@read(other) == letters or @read(Place { ..other, strand: "-" }) == letters)
+}
 
 // The combinations of usable primers, by the first limit that they break.
 pub data Couples {
   product: Int = 0,
   tm_difference: Int = 0,
   pairing: Int = 0,
+  different_product: List<Couple> = [],
   fitting: List<Couple> = [],
 }
 
@@ -273,7 +330,16 @@ pub fn Job.couples(self, forwards: [Candidate], reverses: [Candidate]) -> Couple
         + 10 * tenths
         + 20 * pairing.anywhere
         + 30 * pairing.at_end
-      couples.fitting.push(Couple { forward, reverse: backward, pairing, penalty })
+      own = Place { first: forward.place.first, last: backward.place.last, strand: "+" }
+      others = @products(forward.sites + backward.sites).filter(other => other != own)
+      same = others.filter(other => @is_same(own, other))
+      different = others.filter(other => not @is_same(own, other))
+      couple = Couple { forward, reverse: backward, pairing, penalty, same, different }
+      if different.is_empty() {
+        couples.fitting.push(couple)
+      } else {
+        couples.different_product.push(couple)
+      }
     }
   }
 

@@ -101,9 +101,43 @@ fn job_with_runs(seed: Int) -> Job {
   Job { ..job, letters: dna.spell(letters) }
 }
 
+// The region and its flanks are copied once or twice, to either strand, and may be damaged. The
+// circle is larger, and the reach falls on both sides of the distances between the copies.
+fn job_with_copies(seed: Int) -> Job {
+  var rng = random.new(11 * seed)
+  job = random_job(seed)
+  region_size = job.length(job.first, job.last)
+  max_product = region_size + 2 * job.limits.min_length + rng.between(5, 25)
+  var letters = random_bases(seed, rng.between(280, 330))
+  start = rng.below(letters.size)
+  if rng.chance(0.15) {
+    letters[(start + rng.below(region_size)) % letters.size] = :n
+  }
+
+  for i in 1..=rng.between(1, 2) {
+    from = start + letters.size - rng.between(20, 55)
+    var other = copy (letters + letters + letters)[
+      from..start + letters.size + region_size + rng.between(20, 55)
+    ]
+    if rng.chance(0.4) { other = damaged(edit rng, other) }
+    if rng.chance(0.5) { other = dna.reverse_complement(other) }
+    plant(edit letters, from + i * letters.size / 3, other)
+  }
+
+  limits = Limits { ..job.limits, min_product: 0, max_product, mismatches: rng.below(5) }
+  last = (start + region_size - 1) % letters.size + 1
+  Job { ..job, letters: dna.spell(letters), first: start + 1, last, limits }
+}
+
+fn by_product(seed: Int, job: Job) -> Job {
+  var rng = random.new(13 * seed)
+  reach: Size? = if rng.chance(0.15) { none } else { job.limits.max_product + rng.below(60) }
+  Job { ..job, limits: Limits { ..job.limits, by_product: true, reach } }
+}
+
 fn command_line(job: Job) -> Text {
   limits = job.limits
-  [
+  var words: List<Text> = [
     "- {job.first}-{job.last} --count {job.count}",
     "--min-length {limits.min_length} --max-length {limits.max_length}",
     "--min-tm {limits.min_tm} --max-tm {limits.max_tm}",
@@ -112,7 +146,10 @@ fn command_line(job: Job) -> Text {
     "--min-product {limits.min_product} --max-product {limits.max_product}",
     "--max-pairing {limits.max_pairing} --max-end-pairing {limits.max_end_pairing}",
     "--mismatches {limits.mismatches}",
-  ].join(" ")
+  ]
+  if limits.by_product { words.push("--by-product") }
+  if limits.reach is some(reach) { words.push("--reach {reach}") }
+  words.join(" ")
 }
 
 // The lines of each paragraph, with one space between words.
@@ -137,6 +174,13 @@ fn expected_heading(job: Job) -> List<Text> {
     "Tm formula {chemistry.formula}",
   ]
 
+  if limits.by_product {
+    lines.insert(
+      7,
+      "Products a primer needn't be unique, but a pair may make no different product of up to {job.reach()} bases",
+    )
+  }
+
   named = job.runs_of_n().map(run => "{run.first}-{run.last}").join("; ")
   if not named.is_empty() {
     lines.insert(2, "Runs of N {named} (not searched, and their true lengths may differ)")
@@ -147,6 +191,7 @@ fn expected_heading(job: Job) -> List<Text> {
 
 fn primer_line(label: Str, primer: Candidate) -> Text {
   "{label} 5'-{primer.letters}-3' {primer.place.label()} Tm {primer.tm} C, GC {primer.gc / 10}.{primer.gc % 10}%, self-pairing {primer.pairing.anywhere}/{primer.pairing.at_end}"
+    + if primer.is_unique { "" } else { ", not unique" }
 }
 
 fn differences_of(other: Alignment) -> Text {
@@ -166,7 +211,7 @@ fn closest_lines(job: Job, primer: Candidate) -> List<Text> {
 
 // Returns the pair that the lines show, which has to be one of the best of `left`.
 fn check_pair(job: Job, rank: Int, lines: [Text], left: [Couple]) -> Couple {
-  expect lines.size == 5
+  expect lines.size >= 5
   shown = left
     .filter(couple => lines[1] == primer_line("Forward", couple.forward))
     .filter(couple => lines[3] == primer_line("Reverse", couple.reverse))
@@ -178,6 +223,7 @@ fn check_pair(job: Job, rank: Int, lines: [Text], left: [Couple]) -> Couple {
     == "Pair {rank}: product of {job.length(first, last)} bases at {first}-{last}, pairing {couple.pairing.anywhere}/{couple.pairing.at_end}, penalty {couple.penalty / 100}.{(couple.penalty % 100).zero_pad(2)}"
   expect closest_lines(job, couple.forward).has(lines[2])
   expect closest_lines(job, couple.reverse).has(lines[4])
+  expect lines[5..] == couple.same.map(same => "Same product at {same.first}-{same.last}")
   couple
 }
 
@@ -199,8 +245,8 @@ fn check_list(job: Job, shown: [List<Text>], fitting: [Couple]) {
   }
 }
 
-fn expected_flaws(forward: Side, backward: Side) -> List<Text> {
-  [
+fn expected_flaws(job: Job, forward: Side, backward: Side) -> List<Text> {
+  var lines: List<Text> = [
     "Forward Reverse Primer sites within --max-product, by the first limit that they break",
     "{forward.ambiguous} {backward.ambiguous} have an ambiguous base",
     "{forward.tm} {backward.tm} are outside --min-tm to --max-tm",
@@ -209,15 +255,40 @@ fn expected_flaws(forward: Side, backward: Side) -> List<Text> {
     "{forward.not_unique.size} {backward.not_unique.size} could bind elsewhere (--mismatches)",
     "{forward.usable.size} {backward.usable.size} are usable",
   ]
+  if job.limits.by_product { _ = lines.remove(5) }
+  lines
 }
 
-fn expected_misfits(couples: Couples) -> List<Text> {
-  [
+fn expected_misfits(job: Job, couples: Couples) -> List<Text> {
+  var lines: List<Text> = [
     "Pairs Combinations of usable primers, by the first limit that they break",
     "{couples.product} make a product outside --min-product to --max-product, or longer than the genome",
     "{couples.tm_difference} differ by more than --max-tm-difference",
     "{couples.pairing} pair with each other (--max-pairing, --max-end-pairing)",
   ]
+  if job.limits.by_product {
+    lines.push("{couples.different_product.size} also make a different product (--reach)")
+  }
+
+  lines
+}
+
+// Any of the best pairs may be named, with any of its shortest different products.
+fn runners_up(job: Job, ruled_out: [Couple]) -> List<List<Text>> {
+  lowest = ruled_out.map(couple => couple.penalty).min()
+  var allowed = List<List<Text>>()
+  for couple in ruled_out.filter(it => it.penalty == lowest) {
+    shortest = couple.different.map(other => job.length(other.first, other.last)).min()
+    for other in couple.different {
+      size = job.length(other.first, other.last)
+      if size != shortest { continue }
+      allowed.push([
+        "The best of those, at {couple.forward.place.first}-{couple.reverse.place.last}, also makes a different product of {size} bases at {other.first}-{other.last}.",
+      ])
+    }
+  }
+
+  allowed
 }
 
 // Each true way to say why a side has no usable primer. Of the places that bind, any of the closest
@@ -276,10 +347,14 @@ fn check_explanation(
     return
   }
 
-  expect shown[..2] == [[verdict], expected_flaws(forward, backward)]
+  expect shown[..2] == [[verdict], expected_flaws(job, forward, backward)]
   bare = [("forward", forward), ("reverse", backward)].filter(((_, side)) => side.usable.is_empty())
   var endings = bare.map(((name, side)) => reasons(job, name, side))
-  if bare.is_empty() { endings.push([expected_misfits(couples)]) }
+  if bare.is_empty() { endings.push([expected_misfits(job, couples)]) }
+  if not couples.different_product.is_empty() {
+    endings.push(runners_up(job, couples.different_product))
+  }
+
   if forward.not_unique.size + backward.not_unique.size > 0 {
     endings.push([
       ["With --by-product, a primer may bind elsewhere if its pair makes no different product."],
@@ -356,5 +431,27 @@ test "the report is the plain picker's, wherever there are runs of N" with scena
     "Runs of N",
     "N.",
     "That site has ambiguous",
+  ])
+}
+
+test "by product, the report is the plain picker's, wherever the region is copied" with scenarios {
+  set_time_limit(120s)
+  check_runs(List.filled_by(200, seed => by_product(seed, job_with_copies(3000 + seed))), [
+    "Pair 2",
+    ", not unique",
+    "Same product at",
+    "The best of those",
+    "up to 3000 bases",
+    "across the file's ends",
+  ])
+}
+
+test "by product, the report is the plain picker's, among gaps and runs of N" with scenarios {
+  set_time_limit(120s)
+  check_runs(List.filled_by(150, seed => by_product(seed, job_with_runs(4000 + seed))), [
+    ", not unique",
+    "The best of those",
+    "No forward primer",
+    "Runs of N",
   ])
 }
