@@ -73,19 +73,14 @@ spec fn is_run(one: [Base], other: [Base], i: Int, j: Int, size: Int) -> Bool {
     and every k in i - size + 1..i + 1 { one[k] == complement(other[i + j - k]) }
 }
 
-// No run is longer than `longest` says, in the alignments before `sum`, or in that one before
-// `end`.
-spec fn bounds_runs(longest: Pairing, one: [Base], other: [Base], sum: Int, end: Int) -> Bool {
-  every i: Int, j: Int, size: Int {
-    if is_run(one, other, i, j, size) and (i + j < sum or (i + j == sum and i < end)) {
-      size <= longest.anywhere
-        and if i == one.size - 1 or j + size == other.size { size <= longest.at_end }
-    }
-  }
-}
+// A primer fits in a row of this many bytes, so that a base is tried against all of it at once.
+const row_size = 64
 
-// For a primer with itself, this covers the stem of any hairpin too.
-pub fn pairing(one: [Base], other: [Base]) -> Pairing {
+// For a primer with itself, this covers the stem of any hairpin too. Explaining why there's no pair
+// calls it millions of times, so its loops are kept simple enough to be vectorized.
+pub simd fn pairing(one: [Base], other: [Base]) -> Pairing {
+  require other.size <= row_size
+
   // It never understates a run, so a pair within the limits has no longer one.
   claim every i: Int, j: Int, size: Int {
     if is_run(one, other, i, j, size) {
@@ -94,23 +89,24 @@ pub fn pairing(one: [Base], other: [Base]) -> Pairing {
     }
   }
 
-  var anywhere: Size = 0, at_end: Size = 0
+  // No base has these options, so nothing pairs past the end of `other`.
+  var partners = [u8(255); row_size]
+  for j, base in other { partners[j] = complement(base).options }
 
-  // The strands are antiparallel, so in each alignment, `one[i]` faces `other[sum - i]`.
-  for sum in 0..one.size + other.size - 1 {
-    var run: Size = 0
-    for i in max(0, sum - other.size + 1)..min(one.size, sum + 1) {
-      invariant bounds_runs(Pairing { anywhere, at_end }, one, other, sum, i)
-
-      // The run that's being counted goes back to a mismatch or to the alignment's start.
-      invariant run <= i - max(0, sum - other.size + 1)
-      invariant run == i - max(0, sum - other.size + 1)
-        or one[i - run - 1] != complement(other[sum - (i - run - 1)])
-
-      run = if one[i] == complement(other[sum - i]) { run + 1 } else { 0 }
-      anywhere = max(anywhere, run)
-      if i == one.size - 1 or sum - i + run == other.size { at_end = max(at_end, run) }
+  // The strands are antiparallel, so as `one` goes on, a run moves from `other[j + 1]` to
+  // `other[j]`. `runs` has those that end at the latest base of `one`.
+  var runs = [u8(0); row_size + 1], longest = [u8(0); row_size]
+  for base in one {
+    for j in 0..row_size {
+      runs[j] = if partners[j] == base.options { runs[j + 1] + 1 } else { 0 }
+      longest[j] = max(longest[j], runs[j])
     }
+  }
+
+  var anywhere: u8 = 0, at_end: u8 = 0
+  for j in 0..row_size {
+    anywhere = max(anywhere, longest[j])
+    at_end = max(at_end, if j + longest[j] == other.size { longest[j] } else { runs[j] })
   }
 
   Pairing { anywhere, at_end }

@@ -23,7 +23,15 @@ test "runs of base pairs, inside and at a 3' end" {
   expect pairing(bases("CCGAATTC"), bases("CCGAATTC")) == Pairing { anywhere: 6, at_end: 6 }
 }
 
-test "pairing agrees with comparing every two stretches" (one: List<Known>, other: List<Known>) {
+test "the longest primers can pair from end to end" {
+  expect pairing(bases("A".repeat(60)), bases("T".repeat(60)))
+    == Pairing { anywhere: 60, at_end: 60 }
+}
+
+// --max-length can't be above 60.
+type Partner = List<Known> where it.size <= 60
+
+test "pairing agrees with comparing every two stretches" (one: List<Known>, other: Partner) {
   first: List<Base> = one.map(base => base)
   second: List<Base> = other.map(base => base)
   var expected = Pairing { anywhere: 0, at_end: 0 }
