@@ -82,13 +82,19 @@ fn seeds(primer_size: Size, tolerance: Size) -> List<Span> {
 
 // Where a primer could start on `strand`, if it's to bind there. With a gap, that holds for the
 // bases on one side of it.
-fn Index.likely_starts(self, primer: [Base], strand: Strand, tolerance: Size) -> List<Int> {
+fn Index.likely_starts(
+  self,
+  primer: [Base],
+  strand: Strand,
+  tolerance: Size,
+  find: fn([Base]) -> List<Int> fails WrongIndex,
+) -> List<Int> {
   var starts = List<Int>()
   for seed in seeds(primer.size, tolerance) {
     part = primer[seed.start..seed.end()]
     (hits, lead) = match strand {
-      :plus => (@find(part), seed.start)
-      :minus => (@find(dna.reverse_complement(part)), primer.size - seed.end())
+      :plus => (find(part), seed.start)
+      :minus => (find(dna.reverse_complement(part)), primer.size - seed.end())
     }
 
     for hit in hits { starts.push(hit - lead) }
@@ -152,7 +158,7 @@ pub fn Index.other_site(self, primer: [Base], own: Site, tolerance: Size) -> Mat
 
   for strand in Strand.all {
     laid = laid_on_plus(primer, strand)
-    for likely in @likely_starts(primer, strand, tolerance) {
+    for likely in @likely_starts(primer, strand, tolerance, part => @find(part)) {
       for span in @spans_near(likely, laid, strand, tolerance) {
         site = Site { span: Span { ..span, start: @genome.wrap(span.start) }, strand }
         here = binding.unwanted_at(@genome, primer, own, site, tolerance) else continue
@@ -164,16 +170,33 @@ pub fn Index.other_site(self, primer: [Base], own: Site, tolerance: Size) -> Mat
   none
 }
 
-// The primer's sites on one strand, in no particular order.
-pub fn Index.sites_on(self, strand: Strand, primer: [Base], tolerance: Size) -> List<Site> {
+// Where each stretch was found. Overlapping primers share most of their seeds, and a call to Go is
+// slow.
+pub type Hits = Map<List<Base>, List<Int>>
+
+// The primer's sites on one strand, in order of their first positions.
+pub fn Index.sites_on(
+  self,
+  strand: Strand,
+  primer: [Base],
+  tolerance: Size,
+  edit hits: Hits,
+) -> List<Site> {
   claim if succeeds {
     every site in result { sites.is_site(@genome, primer, site, tolerance) }
   }
 
-  // Several seeds may lead to the same span.
   laid = laid_on_plus(primer, strand)
+  starts = @likely_starts(
+    primer,
+    strand,
+    tolerance,
+    part => hits.get_or_insert_by(copy part, () => @find(part)),
+  )
+
+  // Several seeds may lead to the same span.
   var spans = Set<Span>()
-  for likely in @likely_starts(primer, strand, tolerance) {
+  for likely in starts {
     for span in @spans_near(likely, laid, strand, tolerance) {
       spans.add(Span { ..span, start: @genome.wrap(span.start) })
     }
@@ -182,4 +205,5 @@ pub fn Index.sites_on(self, strand: Strand, primer: [Base], tolerance: Size) -> 
   spans
     .map(span => Site { span, strand })
     .filter(site => sites.counts(@genome, primer, site, tolerance))
+    .sorted_by(site => site.span.start)
 }

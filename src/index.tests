@@ -74,7 +74,8 @@ test "the index finds all of the sites that a search of every position does" {
   for trial in 0..2000 {
     (index, own, tolerance) = random_trial(edit rng, trial, size_change)
     primer = index.genome.bases_at(own)
-    found = Strand.all.flat_map(strand => index.sites_on(strand, primer, tolerance))
+    var hits = Hits()
+    found = Strand.all.flat_map(strand => index.sites_on(strand, primer, tolerance, edit hits))
     all = sites.search_circle(index.genome, primer, tolerance)
     expect found.size == all.size and Set.of(found) == Set.of(all)
 

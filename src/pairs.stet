@@ -101,7 +101,7 @@ fn best_pair(
   }
 
   var best: Pair? = none
-  var misfits = Misfits {}
+  var misfits = Misfits {}, lead: Size = 0
   for row, forward in forwards {
     invariant every pair: Pair {
       if is_eligible(pair, forwards[..row], reverses, limits, longest_product, screen) {
@@ -133,7 +133,7 @@ fn best_pair(
         + Penalty.units(10 * difference.units)
         + primers.pairing_penalty(pairing)
       if best is some(known) and penalty >= known.penalty { continue }
-      if screen is some(it) and it.rules_out(forward, reverse) {
+      if screen is some(it) and it.rules_out(forward, reverse, edit lead) {
         misfits.different_product += 1
         if misfits.runner_up is not some(known) or penalty < known.penalty {
           misfits.runner_up = Pair { forward, reverse, pairing, penalty }

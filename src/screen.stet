@@ -1,8 +1,8 @@
 // Rules out pairs that make a different product, from the sites that the index finds. It only rules
 // one out for a product that the sequence confirms, so a site that's missed can't cost a pair.
 import ./dna { Base }
-import ./genome { Genome, Site }
-import ./index { Index }
+import ./genome { Genome, Site, Span }
+import ./index { Hits, Index }
 import ./limits { Limits }
 import ./pairs
 import ./primers { Primer }
@@ -15,42 +15,89 @@ pub type Screen {
   pub readonly genome: Genome,
   pub readonly limits: Limits,
   found: Map<List<Base>, Found>,
+  laps: Laps,
 }
   claim every primer, its in @found {
     every site in its.plus + its.minus { sites.is_site(@genome, primer, site, @limits.mismatches) }
   }
+  claim @laps.are_of(@genome)
 
 pub fn Screen.new(index: Index, candidates: [Primer], limits: Limits) -> Screen {
   claim if succeeds { result.genome == index.genome and result.limits == limits }
 
-  var found = Map<List<Base>, Found>()
+  var found = Map<List<Base>, Found>(), hits = Hits()
   for primer in candidates {
+    if found.has(primer.bases) { continue }
     found[primer.bases] = Found {
-      plus: index.sites_on(:plus, primer.bases, limits.mismatches),
-      minus: index.sites_on(:minus, primer.bases, limits.mismatches),
+      plus: index.sites_on(:plus, primer.bases, limits.mismatches, edit hits),
+      minus: index.sites_on(:minus, primer.bases, limits.mismatches, edit hits),
     }
   }
 
-  Screen { genome: index.genome, limits, found }
+  Screen { genome: index.genome, limits, found, laps: Laps(index.genome) }
 }
 
-pub fn Screen.rules_out(self, forward: Primer, reverse: Primer) -> Bool {
+// Neighboring pairs tend to fail at the same place. So `lead` keeps which of the (+) sites ruled
+// out the last one, and that's tried first. It only affects the speed.
+pub fn Screen.rules_out(self, forward: Primer, reverse: Primer, edit lead: Size) -> Bool {
   claim if result { not products.is_specific(@genome, forward, reverse, @limits) }
 
   one = @found.get(forward.bases) else panic("the screen has every candidate")
   other = @found.get(reverse.bases) else panic("the screen has every candidate")
   own = pairs.product(forward, reverse)
-  reach = @limits.product_reach()
-  for pluses in [one.plus[..], other.plus[..]] {
-    for minuses in [one.minus[..], other.minus[..]] {
-      for plus in pluses {
-        for minus in minuses {
-          product = products.between(@genome, plus, minus, own, reach) else continue
-          if not products.reads_alike(@genome, own, product) { return true }
-        }
-      }
+  count = one.plus.size + other.plus.size
+  for step in 0..count {
+    at = (lead + step) % count
+    plus = if at < one.plus.size { one.plus[at] } else { other.plus[at - one.plus.size] }
+    if @makes_different(plus, other.minus, own) or @makes_different(plus, one.minus, own) {
+      lead = at
+      return true
     }
   }
 
   false
+}
+
+fn Screen.makes_different(self, plus: Site, minuses: [Site], own: Span) -> Bool {
+  reach = @limits.product_reach()
+  minuses.any(
+    minus => products.between(@genome, plus, minus, own, reach) is some(product)
+      and not @laps.read_alike(@genome, own, product)
+  )
+}
+
+// The letters of two laps of the circle, so that any two products can be compared as slices. `sure`
+// is the plus strand with a ? for each base that isn't A, C, G or T, which then equals nothing.
+data Laps { sure: List<u8>, plus: List<u8>, minus: List<u8> }
+
+spec fn Laps.are_of(self, genome: Genome) -> Bool {
+  size = 2 * genome.bases.size
+  @sure.size == size and @plus.size == size and @minus.size == size and every i in 0..size {
+    base = genome.bases[i.floor_mod(genome.bases.size)]
+    @plus[i] == base.letter
+      and @minus[size - 1 - i] == dna.complement(base).letter
+      and if base.is_known() { @sure[i] == base.letter }
+  }
+}
+
+fn Laps.new(genome: Genome) -> Laps {
+  claim result.are_of(genome)
+
+  bases = genome.bases + genome.bases
+  Laps {
+    sure: bases.map(base => if base.is_known() { base.letter } else { '?' }),
+    plus: bases.map(base => base.letter),
+    minus: dna.reverse_complement(bases).map(base => base.letter),
+  }
+}
+
+fn Laps.read_alike(self, genome: Genome, own: Span, other: Span) -> Bool {
+  proved require @are_of(genome)
+  claim if products.is_same(genome, own, other) { result }
+
+  if other.size != own.size { return false }
+  (own_start, start) = (genome.wrap(own.start), genome.wrap(other.start))
+  letters = @sure[own_start..own_start + own.size]
+  end = @minus.size - start
+  letters == @plus[start..start + own.size] or letters == @minus[end - own.size..end]
 }

@@ -31,9 +31,13 @@ pub fn counts(genome: Genome, primer: [Base], site: Site, tolerance: Int) -> Boo
   if not (0 <= site.span.start < genome.size()) { return false }
   if not could_bind_at(genome, primer, site, tolerance) { return false }
   if site.span.size == primer.size { return true }
-  for start in site.span.start - primer.size + 1..site.span.end() {
-    gapless = Site { ..site, span: Span { start: genome.wrap(start), size: primer.size } }
-    if could_bind_at(genome, primer, gapless, tolerance) { return false }
+
+  // One with no gap usually shares an end with it, so the search begins there and goes around.
+  count = site.span.size + primer.size - 1
+  for step in 0..count {
+    offset = (step + primer.size - 2) % count - (primer.size - 1)
+    span = Span { start: genome.wrap(site.span.start + offset), size: primer.size }
+    if could_bind_at(genome, primer, Site { ..site, span }, tolerance) { return false }
   }
 
   true

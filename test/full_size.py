@@ -56,12 +56,17 @@ def mismatches_by_start(letters):
     return bytearray(total.to_bytes(size, "big"))
 
 
-def closest_distance(primer, start, strand):
-    """The fewest differences at any unwanted site, and whether it takes a gap to have so few."""
+def ways_to_lie(primer):
+    """The primer with and without each gap, on each strand."""
     shorter = [primer[:i] + primer[i + 1:] for i in range(len(primer))]
     longer = [primer[:i] + "?" + primer[i:] for i in range(len(primer) + 1)]
+    return itertools.product([primer, *shorter, *longer], "+-")
+
+
+def closest_distance(primer, start, strand):
+    """The fewest differences at any unwanted site, and whether it takes a gap to have so few."""
     distances = []
-    for letters, side in itertools.product([primer, *shorter, *longer], "+-"):
+    for letters, side in ways_to_lie(primer):
         has_gap = letters != primer
         counts = mismatches_by_start(letters if side == "+" else other_strand(letters))
         if side == strand:
@@ -148,6 +153,59 @@ assert "more than the whole genome" in run(
 
 # A product that spans the second copy of the repeat, and so the file's ends too.
 check_pairs(113_700, 50, "--max-product", "23000", longest=23_000)
+
+
+def positions(start, length):
+    return {(start + i) % size for i in range(length)}
+
+
+def sites(primer):
+    """The start, length and strand of each, with starts counted from 0."""
+    def starts(letters, side, tolerance):
+        counts = mismatches_by_start(letters if side == "+" else other_strand(letters))
+        return {(found.start(), len(letters), side)
+                for found in re.finditer(b"[\\0-\\%d]" % tolerance, counts)}
+
+    gapless, gapped = set(), set()
+    for letters, side in ways_to_lie(primer):
+        if letters == primer:
+            gapless |= starts(primer, side, 3) | starts(primer[-12:].rjust(len(primer), "?"), side, 0)
+        else:
+            gapped |= starts(letters, side, 2)
+    return gapless | {site for site in gapped if not any(
+        other[2] == site[2] and positions(*other[:2]) & positions(*site[:2]) for other in gapless)}
+
+
+def check_by_product(region, same_count):
+    report = run(region, "--by-product")
+    listed = [part for part in report.split("\n\n") if part.startswith("Pair ")]
+    assert len(listed) == 5 and ", not unique" in report, report
+    for pair in listed:
+        own = tuple(map(int, re.search(r"bases at (\d+)-(\d+)", pair).groups()))
+        both = set()
+        for primer, remark in re.findall(r"5'-(\w+)-3'.*?(, not unique)?\n", pair):
+            found = sites(primer)
+            assert bool(remark) == (len(found) > 1), pair
+            both |= found
+
+        products = {(plus[0] + 1, (minus[0] + minus[1] - 1) % size + 1)
+                    for plus, minus in itertools.product(both, both) if plus[2] + minus[2] == "+-"
+                    and not positions(*plus[:2]) & positions(*minus[:2])}
+        others = sorted(other for other in products - {own} if len(stretch(*other)) <= 3000)
+        assert own in products and len(others) == same_count, pair
+        assert all(stretch(*own) in (read(*other, "+"), read(*other, "-")) for other in others)
+        assert re.findall("Same product at (.*)", pair) == [f"{a}-{b}" for a, b in others]
+
+
+for junction in ["80580-80605", "101380-101405", "113715-113740", "134515-10"]:
+    check_by_product(junction, same_count=0)
+check_by_product("90000-90400", same_count=1)
+
+# If the copies differ at a region of one base, millions of pairs have to be ruled out and counted.
+done = subprocess.run([os.environ["PROGRAM"], "-", "90001-90001", "--by-product"],
+                      input=genome[:90_000] + other_strand(genome[90_000]) + genome[90_001:],
+                      capture_output=True, text=True, timeout=20)
+assert done.returncode == 1 and re.search(r"\n\d{7}  also make a different product", done.stdout), done
 
 # A draft assembly gets the same pairs, in about the same time, however much of it is missing.
 draft = "N" * 20_000 + "".join(genome[at:at + 30] + "N" * 10 for at in range(20_000, 40_000, 40))
