@@ -10,7 +10,7 @@ pub const anchor_size = 12
 // skipped, and this is its offset from the 5' end. The other bases are paired off in order.
 pub type Gap = Size
 
-spec fn lines_up(primer: [Base], site: Site, gap: Gap?) -> Bool {
+pub spec fn lines_up(primer: [Base], site: Site, gap: Gap?) -> Bool {
   size = site.span.size
   match gap {
     none => size == primer.size
@@ -258,6 +258,19 @@ pub fn could_bind_at(genome: Genome, primer: [Base], site: Site, tolerance: Int)
       and best.could_bind(tolerance)
     else => false
   }
+}
+
+pub spec fn matches_fully(genome: Genome, primer: [Base], site: Site) -> Bool {
+  site.span.size == primer.size
+    and every pair in 0..primer.size { matches_at(genome, primer, site, none, pair) }
+}
+
+pub proof fn full_match_binds(genome: Genome, primer: [Base], site: Site, tolerance: Int) {
+  require matches_fully(genome, primer, site)
+  claim binds_at(genome, primer, site, tolerance)
+
+  prove every count in 0..=primer.size { mismatches_in(genome, primer, site, none, count) == 0 }
+  prove is_true(genome, primer, Match { site, mismatches: 0, is_anchored: true })
 }
 
 // A match that binds is worse than any that doesn't. Otherwise the closer one is worse.

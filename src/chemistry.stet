@@ -73,8 +73,25 @@ spec fn is_run(one: [Base], other: [Base], i: Int, j: Int, size: Int) -> Bool {
     and every k in i - size + 1..i + 1 { one[k] == complement(other[i + j - k]) }
 }
 
+// Of the runs that begin at `other[j]` and end before `one[end]`, none is longer than `longest`,
+// and none that ends just before is longer than `latest`.
+spec fn bounds_runs(
+  latest: Int,
+  longest: Int,
+  one: [Base],
+  other: [Base],
+  end: Int,
+  j: Int,
+) -> Bool {
+  latest <= longest <= max(0, other.size - j) and every i: Int, size: Int {
+    if is_run(one, other, i, j, size) and i < end {
+      size <= longest and if i == end - 1 { size <= latest }
+    }
+  }
+}
+
 // A primer fits in a row of this many bytes, so that a base is tried against all of it at once.
-const row_size = 64
+pub const row_size = 64
 
 // For a primer with itself, this covers the stem of any hairpin too. Explaining why there's no pair
 // calls it millions of times, so its loops are kept simple enough to be vectorized.
@@ -91,20 +108,51 @@ pub simd fn pairing(one: [Base], other: [Base]) -> Pairing {
 
   // No base has these options, so nothing pairs past the end of `other`.
   var partners = [u8(255); row_size]
-  for j, base in other { partners[j] = complement(base).options }
+  for j, base in other {
+    invariant every k in 0..row_size {
+      partners[k] == if k < j { complement(other[k]).options } else { 255 }
+    }
+
+    partners[j] = complement(base).options
+  }
 
   // The strands are antiparallel, so as `one` goes on, a run moves from `other[j + 1]` to
   // `other[j]`. `runs` has those that end at the latest base of `one`.
   var runs = [u8(0); row_size + 1], longest = [u8(0); row_size]
-  for base in one {
+  for i, base in one {
+    invariant runs[row_size] == 0
+    invariant every k in 0..row_size { bounds_runs(runs[k], longest[k], one, other, i, k) }
+
     for j in 0..row_size {
+      invariant runs[row_size] == 0
+      invariant every k in 0..j { bounds_runs(runs[k], longest[k], one, other, i + 1, k) }
+      invariant every k in j..row_size { bounds_runs(runs[k], longest[k], one, other, i, k) }
+
+      prove bounds_runs(runs[j], longest[j], one, other, i, j)
+      prove j + 1 == row_size or bounds_runs(runs[j + 1], longest[j + 1], one, other, i, j + 1)
+      prove every size: Int {
+        if is_run(one, other, i, j, size) {
+          partners[j] == base.options and size <= runs[j + 1] + 1
+        }
+      } by {
+        prove one[i] == complement(other[j])
+        prove size == 1 or is_run(one, other, i - 1, j + 1, size - 1)
+      }
+
       runs[j] = if partners[j] == base.options { runs[j + 1] + 1 } else { 0 }
       longest[j] = max(longest[j], runs[j])
+      prove bounds_runs(runs[j], longest[j], one, other, i + 1, j)
     }
   }
 
   var anywhere: u8 = 0, at_end: u8 = 0
   for j in 0..row_size {
+    invariant every k in 0..j {
+      longest[k] <= anywhere
+        and runs[k] <= at_end
+        and if k + longest[k] == other.size { longest[k] <= at_end }
+    }
+
     anywhere = max(anywhere, longest[j])
     at_end = max(at_end, if j + longest[j] == other.size { longest[j] } else { runs[j] })
   }

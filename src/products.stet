@@ -1,4 +1,5 @@
 // What else a pair would amplify. This module has the last word on that, and doesn't use the index.
+import ./binding
 import ./dna { complement }
 import ./genome { Genome, Site, Span }
 import ./limits { Limits }
@@ -101,8 +102,21 @@ pub fn reads_alike(genome: Genome, own: Span, other: Span) -> Bool {
       or reads_as(genome, own, Site { span: other, strand: :minus }))
 }
 
+spec fn reads_as_at(genome: Genome, own: Span, other: Site, i: Int) -> Bool {
+  base = base_at(genome, own.start + i)
+  base is :a | :c | :g | :t
+    and base == match other.strand {
+      :plus => base_at(genome, other.span.start + i)
+      :minus => complement(base_at(genome, other.span.start + other.span.size - 1 - i))
+    }
+}
+
 fn reads_as(genome: Genome, own: Span, other: Site) -> Bool {
+  claim result == every i in 0..own.size { reads_as_at(genome, own, other, i) }
+
   for i in 0..own.size {
+    invariant every done in 0..i { reads_as_at(genome, own, other, done) }
+
     base = genome.at(own.start + i)
     if not base.is_known() or base != genome.base_in(other, i) { return false }
   }
@@ -124,6 +138,52 @@ pub spec fn lists_others(
   every product: Span {
     listed.has(product) == is_other(genome, forward, reverse, limits, product)
   } and every i in 1..listed.size { listed[i - 1].start < listed[i].start }
+}
+
+spec fn is_made(
+  genome: Genome,
+  plus: Site,
+  minus: Site,
+  own: Span,
+  reach: Int,
+  product: Span,
+) -> Bool {
+  makes(genome, plus, minus, product) and product.size <= reach and not is_at(genome, own, product)
+}
+
+// Each product of any two of the sites, once.
+fn made_by(genome: Genome, all: [Site], own: Span, reach: Int) -> List<Span> {
+  claim every product: Span {
+    result.has(product) == any plus in all {
+      any minus in all { is_made(genome, plus, minus, own, reach, product) }
+    }
+  }
+
+  claim every j in 0..result.size {
+    every i in 0..j { result[i] != result[j] }
+  }
+
+  var found = Set<Span>()
+  for row, plus in all {
+    invariant every product: Span {
+      found.has(product) == any one in all[..row] {
+        any other in all { is_made(genome, one, other, own, reach, product) }
+      }
+    }
+
+    spec before = found
+    for column, minus in all {
+      invariant every product: Span {
+        found.has(product)
+          == (before.has(product)
+            or any other in all[..column] { is_made(genome, plus, other, own, reach, product) })
+      }
+
+      if between(genome, plus, minus, own, reach) is some(product) { found.add(product) }
+    }
+  }
+
+  found.keys()
 }
 
 // Tries both primers at every position, and every two of their sites together.
@@ -148,18 +208,59 @@ pub fn search_circle(genome: Genome, forward: Primer, reverse: Primer, limits: L
   own = pairs.product(forward, reverse)
   all = sites.search_circle(genome, forward.bases, limits.mismatches)
     + sites.search_circle(genome, reverse.bases, limits.mismatches)
-  var found = Products {}
-  for plus in all {
-    for minus in all {
-      product = between(genome, plus, minus, own, limits.product_reach()) else continue
-      if reads_alike(genome, own, product) {
-        found.same.push_unique(product)
-      } else if found.shortest_different is not some(shortest) or product.size < shortest.size {
-        found.shortest_different = product
-      }
-    }
+  others = made_by(genome, all, own, limits.product_reach())
+  prove every product: Span {
+    others.has(product) == is_other(genome, forward, reverse, limits, product)
   }
 
-  found.same.sort_by(product => product.start)
-  found
+  same = others.filter(product => reads_alike(genome, own, product))
+  different = others.filter(product => not reads_alike(genome, own, product))
+  Products {
+    same: same.sorted_by(product => product.start),
+    shortest_different: different.min_by(product => product.size),
+  }
+}
+
+// Wherever the primers match in full and face each other within the reach, what they amplify is as
+// long as the pair's own product. So no rule on sites can hide such a band from a gel.
+pub proof fn no_second_band(
+  genome: Genome,
+  forward: Primer,
+  reverse: Primer,
+  limits: Limits,
+  plus: Site,
+  minus: Site,
+  band: Span,
+) {
+  require is_specific(genome, forward, reverse, limits)
+  require matches_either(genome, forward, reverse, plus),
+    matches_either(genome, forward, reverse, minus)
+  require makes(genome, plus, minus, band), band.size <= limits.product_reach()
+  claim band.size == pairs.product(forward, reverse).size
+
+  full_match_is_a_site(genome, forward, reverse, limits, plus)
+  full_match_is_a_site(genome, forward, reverse, limits, minus)
+}
+
+spec fn matches_either(genome: Genome, forward: Primer, reverse: Primer, site: Site) -> Bool {
+  0 <= site.span.start < genome.bases.size
+    and (binding.matches_fully(genome, forward.bases, site)
+      or binding.matches_fully(genome, reverse.bases, site))
+}
+
+proof fn full_match_is_a_site(
+  genome: Genome,
+  forward: Primer,
+  reverse: Primer,
+  limits: Limits,
+  site: Site,
+) {
+  require matches_either(genome, forward, reverse, site)
+  claim is_either_site(genome, forward, reverse, limits, site)
+
+  if binding.matches_fully(genome, forward.bases, site) {
+    binding.full_match_binds(genome, forward.bases, site, limits.mismatches)
+  } else {
+    binding.full_match_binds(genome, reverse.bases, site, limits.mismatches)
+  }
 }

@@ -228,8 +228,6 @@ fn primer_rows(genome: Genome, label: Str, primer: Primer, found: Uniqueness) ->
   spec columns = max(primer.bases.size, closest.site.span.size)
   claim result[1][1].size == 3 + columns and every column in 0..columns {
     result[1][1][3 + column] == mark_at(genome, primer.bases, closest, column)
-  } by {
-    cases closest.gap
   }
 
   claim result[1][2] == genome.place(closest.site)
@@ -248,7 +246,7 @@ fn primer_rows(genome: Genome, label: Str, primer: Primer, found: Uniqueness) ->
     ],
     [
       "    closest unwanted",
-      "   {marks(primer.bases, genome.bases_at(found.closest.site), found.closest.gap)}",
+      "   {marks(genome, primer.bases, found.closest)}",
       genome.place(found.closest.site),
       found.closest.differences(),
     ],
@@ -256,8 +254,24 @@ fn primer_rows(genome: Genome, label: Str, primer: Primer, found: Uniqueness) ->
 }
 
 // A base that the other site lacks is shown as `-`, and an extra one in lower case.
-fn marks(primer: [dna.Base], other: [dna.Base], gap: binding.Gap?) -> Text {
-  at = gap else return dots(primer, other)
+fn marks(genome: Genome, primer: [dna.Base], closest: Match) -> Text {
+  proved require binding.lines_up(primer, closest.site, closest.gap)
+  claim result.size == max(primer.size, closest.site.span.size)
+  claim every column in 0..result.size {
+    result[column] == mark_at(genome, primer, closest, column)
+  }
+
+  other = genome.bases_at(closest.site)
+  prove letters_to_order(genome, closest.site).size == other.size
+    and every i in 0..other.size { letters_to_order(genome, closest.site)[i] == other[i].letter }
+  prove every pair in 0..min(primer.size, other.size) {
+    binding.matches_at(genome, primer, closest.site, closest.gap, pair) == dna.may_match(
+      primer[binding.paired_offset(primer.size, other.size, closest.gap, pair)],
+      other[binding.paired_offset(other.size, primer.size, closest.gap, pair)],
+    )
+  }
+
+  at = closest.gap else return dots(primer, other)
   before = dots(primer[..at], other[..at])
   if other.size < primer.size { return before + "-" + dots(primer[at + 1..], other[at..]) }
   before + dna.spell([other[at]]).lower_ascii() + dots(primer[at..], other[at + 1..])

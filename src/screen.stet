@@ -92,6 +92,7 @@ fn Laps.new(genome: Genome) -> Laps {
 }
 
 fn Laps.read_alike(self, genome: Genome, own: Span, other: Span) -> Bool {
+  require other.size <= genome.size()
   proved require @are_of(genome)
   claim if products.is_same(genome, own, other) { result }
 
@@ -99,5 +100,27 @@ fn Laps.read_alike(self, genome: Genome, own: Span, other: Span) -> Bool {
   (own_start, start) = (genome.wrap(own.start), genome.wrap(other.start))
   letters = @sure[own_start..own_start + own.size]
   end = @minus.size - start
+  prove every i in 0..own.size {
+    (own_start + i).floor_mod(genome.bases.size) == (own.start + i).floor_mod(genome.bases.size)
+      and (start + i).floor_mod(genome.bases.size) == (other.start + i).floor_mod(genome.bases.size)
+  }
+
+  prove every i in 0..own.size {
+    @minus[end - own.size + i]
+      == dna.complement(
+        genome.bases[(other.start + other.size - 1 - i).floor_mod(genome.bases.size)]
+      ).letter
+  } by {
+    prove @minus[2 * genome.bases.size - 1 - (start + own.size - 1 - i)]
+      == dna.complement(
+        genome.bases[(start + own.size - 1 - i).floor_mod(genome.bases.size)]
+      ).letter
+  }
+
+  prove if products.is_same(genome, own, other) {
+    every i in 0..own.size { letters[i] == @plus[start + i] }
+      or every i in 0..own.size { letters[i] == @minus[end - own.size + i] }
+  }
+
   letters == @plus[start..start + own.size] or letters == @minus[end - own.size..end]
 }
