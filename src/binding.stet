@@ -269,7 +269,6 @@ pub proof fn full_match_binds(genome: Genome, primer: [Base], site: Site, tolera
   require matches_fully(genome, primer, site)
   claim binds_at(genome, primer, site, tolerance)
 
-  prove every count in 0..=primer.size { mismatches_in(genome, primer, site, none, count) == 0 }
   prove is_true(genome, primer, Match { site, mismatches: 0, is_anchored: true })
 }
 

@@ -108,40 +108,28 @@ pub simd fn pairing(one: [Base], other: [Base]) -> Pairing {
 
   // No base has these options, so nothing pairs past the end of `other`.
   var partners = [u8(255); row_size]
-  for j, base in other {
-    invariant every k in 0..row_size {
-      partners[k] == if k < j { complement(other[k]).options } else { 255 }
-    }
-
-    partners[j] = complement(base).options
-  }
+  for j, base in other { partners[j] = complement(base).options }
 
   // The strands are antiparallel, so as `one` goes on, a run moves from `other[j + 1]` to
   // `other[j]`. `runs` has those that end at the latest base of `one`.
   var runs = [u8(0); row_size + 1], longest = [u8(0); row_size]
   for i, base in one {
     invariant runs[row_size] == 0
-    invariant every k in 0..row_size { bounds_runs(runs[k], longest[k], one, other, i, k) }
 
     for j in 0..row_size {
-      invariant runs[row_size] == 0
       invariant every k in 0..j { bounds_runs(runs[k], longest[k], one, other, i + 1, k) }
       invariant every k in j..row_size { bounds_runs(runs[k], longest[k], one, other, i, k) }
 
-      prove bounds_runs(runs[j], longest[j], one, other, i, j)
-      prove j + 1 == row_size or bounds_runs(runs[j + 1], longest[j + 1], one, other, i, j + 1)
       prove every size: Int {
         if is_run(one, other, i, j, size) {
           partners[j] == base.options and size <= runs[j + 1] + 1
         }
       } by {
-        prove one[i] == complement(other[j])
         prove size == 1 or is_run(one, other, i - 1, j + 1, size - 1)
       }
 
       runs[j] = if partners[j] == base.options { runs[j + 1] + 1 } else { 0 }
       longest[j] = max(longest[j], runs[j])
-      prove bounds_runs(runs[j], longest[j], one, other, i + 1, j)
     }
   }
 

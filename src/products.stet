@@ -115,8 +115,6 @@ fn reads_as(genome: Genome, own: Span, other: Site) -> Bool {
   claim result == every i in 0..own.size { reads_as_at(genome, own, other, i) }
 
   for i in 0..own.size {
-    invariant every done in 0..i { reads_as_at(genome, own, other, done) }
-
     base = genome.at(own.start + i)
     if not base.is_known() or base != genome.base_in(other, i) { return false }
   }
@@ -238,6 +236,7 @@ pub proof fn no_second_band(
   require makes(genome, plus, minus, band), band.size <= limits.product_reach()
   claim band.size == pairs.product(forward, reverse).size
 
+  // Both ends are sites, so the band is the pair's own product or a same one.
   full_match_is_a_site(genome, forward, reverse, limits, plus)
   full_match_is_a_site(genome, forward, reverse, limits, minus)
 }
@@ -261,6 +260,7 @@ proof fn full_match_is_a_site(
   if binding.matches_fully(genome, forward.bases, site) {
     binding.full_match_binds(genome, forward.bases, site, limits.mismatches)
   } else {
+    // Then it's the reverse primer that matches.
     binding.full_match_binds(genome, reverse.bases, site, limits.mismatches)
   }
 }

@@ -110,11 +110,6 @@ fn Laps.read_alike(self, genome: Genome, own: Span, other: Span) -> Bool {
       == dna.complement(
         genome.bases[(other.start + other.size - 1 - i).floor_mod(genome.bases.size)]
       ).letter
-  } by {
-    prove @minus[2 * genome.bases.size - 1 - (start + own.size - 1 - i)]
-      == dna.complement(
-        genome.bases[(start + own.size - 1 - i).floor_mod(genome.bases.size)]
-      ).letter
   }
 
   prove if products.is_same(genome, own, other) {

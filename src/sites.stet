@@ -100,11 +100,7 @@ pub fn search_circle(genome: Genome, primer: [Base], tolerance: Int) -> List<Sit
 
   var found = List<Site>()
   for start in 0..genome.size() {
-    invariant has_sites_before(found, genome, primer, tolerance, start, 0, 0)
-
     for size in primer.size - 1..primer.size + 2 {
-      invariant has_sites_before(found, genome, primer, tolerance, start, size, 0)
-
       for done, strand in Strand.all {
         invariant has_sites_before(found, genome, primer, tolerance, start, size, done)
 
