@@ -32,16 +32,36 @@ It exits with 0 if it lists pairs, 1 if there are none, 2 for bad input, and 3 i
 | Product length, with both primers | 100 to 1000 | `--min-product`, `--max-product` |
 | Pairing, with itself or the partner | 7/4 | `--max-pairing`, `--max-end-pairing` |
 | Mismatch tolerance | 3 | `--mismatches` |
+| Other products, with `--by-product` | none that's different, up to 3000 bases or `--max-product` if that's larger | `--reach` |
 
-On a genome of rice's size, a run takes about a second at these defaults, 5 seconds with `--max-product 10000`, and a minute if the product may be the whole circle. Each further pair adds about a tenth of a second.
+On a genome of rice's size, a run takes a second or two at these defaults, 5 seconds with `--max-product 10000`, and a minute if the product may be the whole circle. Each further pair adds about a tenth of a second.
+
+## Junctions, and genes in the repeat
+A primer in the inverted repeat binds both copies, so it isn't unique. With `--by-product` it needn't be, but a pair that makes a different product is ruled out. This amplifies across the junction where the example's repeat begins, at 7001:
+
+    out/primer-pairs examples/invented.fasta 6991-7010 --by-product -n 1
+
+    Pair 1: product of 859 bases at 6563-7421, pairing 4/1, penalty 3.50
+      Forward             5'-AGCATCCTAATTCACTCGACCC-3'  6563-6584 (+)    Tm 59.9 C, GC 50.0%, self-pairing 4/1
+        closest unwanted     ..T.A.....G.A.A....AT.     9361-9382 (-)    7 mismatches
+      Reverse             5'-CAACATTCTGCCTCAAGTGTCC-3'  7400-7421 (-)    Tm 59.8 C, GC 50.0%, self-pairing 3/1, not unique
+        closest unwanted     ......................     11080-11101 (+)  0 mismatches
+
+A pair that's wholly inside the repeat amplifies both copies, and ends with a line such as `Same product at 8148-75`. If the copies differ between its primers, that's a different product. With no pair, the report counts the pairs that make one, and names the best of them.
+
+**Products beyond the reach aren't looked for.** Raise `--reach` if your PCR could make longer ones. It can't be below `--max-product`.
+
+On a genome of rice's size, a run with the option takes 2 to 4 seconds at the default limits, even inside the repeat with no pair. With no pair every combination is counted, so `--max-product 5000` then takes about half a minute.
 
 ## The method
 - **Unique** means that every other site has more than 3 mismatches, and that each with no gap has one in the primer's last 12 bases. Copies in the nuclear or mitochondrial genomes, of which rice has many, aren't looked for.
 - **A gap** of one base counts as one mismatch. The site is then a base shorter or longer than the primer, and it doesn't count if it's on the primer's strand and overlaps the primer's own site. Longer gaps, and two gaps, aren't looked for.
+- **A primer's sites,** for `--by-product`, are its own and all others where it could bind by those rules. One with a gap is left out if it overlaps one with none on the same strand.
+- **A product** runs from a (+) site of either primer, onward around the circle, to a (-) site of either that doesn't overlap it. So one primer can make a product alone. It counts if it has at most `--reach` bases, however few. Another product is the *same* if its letters, on either strand, equal those of the pair's own and are all A, C, G or T. Otherwise it's *different*.
 - **Ambiguity codes** match whatever they may stand for, except in a run of 10 or more Ns, counted around the circle. There each N matches nothing, and is shown as `N` among the dots. The heading lists such runs, since a primer could bind in the sequence that they hide. A region or a product may have one, and counts it at its length in the file.
 - **Melting temperature** is by nearest neighbors (SantaLucia 1998): Tm = ΔH / (ΔS + 0.368 (N − 1) ln[Na⁺] + R ln(C/4)) − 273.15, for N bases and C = 50 nM of primer. [Na⁺] is 163.8 mM, which stands for 50 mM K⁺, 1.5 mM Mg²⁺ and 0.6 mM dNTP (von Ahsen and others 2001).
 - **The penalty** ranks the pairs, lowest first. Each primer adds 1 for each degree, and 0.1 for each point of GC, from the middle of your limits. The pair adds 1 for each degree between its primers. Each of the three pairings adds 0.2 for each base of its longest run, and 0.3 for each base of its longest at a 3' end.
-- **The search** uses Go's index/suffixarray to look up parts of every candidate. Each position is confirmed against the sequence, and extended to a near match. Before a primer is printed, it's also compared with every position of both strands, without the index.
+- **The search** uses Go's index/suffixarray to look up parts of every candidate. Each position is confirmed against the sequence, and extended to a near match. Before a primer is printed, it's also compared with every position of both strands, without the index, and with `--by-product` its pair's products are worked out again from that.
 
 examples/invented.fasta is made up, and src/invented.tests lists its planted repeats.
 
@@ -56,7 +76,8 @@ These hold for every run that prints a report, going by the computed temperature
 **The pairs**
 - No more than `--count` pairs are listed, and each is within all of the limits. Its pairings are never understated.
 - Its primers face each other from outside the region, and its product doesn't lap the circle.
-- No primer can bind at any other site of either strand, with or without a gap, including across the file's ends. No other site is closer than its closest match, which only has a gap if every site as close has one. That's checked on every run, by a search that's proved to miss nothing. If the Go index had missed a site for a listed primer, the run would stop with exit code 3.
+- Without `--by-product`, no listed primer can bind at any other site of either strand, with or without a gap, including across the file's ends. With or without it, no other site is closer than its closest match, which only has a gap if every site as close has one. That's checked on every run, by a search that's proved to miss nothing. If the Go index had missed a site that rules out a listed primer, the run would stop with exit code 3.
+- With `--by-product`, no listed pair makes a different product within the reach, from any two sites, including across the file's ends. That's checked on every run in the same way. So wherever its primers match in full and face each other within the reach, the band is as long as its own.
 - No position from the index is used unless the sequence has the stretch there. That's checked on every lookup too.
 - Each pair has the lowest penalty of all that meet the limits and are spaced apart from those above it.
 - When primers are ruled out because they could bind elsewhere, the site that's kept to explain it is one where that primer can bind, and no other such site is closer.
@@ -66,16 +87,18 @@ These hold for every run that prints a report, going by the computed temperature
 - A pair's positions count from 1 and include both ends, also across the file's ends. Typed back as a region, they name the same bases.
 - The product's length and positions run from one primer's 5' end to the other's.
 - Under each primer are its own closest match's position, dots and number of mismatches, with "and a gap" just when it has one.
+- A primer's line ends with ", not unique" just when it could bind elsewhere.
+- With `--by-product`, each pair ends with all of its same products, once each and in order of first position.
 - Every base that matches nothing is in a run that the heading's "Runs of N" row names.
-- "No pair meets your limits" is said just when no two primers of the genome do. "Any other pair…" is said just when the list is short, and it's true. Neither relies on the Go index.
+- "No pair meets your limits" is said just when no two primers of the genome do, with or without `--by-product`. "Any other pair…" is said just when the list is short, and it's true. Neither relies on the Go index.
 - Of the repeats that were found, "inside the inverted repeat" is said just when one copy has every base of the region, and "Part of your region" just when the copies have some of it but none has all.
 
 ## What's only tested
 - Finding the inverted repeat. Its copies are proved to be long enough and not to overlap, but not to mirror each other, or to be found whenever they exist.
 - The melting temperature, a single primer's penalty, the spacing of 3' ends, that pairings aren't overstated, and which bases an ambiguity code matches.
-- Reading the options from the command line's words, and opening the file that it names.
+- Reading the options from the command line's words, the reach's default, and opening the file that it names.
 - That good input gets a report, and doesn't stop with exit code 2 or 3.
 - That each run of N is listed whole and in order, the rest of the heading, the Tm, GC and self-pairing beside each primer, and lining up the columns.
-- The reasons that follow "No pair" and the repeat's note, with their counts, which primer is the nearest, and how the sites are written.
+- The reasons that follow "No pair" and the repeat's note, with their counts, which primer is the nearest, and how the sites are written. That includes the best pair that makes a different product, and when `--by-product` is suggested.
 
-src/report.tests types 700 sets of random limits into the command, on small circles with planted repeats, gaps and runs of N, and compares each line of the report with a plain picker's. test/full_size.py checks printed reports against an invented genome of 134,525 bases, with a Tm of its own. src/explain.tests plants damaged inverted repeats in 200 circles. slow/simple_sequence.py times genomes that are full of short repeats, and is run by hand. Nothing has been tried on a real genome, or in a lab.
+src/report.tests types 1,050 sets of random limits into the command, 350 of them with `--by-product`, on small circles with planted repeats, gaps and runs of N, and compares each line of the report with a plain picker's. test/full_size.py checks printed reports against an invented genome of 134,525 bases, with a Tm and a search for products of its own, including at all four junctions. src/explain.tests plants damaged inverted repeats in 200 circles. slow/simple_sequence.py times genomes that are full of short repeats, and is run by hand. Nothing has been tried on a real genome, or in a lab.
