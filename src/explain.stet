@@ -93,6 +93,12 @@ pub fn why_no_pair(genome: Genome, region: Span, limits: Limits, outcome: Outcom
   sections.join("\n")
 }
 
+// The size of the band that a product of `size` of the genome's bases makes.
+pub fn band(size: Int, limits: Limits) -> Text {
+  added = limits.tails_size()
+  if added == 0 { "{size} bases" } else { "{size + added} bases with tails" }
+}
+
 fn lack_of_room(genome: Genome, region: Span, limits: Limits) -> Text? {
   if limits.min_product > genome.size() { return "--min-product is more than the whole genome.\n" }
   shortest = region.size + 2 * limits.min_length

@@ -1,6 +1,9 @@
 // What the user asks of a pair. Every limit includes its own value.
 import cli
 import ./chemistry { Celsius }
+import ./dna { Base }
+import ./genome { Strand }
+import ./tail { Tail }
 
 // A primer has to hold the 3' anchor, and the temperature formula isn't meant for longer ones.
 pub type Length = Int where 12 <= it <= 60
@@ -30,6 +33,8 @@ pub data Limits {
   // the longest product that --by-product looks for (3000 by default, or --max-product if that's
   // larger)
   reach: Size? = none,
+  forward_tail: Tail? = none,  // bases to order in front of the forward primer, from 5' to 3'
+  reverse_tail: Tail? = none,  // the same, for the reverse primer
 }
   where min_length <= max_length, "--min-length is above --max-length",
     min_tm <= max_tm, "--min-tm is above --max-tm",
@@ -38,7 +43,18 @@ pub data Limits {
     reach is not some(most) or (by_product and most >= max_product),
     "--reach needs --by-product, and can't be below --max-product"
 
-pub Limits is cli.Cli
+pub Limits is cli.Cli {
+  forward_tail as "--forward-tail BASES", reverse_tail as "--reverse-tail BASES"
+}
+
+// Forward primers are on the plus strand. It's empty if that side's primers have no tail.
+pub fn Limits.tail_on(self, strand: Strand) -> List<Base> {
+  given = if strand == :plus { @forward_tail } else { @reverse_tail }
+  given?.bases else []
+}
+
+// How much longer the tails make a band.
+pub fn Limits.tails_size(self) -> Size { @tail_on(:plus).size + @tail_on(:minus).size }
 
 pub fn Limits.product_reach(self) -> Size {
   claim result >= @max_product

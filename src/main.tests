@@ -144,3 +144,37 @@ test "one more base of reach rules out a primer that makes a product alone" with
 test "a copy with an ambiguous base is a different product" with scenarios {
   check_report("ambiguous_copy", "201-240 {by_product} --reach 200", exit_code: 1)
 }
+
+const m13_tails = "--forward-tail TGTAAAACGACGGCCAGT --reverse-tail CAGGAAACAGCTATGACC"
+
+test "each primer is printed with its own tail, and the band has both" with scenarios {
+  check_report(
+    "both_tails",
+    "201-264 {m13_tails} --min-length 20 --max-length 20 --max-product 200",
+  )
+}
+
+test "either tail may be given alone, in either case" with scenarios {
+  limits = "--min-length 20 --max-length 21 --max-product 200"
+  check_report("forward_tail", "470-33 --forward-tail acGAacAC {limits}", count: 2)
+  check_report("reverse_tail", "201-264 --reverse-tail GTTTCTT --max-product 200")
+}
+
+test "a tail may have 40 bases" with scenarios {
+  tail = "AACACCACAACCACACAACACCAACAACCACACCAACACA"
+  check_report("longest_tail", "201-264 --forward-tail {tail} --max-product 230")
+}
+
+test "with tails, a same product is still at the genome's positions" with scenarios {
+  tails = "--forward-tail ACACCA --reverse-tail C"
+  check_report("tails_by_product", "121-184 {tails} {by_product} --reach 300")
+}
+
+test "a tail that isn't 1 to 40 of A, C, G and T is refused by its option's name" with scenarios {
+  option = each("--forward-tail", "--reverse-tail")
+  tail: Text = each("TGTAAAACGNCGGCCAGT", "AC".repeat(20) + "A", "")
+  with_tool(() => {
+    expect run_command("genome 201-264 {option}={tail}")
+      == refusal("{option} must be 1 to 40 of A, C, G and T (see --help)")
+  })
+}

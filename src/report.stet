@@ -11,6 +11,7 @@ import ./n_runs
 import ./pairs
 import ./picker { Outcome, Suggestion, Uniqueness }
 import ./primers { Primer }
+import ./tail { Tail }
 
 const no_more =
   "Any other pair within your limits has a 3' end less than {pairs.spacing} bases from one above.\n"
@@ -50,7 +51,7 @@ fn findings(
   spec listed = outcome.suggestions.size
   claim result.size == listed + if listed == 0 or listed < count { 1 } else { 0 }
   claim every i, suggestion in outcome.suggestions {
-    result[i] == describe(genome, i + 1, suggestion)
+    result[i] == describe(genome, limits, i + 1, suggestion)
   }
 
   claim if 0 < listed < count { result[listed] == no_more }
@@ -66,7 +67,7 @@ fn findings(
 
   var sections = List<Text>()
   for index, suggestion in outcome.suggestions {
-    sections.push(describe(genome, index + 1, suggestion))
+    sections.push(describe(genome, limits, index + 1, suggestion))
   }
 
   if outcome.suggestions.size < count { sections.push(no_more) }
@@ -118,6 +119,7 @@ fn heading_rows(
     ],
   ]
 
+  if limits.tails_size() > 0 { rows.insert(4, ["Tails", tails(limits)]) }
   if limits.by_product {
     rows.push([
       "Products",
@@ -128,6 +130,10 @@ fn heading_rows(
   rows.push(["Tm formula", chemistry.formula])
   if runs_of_n(genome) is some(warning) { rows.insert(2, ["Runs of N", warning]) }
   rows
+}
+
+fn tails(limits: Limits) -> Text {
+  "forward {limits.forward_tail?.text() else "none"}, reverse {limits.reverse_tail?.text() else "none"}"
 }
 
 fn runs_of_n(genome: Genome) -> Text? {
@@ -168,6 +174,14 @@ spec fn letters_to_order(genome: Genome, site: Site) -> [u8] {
   }
 }
 
+// What to order in front of that: each of the tail's letters in turn, in lower case.
+spec fn tail_to_order(tail: Tail?) -> [u8] {
+  match tail {
+    some(given) => given.bases.map(base => base.letter.lower_ascii())
+    none => []
+  }
+}
+
 // What's shown of another site in one column: a dot if it matches the primer there, and otherwise
 // its own base. That's `-` if it has none, and in lower case if the primer has none.
 spec fn mark_at(genome: Genome, primer: [dna.Base], other: Match, column: Int) -> u8 {
@@ -182,22 +196,24 @@ spec fn mark_at(genome: Genome, primer: [dna.Base], other: Match, column: Int) -
   letters[binding.paired_offset(size, primer.size, other.gap, pair)]
 }
 
-fn describe(genome: Genome, rank: Int, suggestion: Suggestion) -> Text {
+fn describe(genome: Genome, limits: Limits, rank: Int, suggestion: Suggestion) -> Text {
   proved require is_about(genome, suggestion.pair.forward, suggestion.forward.closest)
   proved require is_about(genome, suggestion.pair.reverse, suggestion.reverse.closest)
   proved require suggestion.pair.forward.site.span.start + 1
     < suggestion.pair.reverse.site.span.start
 
-  // The product runs from the forward primer's 5' end to the reverse primer's.
+  // The product runs from the forward primer's 5' end to the reverse primer's, and the tails add
+  // to its size.
+  spec added = limits.tails_size()
   spec shown = suggestion.pair
   spec first = shown.forward.site.span.start
   spec last = shown.reverse.site.span.start + shown.reverse.site.span.size - 1
   claim result.starts_with("Pair ")
   claim result
-    == "Pair {rank}: product of {last - first + 1} bases at {genome.number(first)}-{genome.number(last)}, pairing {shown.pairing.anywhere}/{shown.pairing.at_end}, penalty {shown.penalty}\n"
+    == "Pair {rank}: product of {last - first + 1 + added} bases{if added > 0 { " with tails" } else { "" }} at {genome.number(first)}-{genome.number(last)}, pairing {shown.pairing.anywhere}/{shown.pairing.at_end}, penalty {shown.penalty}\n"
       + unicode.format_table(
-        primer_rows(genome, "Forward", shown.forward, suggestion.forward)
-          + primer_rows(genome, "Reverse", shown.reverse, suggestion.reverse),
+        primer_rows(genome, "Forward", limits.forward_tail, shown.forward, suggestion.forward)
+          + primer_rows(genome, "Reverse", limits.reverse_tail, shown.reverse, suggestion.reverse),
         [],
       )
       + suggestion.same_products
@@ -206,28 +222,35 @@ fn describe(genome: Genome, rank: Int, suggestion: Suggestion) -> Text {
 
   pair = suggestion.pair
   product = pairs.product(pair.forward, pair.reverse)
-  rows = primer_rows(genome, "Forward", pair.forward, suggestion.forward)
-    + primer_rows(genome, "Reverse", pair.reverse, suggestion.reverse)
-  "Pair {rank}: product of {bases(product.size)} at {genome.coordinates(product)}, pairing {runs(pair.pairing)}, penalty {pair.penalty}\n"
+  rows = primer_rows(genome, "Forward", limits.forward_tail, pair.forward, suggestion.forward)
+    + primer_rows(genome, "Reverse", limits.reverse_tail, pair.reverse, suggestion.reverse)
+  "Pair {rank}: product of {explain.band(product.size, limits)} at {genome.coordinates(product)}, pairing {runs(pair.pairing)}, penalty {pair.penalty}\n"
     + unicode.format_table(rows, [])
     + suggestion.same_products
       .map(same => "  Same product at {genome.coordinates(same)}\n")
       .join("")
 }
 
-fn primer_rows(genome: Genome, label: Str, primer: Primer, found: Uniqueness) -> List<List<Text>> {
+fn primer_rows(
+  genome: Genome,
+  label: Str,
+  tail: Tail?,
+  primer: Primer,
+  found: Uniqueness,
+) -> List<List<Text>> {
   proved require is_about(genome, primer, found.closest)
   claim result.size == 2 and result[0].size == 4 and result[1].size == 4
   claim result[0][0] == "  " + label
-  claim result[0][1] == "5'-" + letters_to_order(genome, primer.site) + "-3'"
+  claim result[0][1] == "5'-" + tail_to_order(tail) + letters_to_order(genome, primer.site) + "-3'"
   claim result[0][2] == genome.place(primer.site)
   claim result[0][3].ends_with(", not unique") == not found.is_unique
 
   // The second row has the other site's dots, its place, and its true number of mismatches.
   spec closest = found.closest
   spec columns = max(primer.bases.size, closest.site.span.size)
-  claim result[1][1].size == 3 + columns and every column in 0..columns {
-    result[1][1][3 + column] == mark_at(genome, primer.bases, closest, column)
+  spec indent = 3 + tail_to_order(tail).size
+  claim result[1][1].size == indent + columns and every column in 0..columns {
+    result[1][1][indent + column] == mark_at(genome, primer.bases, closest, column)
   }
 
   claim result[1][2] == genome.place(closest.site)
@@ -236,17 +259,18 @@ fn primer_rows(genome: Genome, label: Str, primer: Primer, found: Uniqueness) ->
   claim result[1][3].starts_with(decimal_with_commas(count) + " mismatch")
   claim result[1][3].ends_with(" and a gap") == (closest.gap is not none)
 
+  front = tail?.text() else ""
   remark = if found.is_unique { "" } else { ", not unique" }
   [
     [
       "  {label}",
-      "5'-{dna.spell(primer.bases)}-3'",
+      "5'-{front}{dna.spell(primer.bases)}-3'",
       genome.place(primer.site),
       "Tm {primer.tm} C, GC {primers.gc_percent(primer.bases)}%, self-pairing {runs(primer.pairing)}{remark}",
     ],
     [
       "    closest unwanted",
-      "   {marks(genome, primer.bases, found.closest)}",
+      "   {" ".repeat(front.size)}{marks(genome, primer.bases, found.closest)}",
       genome.place(found.closest.site),
       found.closest.differences(),
     ],

@@ -1,0 +1,9 @@
+>g
+AGCGGCCCCTAGACCTACAGATAGATCTCACTCCGTCCCCTATGACGAACACTTGGTTTATCTCCGGATT
+GGAAAGGTTAATAAGACCGTTTCCGTCACTTGAAGAGGGGAAACAGATAGTTGCGTTCACGGTACCGTGT
+GCGTACAGAAGTATCGTTGTTAGTGGAGATTTTACATTCGCAACGTCGTTGTTTAAGGGTGTTGTCATGA
+TAAGTGCGAACGGTTACTCTGCCGTTGACCTGGTGGCGTGGAACCGAGCGCATCTCCGCTAGCTCTGTGG
+GTAGGATCACGCGATAATAGGGAACTTTAGTGGCTTGTAATTCCGCCGTCACCTCTTATTGGCATGCCAC
+GCGGTTTGGGTACGCTTTTTATTTATCGCTCCCAAATGGCTCTAAACATATCTCAAAAATAGCTGGAACC
+GAGTGCCTACACAACGATTTAGGACTGTGTGCGTAGCATCAGGCGCATTAAAATTGTCTCTACAAGATTA
+CGGCCAGCTG

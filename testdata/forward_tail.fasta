@@ -1,0 +1,9 @@
+>g
+CCGTATAGTGTTCTCGCGGCCATACCACTTGAAGCTACCAGGGATAGACGGTTATCGGGACCACTACTCA
+AATTCTCCCCGTATTCGTAGTCTTATGTCCCGGACCCAGCTGATTCTAGTCTGCGGCGGACGCCTCATCA
+TAGGTCAACCCATTTTACTTGTAGTGAAAGCTGATCAGCGATGGCAGGCCAAACCGACATTCAATTGGTA
+CAAAGTCGGTAATCGCGACCTCTAGCGTATAGGAGGACTCACGAAGTTGGTCTAGGATGGGGGTACTCTT
+TTGTCGCGGAGCCAGGCAGCCCCGCCGGTGTGCAAGTAACTTCGGTCAGCGCGCCCTGGTGTGACGCCCC
+ACTAAATCAGGTGAGTTTTCACTTTCACCGACAGGAAGATGCGGGCTCGCTGGCCTAACCCACATACAAG
+AGTCTTCTAAGCAAATAGCACTCTCGAACTTGGACTAAACATGTACAAAGCATTCAAAGCAAATATGATC
+AACCCTAACA

@@ -1,0 +1,9 @@
+>g
+TGACCGTCAAGTCGCTAAGAATCGCGTAAGGCTTAGTTTCCAAAAATGTGAAGCGCGAGCAATCCGACTG
+CTCGTCGTGTTTTCAGGGATCTGTTGCTCTTTCTCGTTTGTTAGTTAAGTCGTCATCCTATTACCAAGCC
+CTACACCGGCCTACTACCTCACGTCGGCACCGCACTTTTCTTTAGGGCTATGGTACGTGATAATCTAACG
+ATTGAGGACATTAATTTTGATAGACCCCGGAAATAACCACTCGGCTCGCGATCATGGCGGATCGGTAATG
+TCAGTATCTTATTATATGGGTGAGAATGCCTAGATAACCCAGAATAGGATGAAGAGACCCAGCTTCGTCT
+CATTAACATCCCTCTCGGGGGGGCATTATACCATCTAGCGACAGGTACACTGCCTTCAACTAACGGCCCA
+GCAACCAAAATATATCTATTGATCTTAAATCAGTCGAGGACGCGTCCAACACGGAGTGTACTCGGGAGTC
+GTACTAGGCG

@@ -1,0 +1,9 @@
+>g
+TATTGCACTATGGAGACCGACCGGCCTTGCCAAACACTGCGAGATACCATGACAGGGGTGAACCGGCGGT
+GTGTGCGGTCGTACCTGAATCTAATCAAATTTTACATTGACAGTTACCAAGCGATGGCTTCGTCTAACCC
+CGTGTCGTTATTTCCGAATCAAGGTAGTCTATATTCTCGACTGCCATAACACGGACTGCCTAGGATGGGG
+AGACCAAATCCCGACCCCCTACCTTAGCTTCCCCATATGCCGCTCATTAGCCTACTAGTCGTACCGAACA
+CCATGGTCAGCATTCCTTTTAAACACTACACTCGGACGGGTGGACCTCCTGTAAATCAGGAGTATCGCTT
+TATATGAATAGGCAATGGGTTCCGGCTTAGTCTCAGCTCCGATTCGGATTTGTAGTGACTGCCGCGTGCA
+TACCTGCTTATTCAAACTGTGTGCCGCCCTCGGAGCATCCATACAGGATCTTCTACGATGTGATACCCAA
+GAAGTTGTGC
