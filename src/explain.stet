@@ -100,9 +100,13 @@ pub fn band(size: Int, limits: Limits) -> Text {
 }
 
 fn lack_of_room(genome: Genome, region: Span, limits: Limits) -> Text? {
-  if limits.min_product > genome.size() { return "--min-product is more than the whole genome.\n" }
+  tails = limits.tails_size()
+  if limits.min_product > genome.size() + tails {
+    return "--min-product is more than the whole genome.\n"
+  }
+
   shortest = region.size + 2 * limits.min_length
-  if shortest <= primers.longest_product(genome, limits) { return none }
+  if shortest + tails <= primers.longest_product(genome, limits) { return none }
 
   obstacle: Text = if shortest > genome.size() {
     "that's more than the whole genome"
@@ -111,7 +115,7 @@ fn lack_of_room(genome: Genome, region: Span, limits: Limits) -> Text? {
   }
 
   var lines: List<Text> = [
-    "Your region and two primers of {limits.min_length} bases make a product of at least {shortest} bases, but {obstacle}.",
+    "Your region and two primers of {limits.min_length} bases make a product of at least {band(shortest, limits)}, but {obstacle}.",
   ]
   if region.end() > genome.size() {
     lines.push(

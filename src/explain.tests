@@ -3,6 +3,7 @@ import ./dna { Base }
 import ./index { Index }
 import ./invented { invented_genome, plant, random_bases, rotated }
 import ./report
+import ./tail { Tail }
 
 const short = Limits { max_product: 300 }
 
@@ -119,6 +120,22 @@ test "a lack of room is explained" {
   expect told(599, 11_901).contains("put its lower position first")
   expect told(0, 12_000).contains("at least 12036 bases, but that's more than the whole genome.")
   expect told(500, 10, Limits { min_product: 12_001, max_product: 12_001 })
+    .contains("--min-product is more than the whole genome.")
+}
+
+test "tails take up room" {
+  limits = Limits { ..short, forward_tail: Tail.read("ACACAC"), reverse_tail: Tail.read("AAAA") }
+  expect told(500, 255, limits).contains("at least 301 bases with tails, but --max-product is 300.")
+  expect not told(500, 254, limits).contains("a product of at least")
+  expect told(500, 1, Limits { ..limits, min_product: 0, max_product: 5 })
+    .contains("at least 47 bases with tails, but --max-product is 5.")
+}
+
+test "tails can make a band longer than the genome, but only by their own length" {
+  ring = Genome { name: "", bases: random_bases(5, 200) }
+  limits = Limits { min_product: 240, forward_tail: Tail.read("AC".repeat(20)) }
+  expect told(20, 50, limits, ring).contains("Pair 1: product of 240 bases with tails")
+  expect told(20, 50, Limits { ..limits, min_product: 241 }, ring)
     .contains("--min-product is more than the whole genome.")
 }
 

@@ -21,8 +21,8 @@ pub data Limits {
   max_tm_difference: Temperature = 3,  // how far apart a pair's temperatures may be
   min_gc: Percent = 35,                // the lowest GC content, in percent
   max_gc: Percent = 65,                // the highest GC content
-  min_product: Size = 100,             // the shortest product, with both primers, in bases
-  max_product: Size = 1000,            // the longest product
+  min_product: Size = 100,             // the shortest product, with both primers and any tails
+  max_product: Size = 1000,            // the longest product, in bases
   // the most base pairs in a row that a primer may form with itself or its partner
   max_pairing: Size = 7,
   max_end_pairing: Size = 4,  // the same, for a run that includes a 3' end

@@ -170,6 +170,23 @@ test "with tails, a same product is still at the genome's positions" with scenar
   check_report("tails_by_product", "121-184 {tails} {by_product} --reach 300")
 }
 
+test "the limits on a product's length apply to the band, with its tails" with scenarios {
+  (limits, is_listed) = each(
+    ("--max-product 198", true),
+    ("--max-product 197", false),
+    ("--min-product 198 --max-product 200", true),
+    ("--min-product 199 --max-product 200", false),
+  )
+  with_tool(() => {
+    result = run_command(
+      "- 201-264 {m13_tails} --min-length 20 --max-length 20 {limits}",
+      input: test_file("both_tails.fasta"),
+    )
+    expect result.stdout.contains("Tails")
+    expect result.stdout.contains("198 bases with tails at 131-292") == is_listed
+  })
+}
+
 test "a tail that isn't 1 to 40 of A, C, G and T is refused by its option's name" with scenarios {
   option = each("--forward-tail", "--reverse-tail")
   tail: Text = each("TGTAAAACGNCGGCCAGT", "AC".repeat(20) + "A", "")

@@ -12,13 +12,14 @@ pub const spacing = 10
 
 pub data Pair { forward: Primer, reverse: Primer, pairing: Pairing, penalty: Penalty }
 
+// The genome's part of the band, which leaves out any tails.
 pub fn product(forward: Primer, reverse: Primer) -> Span {
   Span { start: forward.site.span.start, size: reverse.site.span.end() - forward.site.span.start }
 }
 
 pub spec fn is_compatible(pair: Pair, limits: Limits, longest_product: Int) -> Bool {
   length = pair.reverse.site.span.start + pair.reverse.site.span.size - pair.forward.site.span.start
-  limits.min_product <= length <= longest_product
+  limits.min_product <= length + limits.tails_size() <= longest_product
     and -limits.max_tm_difference <= pair.forward.tm - pair.reverse.tm <= limits.max_tm_difference
     and pair.reverse.bases.size <= chemistry.row_size
     and pair.pairing == chemistry.pairing(pair.forward.bases, pair.reverse.bases)
@@ -101,6 +102,7 @@ fn best_pair(
     }
   }
 
+  tails = limits.tails_size()
   var best: Pair? = none
   var misfits = Misfits {}, lead: Size = 0
   for row, forward in forwards {
@@ -112,7 +114,7 @@ fn best_pair(
 
     for reverse in reverses {
       if best is some(known) and forward.penalty + reverse.penalty >= known.penalty { break }
-      if not (limits.min_product <= product(forward, reverse).size <= longest_product) {
+      if not (limits.min_product <= product(forward, reverse).size + tails <= longest_product) {
         misfits.product += 1
         continue
       }

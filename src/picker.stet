@@ -71,6 +71,11 @@ fn same_products(genome: Genome, pair: Pair, limits: Limits) -> List<Span> {
   found.same
 }
 
+// It's within --max-product, and has at most one lap of the circle between its tails.
+spec fn longest_band(genome: Genome, limits: Limits) -> Int {
+  min(limits.max_product, genome.bases.size + limits.tails_size())
+}
+
 pub spec fn is_right(suggestion: Suggestion, genome: Genome, region: Span, limits: Limits) -> Bool {
   forward = suggestion.pair.forward
   backward = suggestion.pair.reverse
@@ -78,7 +83,7 @@ pub spec fn is_right(suggestion: Suggestion, genome: Genome, region: Span, limit
     and primers.is_beside(backward.site, region, :minus)
     and primers.is_sound(forward, genome, limits)
     and primers.is_sound(backward, genome, limits)
-    and pairs.is_compatible(suggestion.pair, limits, min(limits.max_product, genome.bases.size))
+    and pairs.is_compatible(suggestion.pair, limits, longest_band(genome, limits))
     and is_true_of(suggestion.forward, forward, genome, limits)
     and is_true_of(suggestion.reverse, backward, genome, limits)
     and (limits.by_product or (suggestion.forward.is_unique and suggestion.reverse.is_unique))
@@ -91,7 +96,7 @@ spec fn is_acceptable(pair: Pair, genome: Genome, region: Span, limits: Limits) 
     and primers.is_beside(pair.reverse.site, region, :minus)
     and primers.is_usable(pair.forward, genome, limits)
     and primers.is_usable(pair.reverse, genome, limits)
-    and pairs.is_compatible(pair, limits, min(limits.max_product, genome.bases.size))
+    and pairs.is_compatible(pair, limits, longest_band(genome, limits))
     and if limits.by_product {
       products.is_specific(genome, pair.forward, pair.reverse, limits)
     }

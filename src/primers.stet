@@ -89,9 +89,9 @@ fn distance_from_ideal(bases: [Base], tm: Celsius, limits: Limits) -> Penalty {
   Penalty.units(tm_off + gc_off)
 }
 
-// A product can't go around the circle more than once.
+// With its tails. The rest of a product can't go around the circle more than once.
 pub fn longest_product(genome: Genome, limits: Limits) -> Size {
-  min(limits.max_product, genome.size())
+  min(limits.max_product, genome.size() + limits.tails_size())
 }
 
 // What became of the sites on one side of the region.
@@ -127,8 +127,9 @@ pub fn survey(index: Index, region: Span, strand: Strand, limits: Limits) -> Fla
   }
 
   var flank = Flank {}
-  if limits.min_product > index.genome.size() { return flank }
-  room = longest_product(index.genome, limits) - region.size - limits.min_length
+  tails = limits.tails_size()
+  if limits.min_product > index.genome.size() + tails { return flank }
+  room = longest_product(index.genome, limits) - tails - region.size - limits.min_length
   for gap in 0..room {
     invariant is_surveyed(flank.usable, index.genome, region, strand, limits, gap, 0)
 
@@ -174,11 +175,11 @@ spec fn gap_to(site: Site, region: Span) -> Int {
   }
 }
 
-// A product within the limits could hold the site, the region and the shortest partner.
+// A product within the limits could hold the site, the region, the shortest partner and the tails.
 pub spec fn leaves_room(site: Site, genome: Genome, region: Span, limits: Limits) -> Bool {
-  limits.min_product <= genome.bases.size
+  limits.min_product <= genome.bases.size + limits.tails_size()
     and site.span.size + gap_to(site, region) + region.size + limits.min_length
-      <= min(limits.max_product, genome.bases.size)
+      <= min(limits.max_product - limits.tails_size(), genome.bases.size)
 }
 
 // `found` has each usable primer that's nearer than `gap`, or as near and shorter than `size`.
