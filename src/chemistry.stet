@@ -90,35 +90,54 @@ spec fn bounds_runs(
   }
 }
 
-// A primer fits in a row of this many bytes, so that a base is tried against all of it at once.
-pub const row_size = 64
+// No run is longer than `found` says.
+spec fn covers_runs(found: Pairing, one: [Base], other: [Base]) -> Bool {
+  every i: Int, j: Int, size: Int {
+    if is_run(one, other, i, j, size) {
+      size <= found.anywhere
+        and if i == one.size - 1 or j + size == other.size { size <= found.at_end }
+    }
+  }
+}
 
-// For a primer with itself, this covers the stem of any hairpin too. Explaining why there's no pair
-// calls it millions of times, so its loops are kept simple enough to be vectorized.
-pub simd fn pairing(one: [Base], other: [Base]) -> Pairing {
+// Any primer fits in a row of this many bytes, with its tail. Most fit in a short row, which is
+// quicker.
+pub const row_size = 128
+const short_row_size = 64
+
+// For a primer with itself, this covers the stem of any hairpin too.
+pub fn pairing(one: [Base], other: [Base]) -> Pairing {
   require other.size <= row_size
 
   // It never understates a run, so a pair within the limits has no longer one.
-  claim every i: Int, j: Int, size: Int {
-    if is_run(one, other, i, j, size) {
-      size <= result.anywhere
-        and if i == one.size - 1 or j + size == other.size { size <= result.at_end }
-    }
+  claim covers_runs(result, one, other)
+
+  if other.size <= short_row_size {
+    pairing_in_row<short_row_size>(one, other)
+  } else {
+    pairing_in_row<row_size>(one, other)
   }
+}
+
+// Tries each base of `one` against all of `other` at once. Explaining why there's no pair calls it
+// millions of times, so its loops are kept simple enough to be vectorized.
+simd fn pairing_in_row<width>(one: [Base], other: [Base]) -> Pairing {
+  require other.size <= width
+  claim covers_runs(result, one, other)
 
   // No base has these options, so nothing pairs past the end of `other`.
-  var partners = [u8(255); row_size]
+  var partners = [u8(255); width]
   for j, base in other { partners[j] = complement(base).options }
 
   // The strands are antiparallel, so as `one` goes on, a run moves from `other[j + 1]` to
   // `other[j]`. `runs` has those that end at the latest base of `one`.
-  var runs = [u8(0); row_size + 1], longest = [u8(0); row_size]
+  var runs = [u8(0); width + 1], longest = [u8(0); width]
   for i, base in one {
-    invariant runs[row_size] == 0
+    invariant runs[width] == 0
 
-    for j in 0..row_size {
+    for j in 0..width {
       invariant every k in 0..j { bounds_runs(runs[k], longest[k], one, other, i + 1, k) }
-      invariant every k in j..row_size { bounds_runs(runs[k], longest[k], one, other, i, k) }
+      invariant every k in j..width { bounds_runs(runs[k], longest[k], one, other, i, k) }
 
       prove every size: Int {
         if is_run(one, other, i, j, size) {
@@ -134,7 +153,7 @@ pub simd fn pairing(one: [Base], other: [Base]) -> Pairing {
   }
 
   var anywhere: u8 = 0, at_end: u8 = 0
-  for j in 0..row_size {
+  for j in 0..width {
     invariant every k in 0..j {
       longest[k] <= anywhere
         and runs[k] <= at_end

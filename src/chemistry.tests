@@ -24,14 +24,15 @@ test "runs of base pairs, inside and at a 3' end" {
 }
 
 test "the longest primers can pair from end to end" {
-  expect pairing(bases("A".repeat(60)), bases("T".repeat(60)))
-    == Pairing { anywhere: 60, at_end: 60 }
+  size = each(60, 64, 65, 100)
+  expect pairing(bases("A".repeat(size)), bases("T".repeat(size)))
+    == Pairing { anywhere: size, at_end: size }
 }
 
-// --max-length can't be above 60.
-type Partner = List<Known> where it.size <= 60
+// --max-length can't be above 60, and a tail adds up to 40.
+type Partner = List<Known> where it.size <= 100
 
-test "pairing agrees with comparing every two stretches" (one: List<Known>, other: Partner) {
+fn check_pairing(one: [Known], other: [Known]) {
   first: List<Base> = one.map(base => base)
   second: List<Base> = other.map(base => base)
   var expected = Pairing { anywhere: 0, at_end: 0 }
@@ -48,4 +49,12 @@ test "pairing agrees with comparing every two stretches" (one: List<Known>, othe
   }
 
   expect pairing(first, second) == expected
+}
+
+test "pairing agrees with comparing every two stretches" (one: List<Known>, other: Partner) {
+  check_pairing(one, other)
+}
+
+test "so it does for a partner that needs the long row" (one: [Known; 30], other: [Known; 100]) {
+  check_pairing(one, other[each(0, 35)..])
 }
