@@ -23,7 +23,7 @@ pub data Limits {
   max_gc: Percent = 65,                // the highest GC content
   min_product: Size = 100,             // the shortest product, with both primers and any tails
   max_product: Size = 1000,            // the longest product, in bases
-  // the most base pairs in a row that a primer may form with itself or its partner
+  // the most base pairs in a row that a primer may form with itself or its partner, tails included
   max_pairing: Size = 7,
   max_end_pairing: Size = 4,  // the same, for a run that includes a 3' end
   // a primer isn't unique if another site has this many mismatches or fewer

@@ -187,6 +187,15 @@ test "the limits on a product's length apply to the band, with its tails" with s
   })
 }
 
+test "tails that pair with each other get no pair, unless the limit allows it" with scenarios {
+  arguments = "genome 501-600 --max-product 300 --forward-tail AACACCACAA --reverse-tail TTGTGGTGTT"
+  with_tool(() => {
+    refused = run_command("{arguments} --max-pairing 9")
+    expect refused.exit_code == 1 and refused.stdout.contains("pair with each other")
+    expect run_command("{arguments} --max-pairing 10 -n 1").stdout.contains(", pairing 10/")
+  })
+}
+
 test "a tail that isn't 1 to 40 of A, C, G and T is refused by its option's name" with scenarios {
   option = each("--forward-tail", "--reverse-tail")
   tail: Text = each("TGTAAAACGNCGGCCAGT", "AC".repeat(20) + "A", "")

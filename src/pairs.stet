@@ -21,8 +21,8 @@ pub spec fn is_compatible(pair: Pair, limits: Limits, longest_product: Int) -> B
   length = pair.reverse.site.span.start + pair.reverse.site.span.size - pair.forward.site.span.start
   limits.min_product <= length + limits.tails_size() <= longest_product
     and -limits.max_tm_difference <= pair.forward.tm - pair.reverse.tm <= limits.max_tm_difference
-    and pair.reverse.bases.size <= chemistry.row_size
-    and pair.pairing == chemistry.pairing(pair.forward.bases, pair.reverse.bases)
+    and pair.reverse.oligo.size <= chemistry.row_size
+    and pair.pairing == chemistry.pairing(pair.forward.oligo, pair.reverse.oligo)
     and pair.pairing.anywhere <= limits.max_pairing
     and pair.pairing.at_end <= limits.max_end_pairing
     and pair.penalty.units
@@ -125,7 +125,7 @@ fn best_pair(
         continue
       }
 
-      pairing = chemistry.pairing(forward.bases, reverse.bases)
+      pairing = chemistry.pairing(forward.oligo, reverse.oligo)
       if not primers.allows(limits, pairing) {
         misfits.pairing += 1
         continue

@@ -11,8 +11,16 @@ pub type Penalty = Decimal(2)
 
 pub type Tenths = Decimal(1)
 
-// `bases` run from 5' to 3'.
-pub data Primer { site: Site, bases: List<Base>, tm: Celsius, pairing: Pairing, penalty: Penalty }
+// `bases` are the genome's, from 5' to 3'. `oligo` has any tail in front of them. It's what is in
+// the tube, so it's what can pair with itself or a partner.
+pub data Primer {
+  site: Site,
+  bases: List<Base>,
+  oligo: List<Base>,
+  tm: Celsius,
+  pairing: Pairing,
+  penalty: Penalty,
+}
 
 // The limits on a single primer, in the order that they're tried.
 pub type Flaw = ambiguous | tm | gc | self_pairing | not_unique
@@ -29,7 +37,8 @@ pub spec fn is_sound(primer: Primer, genome: Genome, limits: Limits) -> Bool {
     and limits.min_gc * size
       <= 100 * primer.bases.count(base => base is :g | :c)
       <= limits.max_gc * size
-    and primer.pairing == chemistry.pairing(primer.bases, primer.bases)
+    and primer.oligo == limits.tail_on(primer.site.strand) + primer.bases
+    and primer.pairing == chemistry.pairing(primer.oligo, primer.oligo)
     and primer.pairing.anywhere <= limits.max_pairing
     and primer.pairing.at_end <= limits.max_end_pairing
     and primer.penalty
@@ -62,11 +71,13 @@ fn measure(genome: Genome, site: Site, limits: Limits) -> Primer fails Flaw {
   if not (limits.min_tm <= tm <= limits.max_tm) { fail Flaw.tm }
   gc = 100 * chemistry.gc_count(bases)
   if not (limits.min_gc * bases.size <= gc <= limits.max_gc * bases.size) { fail Flaw.gc }
-  pairing = chemistry.pairing(bases, bases)
+  oligo = limits.tail_on(site.strand) + bases
+  pairing = chemistry.pairing(oligo, oligo)
   if not allows(limits, pairing) { fail Flaw.self_pairing }
   Primer {
     site,
     bases,
+    oligo,
     tm,
     pairing,
     penalty: distance_from_ideal(bases, tm, limits) + pairing_penalty(pairing),

@@ -1,5 +1,6 @@
 import ./helpers { circle, minus, plus }
 import ./invented { invented_genome }
+import ./tail { Tail }
 
 // M13 forward melts at 54.7, has 9 of 17 GC, and can pair 4 bases with itself (GGCC).
 const m13 = "GTAAAACGACGGCCAGT"
@@ -32,6 +33,15 @@ test "the penalty adds up temperature, GC content and pairing" {
   // That's 5.3 degrees from 60, 2.9 points from 50%, and runs of 4 and 2.
   expect measured(Limits { ..exact, min_tm: 50, max_tm: 70, min_gc: 35, max_gc: 65 }).penalty
     == Penalty.units(530 + 29 + 4 * 20 + 2 * 30)
+}
+
+test "a tail can pair with itself or its primer, but leaves the Tm and GC alone" {
+  tail = each("GCGGCCGC", "ACTGG")  // a palindrome of 8, and the 3' end's complement
+  tailed = Limits { ..exact, forward_tail: Tail.read(tail) }
+  expect measured(tailed) fails :self_pairing
+  primer = measured(Limits { ..tailed, max_pairing: 8, max_end_pairing: 5 })
+  expect dna.spell(primer.bases) == m13 and dna.spell(primer.oligo) == tail + m13
+  expect measured(Limits { ..exact, reverse_tail: Tail.read(tail) }) == measured(exact)
 }
 
 test "every site that leaves room for a partner is accounted for" {

@@ -9,7 +9,8 @@ const own_letters = copy letters[100..200]
 
 fn primer_at(ring: Genome, site: Site) -> Primer {
   pairing = chemistry.Pairing { anywhere: 0, at_end: 0 }
-  Primer { site, bases: ring.bases_at(site), tm: 60, pairing, penalty: 0 }
+  own = ring.bases_at(site)
+  Primer { site, bases: own, oligo: own, tm: 60, pairing, penalty: 0 }
 }
 
 fn products_with(planted: [(Int, List<Base>)], reach: Size = 300) -> Products {
