@@ -5,8 +5,18 @@ import ./chemistry { Celsius, Pairing }
 import ./helpers { bases }
 import ./limits { Limits }
 
-// What the user gives the program.
-pub data Job { letters: Text, first: Int, last: Int, limits: Limits, count: Int }
+// What the user gives the program. The tails are as they're typed, and empty if they're not.
+pub data Job {
+  letters: Text,
+  first: Int,
+  last: Int,
+  limits: Limits,
+  count: Int,
+  forward_tail: Text = "",
+  reverse_tail: Text = "",
+}
+
+pub fn Job.tails_size(self) -> Int { @forward_tail.size + @reverse_tail.size }
 
 pub data Place { first: Int, last: Int, strand: Text }
 
@@ -182,10 +192,12 @@ fn Job.sites(self, own: Place, stretches: [Stretch]) -> List<Place> {
 }
 
 // `gap` is the number of bases between the primer and the region. `gc` is in tenths of a percent,
-// and `penalty` in hundredths. `sites` is only filled in with --by-product.
+// and `penalty` in hundredths. `tail` is in lower case. `sites` is only filled in
+// with --by-product.
 pub data Candidate {
   place: Place,
   gap: Int,
+  tail: Text,
   letters: Text,
   tm: Celsius,
   gc: Int,
@@ -194,6 +206,8 @@ pub data Candidate {
   is_unique: Bool = true,
   sites: List<Place> = [],
 }
+
+pub fn Candidate.ordered(self) -> Text { @tail + @letters }
 
 // The sites on one side of the region, by the first limit that they break.
 pub data Side {
@@ -209,12 +223,14 @@ fn Job.pairs_too_well(self, pairing: Pairing) -> Bool {
   pairing.anywhere > @limits.max_pairing or pairing.at_end > @limits.max_end_pairing
 }
 
+// `product` is the genome's part of the band.
 fn Job.is_too_long(self, product: Int) -> Bool {
-  product > @limits.max_product or product > @letters.size
+  product + @tails_size() > @limits.max_product or product > @letters.size
 }
 
 pub fn Job.side(self, strand: Str) -> Side {
   limits = @limits
+  tail = (if strand == "+" { @forward_tail } else { @reverse_tail }).lower_ascii()
   var side = Side {}
   for size in limits.min_length..=limits.max_length {
     stretches = @stretches(size)
@@ -229,14 +245,14 @@ pub fn Job.side(self, strand: Str) -> Side {
       }
 
       tm = chemistry.melting_temperature(bases(letters))
-      pairing = chemistry.pairing(bases(letters), bases(letters))
+      pairing = chemistry.pairing(bases(tail + letters), bases(tail + letters))
       strong = letters.count("G") + letters.count("C")
       gc = (2000 * strong + size) / (2 * size)
       penalty = 5 * (2 * tm.units - limits.min_tm.units - limits.max_tm.units).abs()
         + (gc - 5 * (limits.min_gc + limits.max_gc)).abs()
         + 20 * pairing.anywhere
         + 30 * pairing.at_end
-      candidate = Candidate { place, gap, letters, tm, gc, pairing, penalty }
+      candidate = Candidate { place, gap, tail, letters, tm, gc, pairing, penalty }
       if tm < limits.min_tm or tm > limits.max_tm {
         side.tm += 1
       } else if 100 * strong < limits.min_gc * size or 100 * strong > limits.max_gc * size {
@@ -309,7 +325,7 @@ pub fn Job.couples(self, forwards: [Candidate], reverses: [Candidate]) -> Couple
         + backward.gap
         + backward.letters.size
       tenths = (forward.tm.units - backward.tm.units).abs()
-      if product < @limits.min_product or @is_too_long(product) {
+      if product + @tails_size() < @limits.min_product or @is_too_long(product) {
         couples.product += 1
         continue
       }
@@ -319,7 +335,7 @@ pub fn Job.couples(self, forwards: [Candidate], reverses: [Candidate]) -> Couple
         continue
       }
 
-      pairing = chemistry.pairing(bases(forward.letters), bases(backward.letters))
+      pairing = chemistry.pairing(bases(forward.ordered()), bases(backward.ordered()))
       if @pairs_too_well(pairing) {
         couples.pairing += 1
         continue

@@ -135,6 +135,38 @@ fn by_product(seed: Int, job: Job) -> Job {
   Job { ..job, limits: Limits { ..job.limits, by_product: true, reach } }
 }
 
+// One tail or both, in mixed case. The limits on the product move by all or part of their length,
+// and a tail may be able to pair with a flank.
+fn with_tails(seed: Int, job: Job) -> Job {
+  var rng = random.new(17 * seed)
+  var tails: List<Text> = ["", ""]
+  bare = rng.below(4)
+  for side in 0..2 {
+    if side == bare { continue }
+    size = if rng.chance(0.3) { rng.between(36, 40) } else { rng.between(1, 20) }
+    var letters = random_bases(rng.below(1 << 30), size)
+    if rng.chance(0.3) {
+      from = (job.first - rng.below(40)).floor_mod(job.letters.size)
+      stretch = helpers.bases(job.letters.repeat(2)[from..from + min(size, 9)].replace("N", "A"))
+      plant(edit letters, 0, dna.reverse_complement(stretch))
+    }
+
+    typed = dna.spell(letters)
+    cut = rng.below(size + 1)
+    tails[side] = typed[..cut] + typed[cut..].lower_ascii()
+  }
+
+  added = tails[0].size + tails[1].size
+  shift = if rng.chance(0.6) { added } else { rng.below(added) }
+  limits = Limits {
+    ..job.limits,
+    min_product: job.limits.min_product + shift,
+    max_product: job.limits.max_product + shift,
+  }
+
+  Job { ..job, limits, forward_tail: tails[0], reverse_tail: tails[1] }
+}
+
 fn command_line(job: Job) -> Text {
   limits = job.limits
   var words: List<Text> = [
@@ -149,6 +181,8 @@ fn command_line(job: Job) -> Text {
   ]
   if limits.by_product { words.push("--by-product") }
   if limits.reach is some(reach) { words.push("--reach {reach}") }
+  if job.forward_tail != "" { words.push("--forward-tail {job.forward_tail}") }
+  if job.reverse_tail != "" { words.push("--reverse-tail {job.reverse_tail}") }
   words.join(" ")
 }
 
@@ -158,6 +192,14 @@ fn paragraphs(report: Str) -> List<List<Text>> {
 }
 
 fn mismatch_count(count: Int) -> Text { "{count} mismatch{if count == 1 { "" } else { "es" }}" }
+
+fn band(job: Job, product: Int) -> Text {
+  "{product + job.tails_size()} bases{if job.tails_size() > 0 { " with tails" } else { "" }}"
+}
+
+fn tail_or_none(typed: Str) -> Text {
+  if typed.is_empty() { "none" } else { typed.lower_ascii() }
+}
 
 fn expected_heading(job: Job) -> List<Text> {
   limits = job.limits
@@ -181,6 +223,13 @@ fn expected_heading(job: Job) -> List<Text> {
     )
   }
 
+  if job.tails_size() > 0 {
+    lines.insert(
+      4,
+      "Tails forward {tail_or_none(job.forward_tail)}, reverse {tail_or_none(job.reverse_tail)}",
+    )
+  }
+
   named = job.runs_of_n().map(run => "{run.first}-{run.last}").join("; ")
   if not named.is_empty() {
     lines.insert(2, "Runs of N {named} (not searched, and their true lengths may differ)")
@@ -190,7 +239,7 @@ fn expected_heading(job: Job) -> List<Text> {
 }
 
 fn primer_line(label: Str, primer: Candidate) -> Text {
-  "{label} 5'-{primer.letters}-3' {primer.place.label()} Tm {primer.tm} C, GC {primer.gc / 10}.{primer.gc % 10}%, self-pairing {primer.pairing.anywhere}/{primer.pairing.at_end}"
+  "{label} 5'-{primer.ordered()}-3' {primer.place.label()} Tm {primer.tm} C, GC {primer.gc / 10}.{primer.gc % 10}%, self-pairing {primer.pairing.anywhere}/{primer.pairing.at_end}"
     + if primer.is_unique { "" } else { ", not unique" }
 }
 
@@ -220,7 +269,7 @@ fn check_pair(job: Job, rank: Int, lines: [Text], left: [Couple]) -> Couple {
   expect left.all(other => couple.penalty <= other.penalty)
   (first, last) = (couple.forward.place.first, couple.reverse.place.last)
   expect lines[0]
-    == "Pair {rank}: product of {job.length(first, last)} bases at {first}-{last}, pairing {couple.pairing.anywhere}/{couple.pairing.at_end}, penalty {couple.penalty / 100}.{(couple.penalty % 100).zero_pad(2)}"
+    == "Pair {rank}: product of {band(job, job.length(first, last))} at {first}-{last}, pairing {couple.pairing.anywhere}/{couple.pairing.at_end}, penalty {couple.penalty / 100}.{(couple.penalty % 100).zero_pad(2)}"
   expect closest_lines(job, couple.forward).has(lines[2])
   expect closest_lines(job, couple.reverse).has(lines[4])
   expect lines[5..] == couple.same.map(same => "Same product at {same.first}-{same.last}")
@@ -326,16 +375,16 @@ fn check_explanation(
   couples: Couples,
 ) {
   verdict: Text = "No pair meets your limits, and none of them was loosened."
-  if job.limits.min_product > job.letters.size {
+  if job.limits.min_product > job.letters.size + job.tails_size() {
     expect shown == [[verdict, "--min-product is more than the whole genome."]]
     return
   }
 
   shortest = job.length(job.first, job.last) + 2 * job.limits.min_length
-  if shortest > job.limits.max_product {
+  if shortest + job.tails_size() > job.limits.max_product {
     var lines: List<Text> = [
       verdict,
-      "Your region and two primers of {job.limits.min_length} bases make a product of at least {shortest} bases, but --max-product is {job.limits.max_product}.",
+      "Your region and two primers of {job.limits.min_length} bases make a product of at least {band(job, shortest)}, but --max-product is {job.limits.max_product}.",
     ]
     if job.first > job.last {
       lines.push(
@@ -454,4 +503,24 @@ test "by product, the report is the plain picker's, among gaps and runs of N" wi
     "No forward primer",
     "Runs of N",
   ])
+}
+
+test "with tails, the report is the plain picker's" with scenarios {
+  set_time_limit(120s)
+  check_runs(List.filled_by(200, seed => with_tails(seed, random_job(5000 + seed))), [
+    "Pair 2",
+    "forward none",
+    "reverse none",
+    "with tails, but --max-product is",
+    "Combinations of",
+    "No forward primer",
+    "Every forward primer",
+  ])
+}
+
+test "with tails and by product, the report is the plain picker's" with scenarios {
+  set_time_limit(120s)
+  jobs =
+    List.filled_by(100, seed => by_product(seed, with_tails(seed, job_with_copies(6000 + seed))))
+  check_runs(jobs, ["Pair 1", ", not unique", "Same product at", "The best of those"])
 }
