@@ -201,6 +201,42 @@ for junction in ["80580-80605", "101380-101405", "113715-113740", "134515-10"]:
     check_by_product(junction, same_count=0)
 check_by_product("90000-90400", same_count=1)
 
+
+def pairing(one, other):
+    """The longest run of base pairs, and the longest that includes a 3' end."""
+    partner = other_strand(other)
+    runs = [(end - start, end == len(one) or partner.startswith(one[start:end]))
+            for start, end in itertools.combinations(range(len(one) + 1), 2)
+            if one[start:end] in partner]
+    return max(run for run, _ in runs), max([0] + [run for run, at_end in runs if at_end])
+
+
+def check_tails(region, forward_tail, reverse_tail, *options):
+    report = run(region, "--forward-tail", forward_tail, "--reverse-tail", reverse_tail, *options)
+    listed = [part for part in report.split("\n\n") if part.startswith("Pair ")]
+    assert len(listed) == 5, report
+    for pair in listed:
+        band, first, last = map(int, re.search(r"(\d+) bases with tails at (\d+)-(\d+)", pair).groups())
+        forward, reverse = re.findall(r"5'-(\w+)-3'", pair)
+        amplified = forward_tail + stretch(first, last) + other_strand(reverse_tail)
+        assert 100 <= len(amplified) == band <= 1000, pair
+        assert forward.startswith(forward_tail.lower()) and reverse.startswith(reverse_tail.lower())
+
+        forward, reverse = forward.upper(), reverse.upper()
+        assert amplified.startswith(forward) and other_strand(amplified).startswith(reverse), pair
+        found = [pairing(forward, reverse), pairing(forward, forward), pairing(reverse, reverse)]
+        assert re.findall(r"pairing (\d+/\d+)", pair) == [f"{a}/{b}" for a, b in found], pair
+        assert all(anywhere <= 7 and at_end <= 4 for anywhere, at_end in found), pair
+
+
+M13_FORWARD, M13_REVERSE = "TGTAAAACGACGGCCAGT", "CAGGAAACAGCTATGACC"
+check_tails("54095-54600", M13_FORWARD, M13_REVERSE)
+check_tails("134515-10", M13_FORWARD, M13_REVERSE, "--by-product")
+
+# The longest tails, on the longest primers.
+check_tails("54095-54600", "AACACCACAACCACACAACACC" + M13_FORWARD, "CCAACAACCACACCAACACAAC" + M13_REVERSE,
+            "--min-length", "60", "--max-length", "60", "--min-tm", "65", "--max-tm", "80")
+
 # If the copies differ at a region of one base, millions of pairs have to be ruled out and counted.
 done = subprocess.run([os.environ["PROGRAM"], "-", "90001-90001", "--by-product"],
                       input=genome[:90_000] + other_strand(genome[90_000]) + genome[90_001:],
