@@ -91,7 +91,7 @@ spec fn bounds_runs(
 }
 
 // No run is longer than `found` says.
-spec fn covers_runs(found: Pairing, one: [Base], other: [Base]) -> Bool {
+pub spec fn covers_runs(found: Pairing, one: [Base], other: [Base]) -> Bool {
   every i: Int, j: Int, size: Int {
     if is_run(one, other, i, j, size) {
       size <= found.anywhere

@@ -1,5 +1,6 @@
 // The whole job, from a genome and a region to suggestions.
 import ./binding { Match }
+import ./chemistry
 import ./dna { complement }
 import ./genome { Genome, Span }
 import ./index { Index, WrongIndex }
@@ -206,4 +207,37 @@ pub proof fn amplifies_the_region(
   claim every i, base in backward {
     base == complement(genome.bases[(end - 1 - i).floor_mod(lap)])
   }
+}
+
+// The limits hold for what's in the tube: each primer with its own tail, and the band that those
+// two make with the genome between them.
+pub proof fn holds_as_ordered(
+  suggestion: Suggestion,
+  genome: Genome,
+  region: Span,
+  limits: Limits,
+) {
+  require is_right(suggestion, genome, region, limits)
+
+  spec forward = suggestion.pair.forward
+  spec backward = suggestion.pair.reverse
+  claim forward.oligo == match limits.forward_tail {
+    some(tail) => tail.bases + forward.bases
+    none => forward.bases
+  }
+
+  claim backward.oligo == match limits.reverse_tail {
+    some(tail) => tail.bases + backward.bases
+    none => backward.bases
+  }
+
+  spec between = backward.site.span.start - (forward.site.span.start + forward.site.span.size)
+  claim limits.min_product
+    <= forward.oligo.size + between + backward.oligo.size
+    <= limits.max_product
+
+  spec most = chemistry.Pairing { anywhere: limits.max_pairing, at_end: limits.max_end_pairing }
+  claim chemistry.covers_runs(most, forward.oligo, backward.oligo)
+    and chemistry.covers_runs(most, forward.oligo, forward.oligo)
+    and chemistry.covers_runs(most, backward.oligo, backward.oligo)
 }
