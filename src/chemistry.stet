@@ -136,6 +136,7 @@ simd fn pairing_in_row<width>(one: [Base], other: [Base]) -> Pairing {
     invariant runs[width] == 0
 
     for j in 0..width {
+      // The row has taken in this base up to `j`, and from there on is still a base behind.
       invariant every k in 0..j { bounds_runs(runs[k], longest[k], one, other, i + 1, k) }
       invariant every k in j..width { bounds_runs(runs[k], longest[k], one, other, i, k) }
 
