@@ -26,15 +26,32 @@ It exits with 0 if it lists pairs, 1 if there are none, 2 for bad input, and 3 i
 
 | Limit | Default | Options |
 |-|-|-|
-| Primer length | 18 to 26 | `--min-length`, `--max-length` |
+| Primer length, without any tail | 18 to 26 | `--min-length`, `--max-length` |
 | Melting temperature | 57 to 63 °C, within 3 °C of the partner's | `--min-tm`, `--max-tm`, `--max-tm-difference` |
 | GC content | 35 to 65% | `--min-gc`, `--max-gc` |
-| Product length, with both primers | 100 to 1000 | `--min-product`, `--max-product` |
-| Pairing, with itself or the partner | 7/4 | `--max-pairing`, `--max-end-pairing` |
+| Product length, with both primers and any tails | 100 to 1000 | `--min-product`, `--max-product` |
+| Pairing, with itself or the partner, tails included | 7/4 | `--max-pairing`, `--max-end-pairing` |
 | Mismatch tolerance | 3 | `--mismatches` |
 | Other products, with `--by-product` | none that's different, up to 3000 bases or `--max-product` if that's larger | `--reach` |
 
 On a genome of rice's size, a run takes a second or two at these defaults, 5 seconds with `--max-product 10000`, and a minute if the product may be the whole circle. Each further pair adds about a tenth of a second.
+
+## Sequencing tails
+`--forward-tail` and `--reverse-tail` put fixed bases on a primer's 5' end. Either may be given alone. A tail is 1 to 40 of A, C, G and T, in either case, typed 5' to 3' as you'd order it. These are M13's:
+
+    out/primer-pairs examples/invented.fasta 501-600 -n 1 \
+      --forward-tail TGTAAAACGACGGCCAGT --reverse-tail CAGGAAACAGCTATGACC
+
+The heading names both tails, and each primer has its own in lower case:
+
+    Pair 1: product of 639 bases with tails at 394-996, pairing 4/2, penalty 4.42
+      Forward             5'-tgtaaaacgacggccagtGACTTGATCGGAGTTCCCACTT-3'   394-415 (+)    Tm 60.0 C, GC 50.0%, self-pairing 4/2
+        closest unwanted                       .T....T.AAA.....GT.A..      4956-4977 (-)  8 mismatches
+      Reverse             5'-caggaaacagctatgaccGGATGATTCTGTCAGCGTCAATG-3'  974-996 (-)    Tm 60.0 C, GC 47.8%, self-pairing 4/2
+        closest unwanted                       .A..C..C..C..G...-...GC     988-1009 (+)   7 mismatches and a gap
+
+- **The tails count** in the band's size, and so toward `--min-product` and `--max-product`. They also count in every pairing, and so in the penalty. That's why this isn't the pair that the first example gets. A tail that pairs with itself or the other tail beyond `--max-pairing` rules out every pair.
+- **They don't count** in a primer's position, length, Tm, GC, sites or unwanted matches, which are those of its upper-case part. A product's positions, `--reach`, and the same and different products are also the genome's alone.
 
 ## Junctions, and genes in the repeat
 A primer in the inverted repeat binds both copies, so it isn't unique. With `--by-product` it needn't be, but a pair that makes a different product is ruled out. This amplifies across the junction where the example's repeat begins, at 7001:
@@ -70,12 +87,13 @@ These hold for every run that prints a report, going by the computed temperature
 
 **From your input to the search**
 - The search and the report get your limits, count and region just as the command line was read. The genome is the file's letters, with none dropped, added or changed, and two sequences are never joined.
+- A tail is accepted just when it's 1 to 40 of A, C, G and T, in either case, and is kept whole and in the order that it was typed.
 - A base matches nothing just when it's in a run of 10 or more Ns, counted around the circle.
 - At most one report is printed. Exit code 0 means that it has pairs, and 1 that it has none.
 
 **The pairs**
-- No more than `--count` pairs are listed, and each is within all of the limits. Its pairings are never understated.
-- Its primers face each other from outside the region, and its product doesn't lap the circle.
+- No more than `--count` pairs are listed, and each is within all of the limits. Its pairings are never understated. The limits on pairing and product length hold for the primers with their tails.
+- Its primers face each other from outside the region, and its product, apart from any tails, doesn't lap the circle.
 - Without `--by-product`, no listed primer can bind at any other site of either strand, with or without a gap, including across the file's ends. With or without it, no other site is closer than its closest match, which only has a gap if every site as close has one. That's checked on every run, by a search that's proved to miss nothing. If the Go index had missed a site that rules out a listed primer, the run would stop with exit code 3.
 - With `--by-product`, no listed pair makes a different product within the reach, from any two sites, including across the file's ends. That's checked on every run in the same way. So wherever its primers match in full and face each other within the reach, the band is as long as its own.
 - No position from the index is used unless the sequence has the stretch there. That's checked on every lookup too.
@@ -83,9 +101,9 @@ These hold for every run that prints a report, going by the computed temperature
 - When primers are ruled out because they could bind elsewhere, the site that's kept to explain it is one where that primer can bind, and no other such site is closer.
 
 **What's printed**
-- A primer's letters are the file's at the position beside it, and a reverse primer's are the reverse complement, from 5' to 3'.
+- A primer begins with all of its own tail, in order and in lower case. Its other letters are the file's at the position beside it, and a reverse primer's are the reverse complement, from 5' to 3'.
 - A pair's positions count from 1 and include both ends, also across the file's ends. Typed back as a region, they name the same bases.
-- The product's length and positions run from one primer's 5' end to the other's.
+- The product's positions run from one primer's 5' end in the genome to the other's. Its length adds both tails to that, with "with tails" just when there's either.
 - Under each primer are its own closest match's position, dots and number of mismatches, with "and a gap" just when it has one.
 - A primer's line ends with ", not unique" just when it could bind elsewhere.
 - With `--by-product`, each pair ends with all of its same products, once each and in order of first position.
@@ -96,9 +114,9 @@ These hold for every run that prints a report, going by the computed temperature
 ## What's only tested
 - Finding the inverted repeat. Its copies are proved to be long enough and not to overlap, but not to mirror each other, or to be found whenever they exist.
 - The melting temperature, a single primer's penalty, the spacing of 3' ends, that pairings aren't overstated, and which bases an ambiguity code matches.
-- Reading the options from the command line's words, the reach's default, and opening the file that it names.
+- Reading the options from the command line's words, including which tail is which, the reach's default, and opening the file that it names.
 - That good input gets a report, and doesn't stop with exit code 2 or 3.
-- That each run of N is listed whole and in order, the rest of the heading, the Tm, GC and self-pairing beside each primer, and lining up the columns.
+- That each run of N is listed whole and in order, the rest of the heading with its Tails row, the Tm, GC and self-pairing beside each primer, and lining up the columns.
 - The reasons that follow "No pair" and the repeat's note, with their counts, which primer is the nearest, and how the sites are written. That includes the best pair that makes a different product, and when `--by-product` is suggested.
 
-src/report.tests types 1,050 sets of random limits into the command, 350 of them with `--by-product`, on small circles with planted repeats, gaps and runs of N, and compares each line of the report with a plain picker's. test/full_size.py checks printed reports against an invented genome of 134,525 bases, with a Tm and a search for products of its own, including at all four junctions. src/explain.tests plants damaged inverted repeats in 200 circles. slow/simple_sequence.py times genomes that are full of short repeats, and is run by hand. Nothing has been tried on a real genome, or in a lab.
+src/report.tests types 1,350 sets of random limits into the command, 450 of them with `--by-product` and 300 with tails, on small circles with planted repeats, gaps and runs of N, and compares each line of the report with a plain picker's. test/full_size.py checks printed reports against an invented genome of 134,525 bases, with a Tm and a search for products of its own, including at all four junctions, and with its own pairings for primers with tails. src/explain.tests plants damaged inverted repeats in 200 circles. slow/simple_sequence.py times genomes that are full of short repeats, and is run by hand. Nothing has been tried on a real genome, or in a lab.
