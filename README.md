@@ -95,7 +95,7 @@ These hold for every run that prints a report, going by the computed temperature
 - No more than `--count` pairs are listed, and each is within all of the limits. Its pairings are never understated. The limits on pairing and product length hold for the primers with their tails.
 - Its primers face each other from outside the region, and its product, apart from any tails, doesn't lap the circle.
 - Without `--by-product`, no listed primer can bind at any other site of either strand, with or without a gap, including across the file's ends. With or without it, no other site is closer than its closest match, which only has a gap if every site as close has one. That's checked on every run, by a search that's proved to miss nothing. If the Go index had missed a site that rules out a listed primer, the run would stop with exit code 3.
-- With `--by-product`, no listed pair makes a different product within the reach, from any two sites, including across the file's ends. That's checked on every run in the same way. So wherever its primers match in full and face each other within the reach, the band is as long as its own.
+- With `--by-product`, no listed pair makes a different product within the reach, from any two sites, including across the file's ends. That's checked on every run in the same way. So wherever its primers match in full and face each other within the reach, the band is as long as its own, apart from any tails.
 - No position from the index is used unless the sequence has the stretch there. That's checked on every lookup too.
 - Each pair has the lowest penalty of all that meet the limits and are spaced apart from those above it.
 - When primers are ruled out because they could bind elsewhere, the site that's kept to explain it is one where that primer can bind, and no other such site is closer.
