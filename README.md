@@ -14,7 +14,7 @@ The genome is a FASTA file with one sequence. The region counts from 1 and inclu
       Forward             5'-CTATTACGATGCCAGCGAACAC-3'  139-160 (+)    Tm 59.8 C, GC 50.0%, self-pairing 2/1
         closest unwanted     G...........TT...CC...     3998-4019 (-)  5 mismatches
       Reverse             5'-TACAGAGACCCTTTAAGCGCC-3'   832-852 (-)    Tm 59.8 C, GC 52.4%, self-pairing 4/1
-        closest unwanted     ..TG..T...A.A.T.A..G.      1450-1470 (+)  8 mismatches
+        closest unwanted     G...T.A.AG.-C........      1533-1552 (+)  6 mismatches and a gap
 
 Both primers are written 5' to 3', ready to order. Positions are always the file's, and (+) is the file's strand. Under each primer is the closest other site, with a dot where it matches. If it has a gap, as in "3 mismatches and a gap", then `-` stands for a base that it lacks, and an extra base is in lower case. Pairing of 3/1 means at most 3 base pairs in a row, and 1 in a run that includes a 3' end.
 
