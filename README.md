@@ -83,7 +83,10 @@ On a genome of rice's size, a run with the option takes 2 to 4 seconds at the de
 examples/invented.fasta is made up, and src/invented.tests lists its planted repeats.
 
 ## What's proved
-These hold for every run that prints a report, going by the computed temperatures and pairings.
+These hold for every run that prints a report, with three things to bear in mind:
+- They go by the computed temperatures and pairings.
+- "Bind", "site" and "match" mean what they do under The method. So they leave out tails, longer gaps, two gaps, and whatever a run of N hides.
+- The reach is proved to be at least `--max-product`. That it's the `--reach` that you typed, or its default, is only tested.
 
 **From your input to the search**
 - The search and the report get your limits, count and region just as the command line was read. The genome is the file's letters, with none dropped, added or changed, and two sequences are never joined.
@@ -94,11 +97,12 @@ These hold for every run that prints a report, going by the computed temperature
 **The pairs**
 - No more than `--count` pairs are listed, and each is within all of the limits. Its pairings are never understated. The limits on pairing and product length hold for the primers with their tails.
 - Its primers face each other from outside the region, and its product, apart from any tails, doesn't lap the circle.
-- Without `--by-product`, no listed primer can bind at any other site of either strand, with or without a gap, including across the file's ends. With or without it, no other site is closer than its closest match, which only has a gap if every site as close has one. That's checked on every run, by a search that's proved to miss nothing. If the Go index had missed a site that rules out a listed primer, the run would stop with exit code 3.
-- With `--by-product`, no listed pair makes a different product within the reach, from any two sites, including across the file's ends. That's checked on every run in the same way. So wherever its primers match in full and face each other within the reach, the band is as long as its own, apart from any tails.
-- No position from the index is used unless the sequence has the stretch there. That's checked on every lookup too.
-- Each pair has the lowest penalty of all that meet the limits and are spaced apart from those above it.
-- When primers are ruled out because they could bind elsewhere, the site that's kept to explain it is one where that primer can bind, and no other such site is closer.
+- Without `--by-product`, no listed primer can bind at any other site of either strand, including across the file's ends. That's checked on every run, by a search that's proved to miss nothing. If the Go index had missed such a site, the run would stop with an error.
+- With `--by-product`, no listed pair makes a different product within the reach, from any two sites, including across the file's ends. That's checked on every run in the same way. So wherever its primers match in full and face each other within the reach, they amplify as many bases as they do at your region.
+- No other site is closer to a listed primer than its "closest unwanted" match. That match only has a gap if every site as close has one.
+- No position from the Go index is used unless the sequence there has the bases that were looked up. That's checked on every lookup.
+- Each pair has the lowest penalty of all that meet the limits and are spaced apart from those above it. That the spacing is 10 bases between 3' ends is only tested.
+- When the search picks a site to show why a primer isn't unique, it's the closest where that primer can bind. Printing it after "No pair" is only tested.
 
 **What's printed**
 - A primer begins with all of its own tail, in order and in lower case. Its other letters are the file's at the position beside it, and a reverse primer's are the reverse complement, from 5' to 3'.
@@ -108,15 +112,17 @@ These hold for every run that prints a report, going by the computed temperature
 - A primer's line ends with ", not unique" just when it could bind elsewhere.
 - With `--by-product`, each pair ends with all of its same products, once each and in order of first position.
 - Every base that matches nothing is in a run that the heading's "Runs of N" row names.
-- "No pair meets your limits" is said just when no two primers of the genome do, with or without `--by-product`. "Any other pair…" is said just when the list is short, and it's true. Neither relies on the Go index.
+- "No pair meets your limits" is said just when no two primers of the genome do, with or without `--by-product`. That doesn't rely on the Go index.
+- A list of fewer than `--count` pairs ends with "Any other pair…". No pair that meets the limits and is spaced apart from those listed has then been missed.
 - Of the repeats that were found, "inside the inverted repeat" is said just when one copy has every base of the region, and "Part of your region" just when the copies have some of it but none has all.
 
 ## What's only tested
 - Finding the inverted repeat. Its copies are proved to be long enough and not to overlap, but not to mirror each other, or to be found whenever they exist.
-- The melting temperature, a single primer's penalty, the spacing of 3' ends, that pairings aren't overstated, and which bases an ambiguity code matches.
-- Reading the options from the command line's words, including which tail is which, the reach's default, and opening the file that it names.
+- The melting temperature, a single primer's penalty, that pairings aren't overstated, and which bases an ambiguity code matches.
+- Reading the options from the command line's words, including which tail is which, and opening the file that it names.
 - That good input gets a report, and doesn't stop with exit code 2 or 3.
 - That each run of N is listed whole and in order, the rest of the heading with its Tails row, the Tm, GC and self-pairing beside each primer, and lining up the columns.
-- The reasons that follow "No pair" and the repeat's note, with their counts, which primer is the nearest, and how the sites are written. That includes the best pair that makes a different product, and when `--by-product` is suggested.
+- The explanation after "No pair": its counts, the primers, sites and products that it names, and when it suggests `--by-product`.
+- The note about the repeat, after its opening words. That includes its positions, its advice and "The primers below are unique all the same".
 
 src/report.tests types 1,350 sets of random limits into the command, 450 of them with `--by-product` and 300 with tails, on small circles with planted repeats, gaps and runs of N, and compares each line of the report with a plain picker's. test/full_size.py checks printed reports against an invented genome of 134,525 bases, with a Tm and a search for products of its own, including at all four junctions, and with its own pairings for primers with tails. src/explain.tests plants damaged inverted repeats in 200 circles. slow/simple_sequence.py times genomes that are full of short repeats, and is run by hand. Nothing has been tried on a real genome, or in a lab.
