@@ -10,7 +10,7 @@ Tm formula       nearest neighbor (SantaLucia 1998), 50 nM primer, 50 mM K+, 1.5
 
 Your region lies inside the inverted repeat (3201-4200 and 7201-8200).
 Except where the copies differ, the genome has it twice, and a primer within the repeat binds both.
-To amplify just this copy from outside, the product has to span all 1000 of its bases.
+To amplify just this copy, one primer has to reach outside it, or bind where the copies differ.
 
 No pair meets your limits, and none of them was loosened.
 
