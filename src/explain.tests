@@ -213,3 +213,56 @@ test "a region is said to be inside the inverted repeat just where one was plant
     }
   }
 }
+
+// Whether the pair does what the note says that it takes to amplify just `this` copy. `other` is
+// the other copy, read from the same end.
+fn bears_out(note: Str, pair: pairs.Pair, this: Span, other: [Base]) -> Bool {
+  if note.contains("the product has to span all {this.size} of its bases") {
+    product = pairs.product(pair.forward, pair.reverse)
+    return product.start <= this.start and this.end() <= product.end()
+  }
+
+  expect note.contains("one primer has to reach outside it, or bind where the copies differ")
+  [pair.forward, pair.reverse].any(primer => {
+    (from, to) = (primer.site.span.start - this.start, primer.site.span.end() - this.start)
+    from < 0
+      or to > other.size
+      or (primer.bases != other[from..to]
+        and primer.bases != dna.reverse_complement(other[from..to]))
+  })
+}
+
+// The copies differ at one base of the region. The advice is given for a short product, and is then
+// held against the pairs that a long one gets.
+test "no pair for one copy of the repeat is easier than the note says" {
+  set_time_limit(120s)
+  by_product = each(false, true)
+  for seed in 0..12 {
+    var rng = random.new(seed)
+    other = random_bases(seed, rng.between(1000, 1200))
+    at = rng.between(300, other.size - 300)
+    var one = copy other
+    one[at] = dna.complement(one[at])
+
+    // Far from the region, they may also differ by enough for a primer to bind just one.
+    if by_product and rng.chance(0.5) { plant(edit one, at + 200, random_bases(100 + seed, 40)) }
+
+    spacer = List.filled(3, Base.a) + random_bases(200 + seed, 1500) + List.filled(3, Base.a)
+    bases = spacer + one + spacer.reversed() + dna.reverse_complement(other)
+    index = Index(Genome { name: "", bases })
+    this = Span { start: spacer.size, size: one.size }
+    region = Span { start: this.start + at - rng.below(20), size: 20 }
+    near = Limits { max_product: 150, min_length: 22, max_length: 22, by_product }
+    refused = picker.pick(index, region, near, 5)
+    expect refused.suggestions.is_empty()
+    note = report.write(index.genome, region, near, 5, refused)
+
+    far = Limits { ..near, max_product: 1400, reach: if by_product { 1400 } else { none } }
+    listed = picker.pick(index, region, far, 5).suggestions
+    expect not listed.is_empty()
+    for suggestion in listed {
+      expect suggestion.same_products.is_empty()
+      expect bears_out(note, suggestion.pair, this, other)
+    }
+  }
+}
