@@ -9,7 +9,7 @@ import ./picker { Outcome }
 import ./primers { Flank, Flaw }
 
 // It's none if the region is clear of every repeat.
-pub fn repeat_note(genome: Genome, region: Span, outcome: Outcome) -> Text? {
+pub fn repeat_note(genome: Genome, region: Span, limits: Limits, outcome: Outcome) -> Text? {
   proved require region.size > 0, every repeat in outcome.repeats { repeat.fits(genome) }
   claim (result is not none) == any repeat in outcome.repeats { repeat.has_any(genome, region) }
 
@@ -29,7 +29,11 @@ pub fn repeat_note(genome: Genome, region: Span, outcome: Outcome) -> Text? {
       "Your region lies inside the inverted repeat ({repeat.coordinates(genome)}).",
       "Except where the copies differ, the genome has it twice, and a primer within the repeat binds both.",
     ]
-    if outcome.suggestions.is_empty() {
+    if outcome.suggestions.is_empty() and limits.by_product {
+      lines.push(
+        "To amplify just this copy, one primer has to reach outside it, or bind where the copies differ."
+      )
+    } else if outcome.suggestions.is_empty() {
       lines.push(
         "To amplify just this copy from outside, the product has to span all {enclosing_size(genome, repeat, region)} of its bases."
       )

@@ -205,11 +205,11 @@ test "a region is said to be inside the inverted repeat just where one was plant
     expect 2 * outcome.repeats.size == planted.size
     for span in planted {
       start = span.start - cut
-      expect repeat_note(ring, Span { start, size: span.size }, outcome) is some(note)
+      expect repeat_note(ring, Span { start, size: span.size }, short, outcome) is some(note)
         and note.starts_with("Your region lies inside the inverted repeat")
-      expect repeat_note(ring, Span { start: start - 50, size: 51 }, outcome) is some(note)
+      expect repeat_note(ring, Span { start: start - 50, size: 51 }, short, outcome) is some(note)
         and note.starts_with("Part of your region lies in the inverted repeat")
-      expect repeat_note(ring, Span { start: start - 100, size: 50 }, outcome) is none
+      expect repeat_note(ring, Span { start: start - 100, size: 50 }, short, outcome) is none
     }
   }
 }

@@ -25,13 +25,13 @@ pub fn write(genome: Genome, region: Span, limits: Limits, count: Int, outcome: 
   // It has the heading, any note on the repeat, and then the findings, with nothing else.
   spec top = heading(genome, region, limits, outcome.repeats)
   spec rest = findings(genome, region, limits, count, outcome)
-  claim result == match explain.repeat_note(genome, region, outcome) {
+  claim result == match explain.repeat_note(genome, region, limits, outcome) {
     some(note) => ([top, note] + rest).join("\n")
     none => ([top] + rest).join("\n")
   }
 
   var sections: List<Text> = [heading(genome, region, limits, outcome.repeats)]
-  if explain.repeat_note(genome, region, outcome) is some(note) { sections.push(note) }
+  if explain.repeat_note(genome, region, limits, outcome) is some(note) { sections.push(note) }
   sections.append(findings(genome, region, limits, count, outcome))
   sections.join("\n")
 }
