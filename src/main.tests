@@ -196,6 +196,31 @@ test "tails that pair with each other get no pair, unless the limit allows it" w
   })
 }
 
+const gateway_tails =
+  "--forward-tail GGGGACAAGTTTGTACAAAAAAGCAGGCT --reverse-tail GGGGACCACTTTGTACAAGAAAGCTGGGT"
+
+test "each way that the tails alone break --max-pairing is named, with its run" with scenarios {
+  check_report("gateway_tails", "201-264 {gateway_tails}", exit_code: 1, genome: "both_tails")
+  tails = "--forward-tail TGTAAAACGACGGCCAGT --reverse-tail ACTGGCCGTCGTTTTACA"
+  check_report("tails_pair", "201-264 {tails}", exit_code: 1, genome: "both_tails")
+}
+
+test "a tail's run may equal --max-pairing" with scenarios {
+  (most, exit_code) = each((9, u8(1)), (10, u8(0)))
+  limits = "--max-pairing {most} --min-length 20 --max-length 20 --max-product 230"
+  check_report(
+    "gateway_pairing_{most}",
+    "201-264 {gateway_tails} {limits}",
+    exit_code,
+    genome: "both_tails",
+  )
+}
+
+test "a lack of room is explained in place of a tail that pairs with itself" with scenarios {
+  arguments = "201-264 --reverse-tail GCGGCCGC --max-product 107"
+  check_report("tail_without_room", arguments, exit_code: 1, genome: "both_tails")
+}
+
 test "a tail that isn't 1 to 40 of A, C, G and T is refused by its option's name" with scenarios {
   option = each("--forward-tail", "--reverse-tail")
   tail: Text = each("TGTAAAACGNCGGCCAGT", "AC".repeat(20) + "A", "")
