@@ -18,6 +18,21 @@ pub data Job {
 
 pub fn Job.tails_size(self) -> Int { @forward_tail.size + @reverse_tail.size }
 
+// The longest stretch of one tail that the other has the other strand of.
+pub fn longest_run(one: Str, other: Str) -> Int {
+  partner = other.upper_ascii().bytes.reversed().map(paired_letter)
+  var longest = 0
+  for from in 0..one.size {
+    for to in from + 1..=one.size {
+      if partner.contains(one[from..to].upper_ascii()) { longest = max(longest, to - from) }
+    }
+  }
+
+  longest
+}
+
+fn paired_letter(letter: u8) -> u8 { "TGCANX"["ACGTNX".find(letter) else panic("not a letter")] }
+
 pub data Place { first: Int, last: Int, strand: Text }
 
 pub fn Place.label(self) -> Text { "{@first}-{@last} ({@strand})" }
@@ -37,7 +52,7 @@ pub fn Job.read(self, place: Place) -> List<u8> {
   laps = @letters.repeat(2)
   plus = laps.bytes[place.first - 1..place.first - 1 + @length(place.first, place.last)]
   if place.strand == "+" { return plus }
-  plus.reversed().map(letter => "TGCANX"["ACGTNX".find(letter) else panic("not a letter")])
+  plus.reversed().map(paired_letter)
 }
 
 // A place as a primer meets it. `dots` has a dot for each base that matches.

@@ -167,6 +167,34 @@ fn with_tails(seed: Int, job: Job) -> Job {
   Job { ..job, limits, forward_tail: tails[0], reverse_tail: tails[1] }
 }
 
+// Each tail may have a palindrome, and the two may share a stretch on opposite strands. Those are
+// about as long as --max-pairing, and lie anywhere in the tails.
+fn with_pairing_tails(seed: Int, job: Job) -> Job {
+  var rng = random.new(19 * seed)
+  most = rng.between(5, 9)
+  shared = random_bases(rng.below(1 << 30), if rng.chance(0.5) { most + rng.below(2) } else { 1 })
+  var tails = List<Text>()
+  for stretch in [shared, dna.reverse_complement(shared)] {
+    half =
+      random_bases(rng.below(1 << 30), if rng.chance(0.5) { most / 2 + rng.below(2) } else { 0 })
+    var parts = [
+      stretch,
+      half + dna.reverse_complement(half),
+      random_bases(rng.below(1 << 30), rng.below(4)),
+    ]
+    rng.shuffle(edit parts)
+    tails.push(dna.spell(parts[0] + parts[1] + parts[2]))
+  }
+
+  limits = Limits {
+    ..job.limits,
+    max_pairing: most,
+    max_product: job.limits.max_product + rng.below(tails[0].size + tails[1].size),
+  }
+
+  Job { ..job, limits, forward_tail: tails[0], reverse_tail: tails[1] }
+}
+
 fn command_line(job: Job) -> Text {
   limits = job.limits
   var words: List<Text> = [
@@ -367,6 +395,19 @@ fn reasons(job: Job, name: Str, side: Side) -> List<List<Text>> {
   })
 }
 
+// A line for each way that the tails alone break --max-pairing.
+fn expected_clashes(job: Job) -> List<Text> {
+  (forward, backward, most) = (job.forward_tail, job.reverse_tail, job.limits.max_pairing)
+  runs = [
+    ("The forward tail pairs with itself", plain.longest_run(forward, forward)),
+    ("The reverse tail pairs with itself", plain.longest_run(backward, backward)),
+    ("The two tails pair with each other", plain.longest_run(forward, backward)),
+  ]
+  runs
+    .filter(((_, run)) => run > most)
+    .map(((what, run)) => "{what} in a run of {run}, but --max-pairing is {most}.")
+}
+
 fn check_explanation(
   job: Job,
   shown: [List<Text>],
@@ -393,6 +434,12 @@ fn check_explanation(
     }
 
     expect shown == [lines]
+    return
+  }
+
+  clashes = expected_clashes(job)
+  if not clashes.is_empty() {
+    expect shown == [[verdict] + clashes]
     return
   }
 
@@ -523,4 +570,16 @@ test "with tails and by product, the report is the plain picker's" with scenario
   jobs =
     List.filled_by(100, seed => by_product(seed, with_tails(seed, job_with_copies(6000 + seed))))
   check_runs(jobs, ["Pair 1", ", not unique", "Same product at", "The best of those"])
+}
+
+test "the tails get the blame just when they alone break --max-pairing" with scenarios {
+  set_time_limit(120s)
+  check_runs(List.filled_by(150, seed => with_pairing_tails(seed, random_job(7000 + seed))), [
+    "Pair 1",
+    "The forward tail pairs",
+    "The reverse tail pairs",
+    "The two tails pair",
+    "with tails, but --max-product is",
+    "are usable",
+  ])
 }
