@@ -1,7 +1,7 @@
 # Notes
 
 ## Open questions
-- Should tails count toward the limits on product length and pairing? The ticket on tails lists what's still measured on the genome alone, and names neither. They do count, by rules 3 and 4, since the band and the primers in the tube have them. So adding a tail can change which pairs are listed, and a tail that pairs with itself beyond `--max-pairing`, such as NotI's GCGGCCGC, gets no pair until that limit is raised.
+None.
 
 ## Rules that must always hold
 1. A primer is only called unique after both strands of the whole circle have been searched, with and without a gap, including across the point where the file begins and ends.
@@ -15,9 +15,10 @@
 9. With `--by-product`, no listed pair makes a different product within the reach, from any two sites, including across the file's ends, and all of its same products are listed.
 10. A listed primer is marked "not unique" just when it could bind elsewhere, and without `--by-product` none could.
 11. A tail isn't from the genome. A primer's position, length, Tm, GC, sites and unwanted matches are those of its upper-case part, and the reach and other products are measured on the genome alone.
+12. The tails are named as the cause of "No pair" just when they break `--max-pairing` on their own, and there's room for a product.
 
 ## Other rules
-- Primers lie wholly outside the region. Without `--by-product`, both have to be unique, and a report with no pair ends by naming that option if any primer could bind elsewhere.
+- Primers lie wholly outside the region. Without `--by-product`, both have to be unique, and a report with no pair ends by naming that option if any primer could bind elsewhere, unless the tails are the cause.
 - `--reach` is refused without `--by-product`, or below `--max-product`. One message covers both, and names all three options.
 - With tails, a band may be longer than the genome, by up to their length. If the region leaves no room for primers, the shortest product that the report gives includes the tails, and says so.
 - With `--by-product`, a pair's own product may have an ambiguous base or a run of N. Any other product is then different, even if its letters are equal.

@@ -50,7 +50,7 @@ The heading names both tails, and each primer has its own in lower case:
       Reverse             5'-caggaaacagctatgaccGGATGATTCTGTCAGCGTCAATG-3'  974-996 (-)    Tm 60.0 C, GC 47.8%, self-pairing 4/2
         closest unwanted                       .A..C..C..C..G...-...GC     988-1009 (+)   7 mismatches and a gap
 
-- **The tails count** in the band's size, and so toward `--min-product` and `--max-product`. They also count in every pairing, and so in the penalty. That's why this isn't the pair that the first example gets. A tail that pairs with itself or the other tail beyond `--max-pairing` rules out every pair.
+- **The tails count** in the band's size, and so toward `--min-product` and `--max-product`. They also count in every pairing, and so in the penalty. That's why this isn't the pair that the first example gets. A tail that pairs with itself or the other tail beyond `--max-pairing` rules out every pair. The report then names each such run, as in "The forward tail pairs with itself in a run of 10, but --max-pairing is 7", in place of its counts.
 - **They don't count** in a primer's position, length, Tm, GC, sites or unwanted matches, which are those of its upper-case part. A product's positions, `--reach`, and the same and different products are also the genome's alone.
 
 ## Junctions, and genes in the repeat

@@ -69,6 +69,10 @@ pub fn why_no_pair(genome: Genome, region: Span, limits: Limits, outcome: Outcom
 
   verdict = "No pair meets your limits, and none of them was loosened.\n"
   if lack_of_room(genome, region, limits) is some(reason) { return verdict + reason }
+  clashes = tail_clash("The forward tail pairs with itself", limits.tail_run(:plus, :plus), limits)
+    + tail_clash("The reverse tail pairs with itself", limits.tail_run(:minus, :minus), limits)
+    + tail_clash("The two tails pair with each other", limits.tail_run(:plus, :minus), limits)
+  if not clashes.is_empty() { return verdict + clashes }
 
   var sections: List<Text> = [verdict, flaw_table(outcome, limits)]
   for (side, flank) in [("forward", outcome.forward), ("reverse", outcome.reverse)] {
@@ -128,6 +132,12 @@ fn lack_of_room(genome: Genome, region: Span, limits: Limits) -> Text? {
   }
 
   paragraph(lines)
+}
+
+// It's empty if the run is allowed.
+fn tail_clash(what: Str, run: Size, limits: Limits) -> Text {
+  if run <= limits.max_pairing { return "" }
+  "{what} in a run of {run}, but --max-pairing is {limits.max_pairing}.\n"
 }
 
 table flaw_label(flaw: Flaw) -> Str {

@@ -56,6 +56,12 @@ pub fn Limits.tail_on(self, strand: Strand) -> List<Base> {
 // How much longer the tails make a band.
 pub fn Limits.tails_size(self) -> Size { @tail_on(:plus).size + @tail_on(:minus).size }
 
+// The longest run of base pairs between the tails on two strands, which may be the same. Any
+// primers with those tails have it too.
+pub fn Limits.tail_run(self, one: Strand, other: Strand) -> Size {
+  chemistry.pairing(@tail_on(one), @tail_on(other)).anywhere
+}
+
 pub fn Limits.product_reach(self) -> Size {
   claim result >= @max_product
 

@@ -191,7 +191,8 @@ test "tails that pair with each other get no pair, unless the limit allows it" w
   arguments = "genome 501-600 --max-product 300 --forward-tail AACACCACAA --reverse-tail TTGTGGTGTT"
   with_tool(() => {
     refused = run_command("{arguments} --max-pairing 9")
-    expect refused.exit_code == 1 and refused.stdout.contains("pair with each other")
+    expect refused.exit_code == 1
+      and refused.stdout.contains("pair with each other in a run of 10,")
     expect run_command("{arguments} --max-pairing 10 -n 1").stdout.contains(", pairing 10/")
   })
 }
