@@ -230,3 +230,12 @@ test "a tail that isn't 1 to 40 of A, C, G and T is refused by its option's name
       == refusal("{option} must be 1 to 40 of A, C, G and T (see --help)")
   })
 }
+
+test "a tandem repeat at a junction doesn't move it" with scenarios {
+  limits = "--min-length 20 --max-length 20 --max-product 120"
+  check_report("tandem_at_junction", "2986-2995 {limits}", exit_code: 1)
+}
+
+test "nor does a longer unit get the repeat listed twice" with scenarios {
+  check_report("longer_tandem", "2981-2995 --reverse-tail gcggccgc {by_product}", exit_code: 1)
+}

@@ -28,9 +28,9 @@ size = len(genome)
 laps = genome * 2
 
 
-def run(region, *options, exit_code=0):
+def run(region, *options, exit_code=0, letters=genome):
     done = subprocess.run([os.environ["PROGRAM"], "-", region, *options],
-                          input=f">full_size\n{genome}\n", capture_output=True, text=True)
+                          input=f">full_size\n{letters}\n", capture_output=True, text=True)
     assert done.returncode == exit_code, done
     assert "Inverted repeat  80593-101391 and 113727-134525\n" in done.stdout, done.stdout
     return done.stdout
@@ -150,6 +150,13 @@ assert "lies inside the inverted repeat" in run("90000-90400", exit_code=1)
 assert "Part of your region lies in the inverted repeat" in run("134500-100", exit_code=1)
 assert "more than the whole genome" in run(
     "500-600", "--min-product", "200000", "--max-product", "200000", exit_code=1)
+
+# Both copies begin with a tandem repeat, and still mirror each other exactly.
+for tandem in ["GGATCTTTAGCTAGTCCGA" * 2, "GGATCTTTAGCTAGTCCGATTGCA" * 2, "TTA" * 8]:
+    changed = (genome[:LARGE_COPY] + tandem + genome[LARGE_COPY + len(tandem):-len(tandem)]
+               + other_strand(tandem))
+    assert "lies inside the inverted repeat" in run(
+        "134511-134520", "--max-product", "200", exit_code=1, letters=changed)
 
 # A product that spans the second copy of the repeat, and so the file's ends too.
 check_pairs(113_700, 50, "--max-product", "23000", longest=23_000)
