@@ -1,3 +1,4 @@
+import random
 import ./dna { Base }
 import ./helpers { circle }
 import ./invented { invented_genome, plant, random_bases, rotated }
@@ -86,4 +87,65 @@ test "a span is inside only if all of it is" {
   expect repeat.placement(ring, between(6999, 7100)) == :partly_inside
   expect repeat.placement(ring, between(6000, 9200)) == :partly_inside
   expect repeat.placement(ring, between(9000, 9500)) == :outside
+}
+
+fn tandem(unit: [Base], size: Size) -> List<Base> { List.filled_by(size, i => unit[i % unit.size]) }
+
+// A circle with two exact copies, and where they are. They have tandem repeats at their ends and
+// within, and one at an end may go on past just one of the copies.
+fn exact_copies(edit rng: random.Rng) -> (List<Base>, List<Span>) {
+  (flank, size) = (300, rng.between(1000, 1400))
+  var one = random_bases(rng.below(1 << 30), size)
+  var outer = random_bases(rng.below(1 << 30), flank)
+  var inner = random_bases(rng.below(1 << 30), flank)
+  for place in ["within", "start", "end"] {
+    if rng.chance(0.3) { continue }
+    unit = random_bases(rng.below(1 << 30), rng.between(1, [3, 30, 150][rng.below(3)]))
+    inside = min(size - 40, 2 * unit.size + rng.below([5, 60, 1400][rng.below(3)]))
+    beyond = if rng.chance(0.5) { rng.below(100) } else { 0 }
+    stretch = tandem(unit, beyond + inside)
+    if place == "within" {
+      plant(edit one, rng.below(size - inside), stretch[beyond..])
+    } else if place == "start" {
+      plant(edit outer, flank - beyond, stretch[..beyond])
+      plant(edit one, 0, stretch[beyond..])
+    } else {
+      plant(edit one, size - inside, stretch[..inside])
+      plant(edit inner, 0, stretch[inside..])
+    }
+  }
+
+  // No base mirrors itself, so the copies end here.
+  outer[0] = outer[flank - 1]
+  inner[flank - 1] = inner[0]
+
+  // Or they're one tandem repeat from end to end, which only an N is sure to cut short.
+  if rng.chance(0.1) {
+    one = tandem(random_bases(rng.below(1 << 30), rng.between(1, 40)), size)
+    for i in [0, flank - 1] {
+      outer[i] = :n
+      inner[i] = :n
+    }
+  }
+
+  spans = [Span { start: flank, size }, Span { start: 2 * flank + size, size }]
+  (outer + one + inner + dna.reverse_complement(one), spans)
+}
+
+test "exact copies are listed once with their own ends, however the file is turned or flipped" {
+  set_time_limit(120s)
+  for seed in 0..300 {
+    var rng = random.new(seed)
+    (bases, spans) = exact_copies(edit rng)
+    for is_flipped in [false, true] {
+      letters = if is_flipped { dna.reverse_complement(bases) } else { copy bases }
+      starts = spans.map(span => if is_flipped { bases.size - span.end() } else { span.start })
+      junction = starts[rng.below(2)] + rng.below(2) * spans[0].size
+      for cut in [0, junction + rng.below(81) - 40, rng.below(bases.size)] {
+        ring = rotated(Genome { name: "", bases: letters }, cut.floor_mod(bases.size))
+        planted = starts.map(start => ring.coordinates(Span { ..spans[0], start: start - cut }))
+        expect copies(ring).sorted() == planted.sorted()
+      }
+    }
+  }
 }
