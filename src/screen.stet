@@ -3,6 +3,7 @@
 import ./dna { Base }
 import ./genome { Genome, Site, Span }
 import ./index { Hits, Index }
+import ./laps { Laps }
 import ./limits { Limits }
 import ./pairs
 import ./primers { Primer }
@@ -64,58 +65,4 @@ fn Screen.makes_different(self, plus: Site, minuses: [Site], own: Span) -> Bool 
     minus => products.between(@genome, plus, minus, own, reach) is some(product)
       and not @laps.read_alike(@genome, own, product)
   )
-}
-
-// The letters of two laps of the circle, so that any two products can be compared as slices. `sure`
-// is the plus strand with a ? for each base that isn't A, C, G or T, which then equals nothing.
-data Laps { sure: List<u8>, plus: List<u8>, minus: List<u8> }
-
-spec fn Laps.are_of(self, genome: Genome) -> Bool {
-  size = 2 * genome.bases.size
-  @sure.size == size and @plus.size == size and @minus.size == size and every i in 0..size {
-    base = genome.bases[i.floor_mod(genome.bases.size)]
-    @plus[i] == base.letter
-      and @minus[size - 1 - i] == dna.complement(base).letter
-      and if base.is_known() { @sure[i] == base.letter }
-  }
-}
-
-fn Laps.new(genome: Genome) -> Laps {
-  claim result.are_of(genome)
-
-  bases = genome.bases + genome.bases
-  Laps {
-    sure: bases.map(base => if base.is_known() { base.letter } else { '?' }),
-    plus: bases.map(base => base.letter),
-    minus: dna.reverse_complement(bases).map(base => base.letter),
-  }
-}
-
-fn Laps.read_alike(self, genome: Genome, own: Span, other: Span) -> Bool {
-  require other.size <= genome.size()
-  proved require @are_of(genome)
-  claim if products.is_same(genome, own, other) { result }
-
-  if other.size != own.size { return false }
-  (own_start, start) = (genome.wrap(own.start), genome.wrap(other.start))
-  letters = @sure[own_start..own_start + own.size]
-  end = @minus.size - start
-  prove every i in 0..own.size {
-    (own_start + i).floor_mod(genome.bases.size) == (own.start + i).floor_mod(genome.bases.size)
-      and (start + i).floor_mod(genome.bases.size) == (other.start + i).floor_mod(genome.bases.size)
-  }
-
-  prove every i in 0..own.size {
-    @minus[end - own.size + i]
-      == dna.complement(
-        genome.bases[(other.start + other.size - 1 - i).floor_mod(genome.bases.size)]
-      ).letter
-  }
-
-  prove if products.is_same(genome, own, other) {
-    every i in 0..own.size { letters[i] == @plus[start + i] }
-      or every i in 0..own.size { letters[i] == @minus[end - own.size + i] }
-  }
-
-  letters == @plus[start..start + own.size] or letters == @minus[end - own.size..end]
 }
