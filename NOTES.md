@@ -16,6 +16,7 @@ None.
 10. A listed primer is marked "not unique" just when it could bind elsewhere, and without `--by-product` none could.
 11. A tail isn't from the genome. A primer's position, length, Tm, GC, sites and unwanted matches are those of its upper-case part, and the reach and other products are measured on the genome alone.
 12. The tails are named as the cause of "No pair" just when they break `--max-pairing` on their own, and there's room for a product.
+13. Two copies that mirror each other exactly, with nothing mirrored beyond them, are listed once and with just their own ends, however the file is turned or flipped.
 
 ## Other rules
 - Primers lie wholly outside the region. Without `--by-product`, both have to be unique, and a report with no pair ends by naming that option if any primer could bind elsewhere, unless the tails are the cause.

@@ -3,6 +3,7 @@
 import ./dna { complement }
 import ./genome { Genome, Site, Span }
 import ./index { Index }
+import ./laps { Laps }
 
 // A chloroplast's is usually over 20,000 bases. Shorter repeats are just other places to bind.
 pub const shortest_repeat = 1000
@@ -11,6 +12,7 @@ pub const shortest_repeat = 1000
 // hit is slow, so only one such seed is followed up in every `common_seed_spacing` bases.
 const hits_per_seed = 8
 const common_seed_spacing = 100
+const seeds_per_repeat = shortest_repeat - rejoin_size + 1
 
 // The copies in a published genome often differ here and there. The repeat goes on past a
 // difference of up to `longest_difference` bases if `rejoin_size` bases match after it.
@@ -19,6 +21,10 @@ const rejoin_size = 20
 
 // A stretch of this size seldom has a mirror image by chance.
 const core_size = 12
+
+// A repeat that's extended from a false image may run on past its true end, by about one
+// difference. This is safely more than that.
+const margin = 250
 
 pub data InvertedRepeat { first: Span, second: Span }
 
@@ -101,13 +107,27 @@ fn narrow(genome: Genome, gap: Span) -> Span {
 
 fn between(start: Int, end: Int) -> Span { Span { start, size: end - start } }
 
-// The whole repeat around `seed`, whose mirror image starts at `hit`. It's none if those overlap.
-fn extend(genome: Genome, seed: Span, hit: Int) -> InvertedRepeat? {
+// The two gaps between `seed` and its mirror image, which starts at `hit`. It's none if those
+// overlap.
+fn gaps(genome: Genome, seed: Span, hit: Int) -> (Span, Span)? {
   mirror = Span { start: seed.start + genome.wrap(hit - seed.start), size: seed.size }
   if genome.overlaps(seed, mirror) { return none }
+  (between(seed.end(), mirror.start), between(mirror.end(), seed.start + genome.size()))
+}
 
-  inner = narrow(genome, between(seed.end(), mirror.start))
-  outer = narrow(genome, between(mirror.end(), seed.start + genome.size()))
+// How many bases around `seed` mirror those around `hit`, with no difference at all.
+fn exact_size(genome: Genome, laps: Laps, seed: Span, hit: Int) -> Size {
+  (after, before) = gaps(genome, seed, hit) else return 0
+  seed.size + [after, before].sum(gap => {
+    far_half = between(gap.end() - gap.size / 2, gap.end())
+    laps.agreement(genome, gap.start, Site { span: far_half, strand: :minus })
+  })
+}
+
+// The whole repeat around `seed`, whose mirror image starts at `hit`.
+fn extend(genome: Genome, seed: Span, hit: Int) -> InvertedRepeat? {
+  (after, before) = try gaps(genome, seed, hit)
+  (inner, outer) = (narrow(genome, after), narrow(genome, before))
   InvertedRepeat {
     first: between(outer.end() - genome.size(), inner.start),
     second: between(inner.end(), outer.start),
@@ -115,9 +135,35 @@ fn extend(genome: Genome, seed: Span, hit: Int) -> InvertedRepeat? {
 }
 
 // Where the span's bases are found on the other strand. An ambiguous base mirrors nothing.
-fn mirror_images(index: Index, span: Span, limit: Size) -> List<Int> {
+fn mirror_images(index: Index, span: Span, limit: Size? = none) -> List<Int> {
   image = index.genome.bases_at(Site { span, strand: :minus })
   if image.all(base => base.is_known()) { index.find(image, limit) } else { [] }
+}
+
+// The seed's true image, unless that's in doubt. In a tandem repeat, it also mirrors places that
+// are whole units away, and between two differences one of those may be exact for the most bases.
+fn true_image(index: Index, laps: Laps, seed: Span, rough: InvertedRepeat) -> Int? {
+  genome = index.genome
+  hits = mirror_images(index, seed)
+  best = try hits.max_by(hit => exact_size(genome, laps, seed, hit))
+  enough = max(shortest_repeat, rough.size() - margin)
+  if exact_size(genome, laps, seed, best) >= enough { return best }
+  within = hits.filter(hit => genome.overlaps(rough.second, Span { ..seed, start: hit }))
+  if within.size == 1 { within[0] } else { none }
+}
+
+// A repeat that was extended from a false image may have the wrong ends. This extends it again from
+// a true one, near `start` but well inside. It's left as it is if there's none.
+fn realign(index: Index, laps: Laps, rough: InvertedRepeat, start: Int) -> InvertedRepeat {
+  last = rough.first.end() - margin
+  for from in start.clamp(rough.first.start + margin, last)..=last by common_seed_spacing {
+    seed = Span { start: from, size: rejoin_size }
+    hit = true_image(index, laps, seed, rough) else continue
+    aligned = extend(index.genome, seed, hit) else continue
+    if aligned.size() >= shortest_repeat { return aligned }
+  }
+
+  rough
 }
 
 // Every position whose seed may have a mirror image. A sample wouldn't do, since the copies may
@@ -143,19 +189,26 @@ pub fn find(index: Index) -> List<InvertedRepeat> {
   }
 
   genome = index.genome
+  laps = Laps(genome)
   var repeats = List<InvertedRepeat>()
 
-  // A seed and its hit add up to the same axis all along a repeat. This has where the last repeat
-  // on each axis ended, so that a short one isn't extended again from each of its seeds.
+  // A seed and its hit add up to the same axis all along a repeat. This has where the last short
+  // repeat on each axis ended, so that it isn't extended again from each of its seeds.
   var extended_to = Map<Int, Int>()
-  var next_common_seed = 0
+  var next_common_seed = 0, common_in_a_row = 0
 
   for start in seed_starts(index) {
     seed = Span { start, size: rejoin_size }
     if repeats.any(known => known.placement(genome, seed) != :outside) { continue }
 
-    hits = mirror_images(index, seed, hits_per_seed)
-    if hits.size == hits_per_seed {
+    var hits = mirror_images(index, seed, hits_per_seed)
+    common_in_a_row = if hits.size == hits_per_seed { common_in_a_row + 1 } else { 0 }
+    if common_in_a_row == seeds_per_repeat {
+      // This could be a whole copy, in which no seed's first few hits have its true image.
+      all = mirror_images(index, seed)
+      if all.max_by(hit => exact_size(genome, laps, seed, hit)) is some(best) { hits = [best] }
+      common_in_a_row = 0
+    } else if hits.size == hits_per_seed {
       if start < next_common_seed { continue }
       next_common_seed = start + common_seed_spacing
     }
@@ -165,11 +218,15 @@ pub fn find(index: Index) -> List<InvertedRepeat> {
       axis = genome.wrap(start + hit)
       if extended_to.get(axis) is some(end) and start < end { continue }
       found = extend(genome, seed, hit) else continue
-      extended_to[axis] = found.first.end()
+      if found.size() < shortest_repeat { extended_to[axis] = found.first.end() }
       if found.size() > (longest?.size() else shortest_repeat - 1) { longest = found }
     }
 
-    if longest is some(repeat) { repeats.push(repeat) }
+    rough = longest else continue
+    repeat = realign(index, laps, rough, start)
+
+    // A seed outside a repeat may lead into it. It's left to its own seeds, so it's listed once.
+    if genome.encloses(repeat.first, seed) { repeats.push(repeat) }
   }
 
   repeats.sorted_by(repeat => -repeat.size())

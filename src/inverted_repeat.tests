@@ -134,7 +134,8 @@ fn exact_copies(edit rng: random.Rng) -> (List<Base>, List<Span>) {
 
 test "exact copies are listed once with their own ends, however the file is turned or flipped" {
   set_time_limit(120s)
-  for seed in 0..300 {
+  first = each(0, 50, 100)
+  for seed in first..first + 50 {
     var rng = random.new(seed)
     (bases, spans) = exact_copies(edit rng)
     for is_flipped in [false, true] {

@@ -1,6 +1,6 @@
 // Compares long stretches of the circle quickly.
 import ./dna
-import ./genome { Genome, Span }
+import ./genome { Genome, Site, Span }
 import ./products
 
 // The letters of two laps of the circle, so that any two stretches can be compared as slices. `sure`
@@ -26,6 +26,16 @@ pub fn Laps.new(genome: Genome) -> Laps {
     plus: bases.map(base => base.letter),
     minus: dna.reverse_complement(bases).map(base => base.letter),
   }
+}
+
+// How many of the file's bases from `start` are A, C, G or T, and read like `other` from its 5' end.
+pub fn Laps.agreement(self, genome: Genome, start: Int, other: Site) -> Size {
+  require other.span.size <= genome.size()
+
+  (own, from, size) = (genome.wrap(start), genome.wrap(other.span.start), other.span.size)
+  end = @minus.size - from
+  letters = if other.strand == :plus { @plus[from..from + size] } else { @minus[end - size..end] }
+  @sure[own..own + size].common_prefix(letters).size
 }
 
 pub fn Laps.read_alike(self, genome: Genome, own: Span, other: Span) -> Bool {
