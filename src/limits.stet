@@ -62,6 +62,13 @@ pub fn Limits.tail_run(self, one: Strand, other: Strand) -> Size {
   chemistry.pairing(@tail_on(one), @tail_on(other)).anywhere
 }
 
+// The tails alone break --max-pairing, so every pair would.
+pub fn Limits.has_clashing_tails(self) -> Bool {
+  @tail_run(:plus, :plus) > @max_pairing
+    or @tail_run(:minus, :minus) > @max_pairing
+    or @tail_run(:plus, :minus) > @max_pairing
+}
+
 pub fn Limits.product_reach(self) -> Size {
   claim result >= @max_product
 

@@ -103,6 +103,10 @@ fn best_pair(
   }
 
   tails = limits.tails_size()
+
+  // Every pair has the run between its tails, so none is better than its primers and that.
+  unavoidable =
+    primers.pairing_penalty(Pairing { anywhere: limits.tail_run(:plus, :minus), at_end: 0 })
   var best: Pair? = none
   var misfits = Misfits {}, lead: Size = 0
   for row, forward in forwards {
@@ -113,7 +117,8 @@ fn best_pair(
     }
 
     for reverse in reverses {
-      if best is some(known) and forward.penalty + reverse.penalty >= known.penalty { break }
+      least = forward.penalty + reverse.penalty + unavoidable
+      if best is some(known) and least >= known.penalty { break }
       if not (limits.min_product <= product(forward, reverse).size + tails <= longest_product) {
         misfits.product += 1
         continue

@@ -22,11 +22,11 @@ pub data Suggestion {
 }
 
 // `misfits` is only counted if there are no suggestions. `different_product` is then the shortest
-// that its runner-up makes.
+// that its runner-up makes. No primer is tried if the tails clash.
 pub data Outcome {
   repeats: List<InvertedRepeat>,
-  forward: Flank,
-  reverse: Flank,
+  forward: Flank = Flank {},
+  reverse: Flank = Flank {},
   suggestions: List<Suggestion> = [],
   misfits: Misfits = Misfits {},
   different_product: Span? = none,
@@ -149,6 +149,8 @@ pub fn pick(index: Index, region: Span, limits: Limits, count: Int) -> Outcome {
 
   genome = index.genome
   repeats = inverted_repeat.find(index)
+  if limits.has_clashing_tails() { return Outcome { repeats } }
+
   forward = primers.survey(index, region, :plus, limits)
   backward = primers.survey(index, region, :minus, limits)
   longest = primers.longest_product(genome, limits)
