@@ -3,8 +3,9 @@ import ./dna
 import ./genome { Genome, Site, Span }
 import ./products
 
-// The letters of two laps of the circle, so that any two stretches can be compared as slices. `sure`
-// is the plus strand with a ? for each base that isn't A, C, G or T, which then equals nothing.
+// The letters of two laps of the circle, so that any two stretches can be compared as slices.
+// `sure` is the plus strand with a ? for each base that isn't A, C, G or T, which then equals
+// nothing.
 pub type Laps { sure: List<u8>, plus: List<u8>, minus: List<u8> }
 
 pub spec fn Laps.are_of(self, genome: Genome) -> Bool {
@@ -28,7 +29,8 @@ pub fn Laps.new(genome: Genome) -> Laps {
   }
 }
 
-// How many of the file's bases from `start` are A, C, G or T, and read like `other` from its 5' end.
+// How many of the file's bases from `start` are A, C, G or T, and read like `other` from its 5'
+// end.
 pub fn Laps.agreement(self, genome: Genome, start: Int, other: Site) -> Size {
   require other.span.size <= genome.size()
 

@@ -83,32 +83,43 @@ pub data Misfits {
   runner_up: Pair? = none,  // the best of those that make a different product
 }
 
-// The pair with the lowest penalty. If there's no pair, every combination has been tried.
+fn has_length(forward: Primer, reverse: Primer, shortest: Int, longest: Int) -> Bool {
+  shortest <= product(forward, reverse).size <= longest
+}
+
+fn penalty_of(forward: Primer, reverse: Primer, pairing: Pairing) -> Penalty {
+  forward.penalty
+    + reverse.penalty
+    + Penalty.units(10 * (forward.tm - reverse.tm).abs().units)
+    + primers.pairing_penalty(pairing)
+}
+
+// The pair with the lowest penalty. A tie goes to the earlier forward primer, and then the earlier
+// reverse one.
 fn best_pair(
   forwards: [Primer],
   reverses: [Primer],
   limits: Limits,
   longest_product: Int,
   screen: Screen?,
-) -> Pair fails Misfits {
+) -> Pair? {
   proved require is_by_penalty(reverses)
-  claim if succeeds {
-    is_candidate(result, forwards, reverses, limits, longest_product)
+  claim if result is some(found) {
+    is_candidate(found, forwards, reverses, limits, longest_product)
   }
 
   claim every pair: Pair {
     if is_eligible(pair, forwards, reverses, limits, longest_product, screen) {
-      succeeds and result.penalty <= pair.penalty
+      result is some(found) and found.penalty <= pair.penalty
     }
   }
 
   tails = limits.tails_size()
 
   // Every pair has the run between its tails, so none is better than its primers and that.
-  unavoidable =
-    primers.pairing_penalty(Pairing { anywhere: limits.tail_run(:plus, :minus), at_end: 0 })
+  unavoidable = Pairing { anywhere: limits.tail_run(:plus, :minus), at_end: 0 }
   var best: Pair? = none
-  var misfits = Misfits {}, lead: Size = 0
+  var lead: Size = 0
   for row, forward in forwards {
     invariant every pair: Pair {
       if is_eligible(pair, forwards[..row], reverses, limits, longest_product, screen) {
@@ -116,17 +127,56 @@ fn best_pair(
       }
     }
 
+    least = forward.penalty + primers.pairing_penalty(unavoidable)
     for reverse in reverses {
-      least = forward.penalty + reverse.penalty + unavoidable
-      if best is some(known) and least >= known.penalty { break }
-      if not (limits.min_product <= product(forward, reverse).size + tails <= longest_product) {
+      if best is some(known) and least + reverse.penalty >= known.penalty { break }
+      if not has_length(forward, reverse, limits.min_product - tails, longest_product - tails) {
+        continue
+      }
+
+      if (forward.tm - reverse.tm).abs() > limits.max_tm_difference { continue }
+      if best is some(known) and penalty_of(forward, reverse, unavoidable) >= known.penalty {
+        continue
+      }
+
+      if screen is some(it) and it.rules_out(forward, reverse, edit lead) { continue }
+
+      pairing = chemistry.pairing(forward.oligo, reverse.oligo)
+      if not primers.allows(limits, pairing) { continue }
+      penalty = penalty_of(forward, reverse, pairing)
+      if best is some(known) and penalty >= known.penalty { continue }
+      best = Pair { forward, reverse, pairing, penalty }
+    }
+  }
+
+  best
+}
+
+// Counts every combination, once there's known to be no pair. So one that gets as far as the last
+// limit has broken it, and isn't tried against it again.
+pub fn count_misfits(
+  forwards: [Primer],
+  reverses: [Primer],
+  limits: Limits,
+  longest_product: Int,
+) -> Misfits {
+  tails = limits.tails_size()
+  sorted_reverses = reverses.sorted_by(primer => primer.penalty)
+  var misfits = Misfits {}
+  for forward in forwards.sorted_by(primer => primer.penalty) {
+    for reverse in sorted_reverses {
+      if not has_length(forward, reverse, limits.min_product - tails, longest_product - tails) {
         misfits.product += 1
         continue
       }
 
-      difference = (forward.tm - reverse.tm).abs()
-      if difference > limits.max_tm_difference {
+      if (forward.tm - reverse.tm).abs() > limits.max_tm_difference {
         misfits.tm_difference += 1
+        continue
+      }
+
+      if not limits.by_product {
+        misfits.pairing += 1
         continue
       }
 
@@ -136,25 +186,15 @@ fn best_pair(
         continue
       }
 
-      penalty = forward.penalty
-        + reverse.penalty
-        + Penalty.units(10 * difference.units)
-        + primers.pairing_penalty(pairing)
-      if best is some(known) and penalty >= known.penalty { continue }
-      if screen is some(it) and it.rules_out(forward, reverse, edit lead) {
-        misfits.different_product += 1
-        if misfits.runner_up is not some(known) or penalty < known.penalty {
-          misfits.runner_up = Pair { forward, reverse, pairing, penalty }
-        }
-
-        continue
+      misfits.different_product += 1
+      penalty = penalty_of(forward, reverse, pairing)
+      if misfits.runner_up is not some(known) or penalty < known.penalty {
+        misfits.runner_up = Pair { forward, reverse, pairing, penalty }
       }
-
-      best = Pair { forward, reverse, pairing, penalty }
     }
   }
 
-  best else fail misfits
+  misfits
 }
 
 fn is_apart(one: Primer, other: Primer) -> Bool {
@@ -169,37 +209,31 @@ pub fn rank(
   longest_product: Int,
   count: Int,
   screen: Screen? = none,
-) -> List<Pair> fails Misfits {
-  claim if succeeds {
-    every pair in result {
-      is_candidate(pair, forwards, reverses, limits, longest_product)
-    }
+) -> List<Pair> {
+  claim every pair in result {
+    is_candidate(pair, forwards, reverses, limits, longest_product)
   }
 
-  claim if succeeds and count >= 0 { result.size <= count }
+  claim if count >= 0 { result.size <= count }
   claim every pair: Pair {
     if count > 0 and is_eligible(pair, forwards, reverses, limits, longest_product, screen) {
-      succeeds and not result.is_empty()
+      not result.is_empty()
     }
   }
 
-  claim if succeeds {
-    every i in 0..result.size { is_alternative(result[i], result[..i]) }
-  }
+  claim every i in 0..result.size { is_alternative(result[i], result[..i]) }
 
   // Each pair is the best alternative to those above it, and a short list has no more.
-  claim if succeeds {
-    every i in 0..result.size {
-      every pair: Pair {
-        if is_eligible(pair, forwards, reverses, limits, longest_product, screen)
-            and is_alternative(pair, result[..i]) {
-          result[i].penalty <= pair.penalty
-        }
+  claim every i in 0..result.size {
+    every pair: Pair {
+      if is_eligible(pair, forwards, reverses, limits, longest_product, screen)
+          and is_alternative(pair, result[..i]) {
+        result[i].penalty <= pair.penalty
       }
     }
   }
 
-  claim if succeeds and result.size < count {
+  claim if result.size < count {
     every pair: Pair {
       if is_eligible(pair, forwards, reverses, limits, longest_product, screen) {
         not is_alternative(pair, result)
@@ -237,11 +271,7 @@ pub fn rank(
       }
     }
 
-    pair = best_pair(forwards_left, reverses_left, limits, longest_product, screen) catch misfits {
-      if ranked.is_empty() { fail misfits }
-      break
-    }
-
+    pair = best_pair(forwards_left, reverses_left, limits, longest_product, screen) else break
     forwards_left.retain(primer => is_apart(primer, pair.forward))
     reverses_left.retain(primer => is_apart(primer, pair.reverse))
     ranked.push(pair)

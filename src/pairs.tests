@@ -61,12 +61,8 @@ test "the ranking agrees with scoring every combination" {
 test "if nothing fits, every combination is accounted for" {
   (forwards, reverses) = flanks(Limits { max_product: 220 }, 500)
   limits = Limits { max_product: 220, max_tm_difference: 1, max_pairing: 0 }
-  _ = rank(forwards, reverses, limits, 220, 5) catch misfits {
-    expect misfits.product > 0 and misfits.tm_difference > 0 and misfits.pairing > 0
-    expect misfits.product + misfits.tm_difference + misfits.pairing
-      == forwards.size * reverses.size
-    return
-  }
-
-  expect false
+  expect rank(forwards, reverses, limits, 220, 5).is_empty()
+  misfits = count_misfits(forwards, reverses, limits, 220)
+  expect misfits.product > 0 and misfits.tm_difference > 0 and misfits.pairing > 0
+  expect misfits.product + misfits.tm_difference + misfits.pairing == forwards.size * reverses.size
 }

@@ -160,9 +160,9 @@ pub fn pick(index: Index, region: Span, limits: Limits, count: Int) -> Outcome {
     none
   }
 
-  ranked = pairs.rank(
-    forward.usable, backward.usable, limits, longest, count, screen,
-  ) catch misfits {
+  ranked = pairs.rank(forward.usable, backward.usable, limits, longest, count, screen)
+  if ranked.is_empty() and count > 0 {
+    misfits = pairs.count_misfits(forward.usable, backward.usable, limits, longest)
     different_product = if misfits.runner_up is some(pair) {
       products.search_circle(genome, pair.forward, pair.reverse, limits).shortest_different
     } else {
