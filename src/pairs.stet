@@ -5,6 +5,7 @@ import ./limits { Limits }
 import ./primers { Penalty, Primer }
 import ./products
 import ./screen { Screen }
+import ./shortlists { Shortlists }
 
 // A primer whose 3' end is nearer than this to a listed one's is the same primer for most purposes,
 // and would fail with it.
@@ -118,6 +119,7 @@ fn best_pair(
 
   // Every pair has the run between its tails, so none is better than its primers and that.
   unavoidable = Pairing { anywhere: limits.tail_run(:plus, :minus), at_end: 0 }
+  shortlists = Shortlists(screen, forwards, reverses, longest_product - tails)
   var best: Pair? = none
   var lead: Size = 0
   for row, forward in forwards {
@@ -128,7 +130,8 @@ fn best_pair(
     }
 
     least = forward.penalty + primers.pairing_penalty(unavoidable)
-    for reverse in reverses {
+    for column in shortlists.of(row) {
+      reverse = reverses[column]
       if best is some(known) and least + reverse.penalty >= known.penalty { break }
       if not has_length(forward, reverse, limits.min_product - tails, longest_product - tails) {
         continue

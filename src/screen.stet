@@ -38,6 +38,11 @@ pub fn Screen.new(index: Index, candidates: [Primer], limits: Limits) -> Screen 
   Screen { genome: index.genome, limits, found, laps: Laps(index.genome) }
 }
 
+pub fn Screen.sites_of(self, primer: Primer) -> List<Site> {
+  its = @found.get(primer.bases) else panic("the screen has every candidate")
+  its.plus + its.minus
+}
+
 // Neighboring pairs tend to fail at the same place. So `lead` keeps which of the (+) sites ruled
 // out the last one, and that's tried first. It only affects the speed.
 pub fn Screen.rules_out(self, forward: Primer, reverse: Primer, edit lead: Size) -> Bool {
