@@ -204,6 +204,13 @@ fn is_apart(one: Primer, other: Primer) -> Bool {
   (one.site.three_prime_end() - other.site.three_prime_end()).abs() >= spacing
 }
 
+// Leaves out the primers that the screen would rule out with any partner.
+fn hopeful(candidates: [Primer], longest_product: Int, screen: Screen?) -> List<Primer> {
+  candidates.filter(
+    primer => not (screen is some(it) and it.rules_out_alone(primer, longest_product))
+  )
+}
+
 // Up to `count` pairs, each the best whose primers are apart from those above it.
 pub fn rank(
   forwards: [Primer],
@@ -244,19 +251,23 @@ pub fn rank(
     }
   }
 
-  var forwards_left = forwards.sorted_by(primer => primer.penalty)
-  var reverses_left = reverses.sorted_by(primer => primer.penalty)
+  var forwards_left = hopeful(forwards, longest_product, screen).sorted_by(primer => primer.penalty)
+  var reverses_left = hopeful(reverses, longest_product, screen).sorted_by(primer => primer.penalty)
+  spec hopeful_forwards = forwards_left
+  spec hopeful_reverses = reverses_left
   var ranked = List<Pair>()
   while ranked.size < count {
     // What's left is just the primers that are apart from every listed one.
     invariant every primer: Primer {
       forwards_left.has(primer)
-        == (forwards.has(primer) and every above in ranked { is_apart(primer, above.forward) })
+        == (hopeful_forwards.has(primer)
+          and every above in ranked { is_apart(primer, above.forward) })
     }
 
     invariant every primer: Primer {
       reverses_left.has(primer)
-        == (reverses.has(primer) and every above in ranked { is_apart(primer, above.reverse) })
+        == (hopeful_reverses.has(primer)
+          and every above in ranked { is_apart(primer, above.reverse) })
     }
 
     invariant every pair in ranked {

@@ -43,6 +43,17 @@ pub fn Screen.sites_of(self, primer: Primer) -> List<Site> {
   its.plus + its.minus
 }
 
+// Two of the primer's own sites make a product of over `longest` bases within the reach. That's a
+// different product, whatever its partner is.
+pub fn Screen.rules_out_alone(self, primer: Primer, longest: Int) -> Bool {
+  reach = @limits.product_reach()
+  if reach <= longest { return false }
+  its = @found.get(primer.bases) else panic("the screen has every candidate")
+  its.plus.any(plus => its.minus.any(minus => {
+    products.between(@genome, plus, minus, primer.site.span, reach) is some(product) and product.size > longest
+  }))
+}
+
 // Neighboring pairs tend to fail at the same place. So `lead` keeps which of the (+) sites ruled
 // out the last one, and that's tried first. It only affects the speed.
 pub fn Screen.rules_out(self, forward: Primer, reverse: Primer, edit lead: Size) -> Bool {
