@@ -100,6 +100,17 @@ pub spec fn covers_runs(found: Pairing, one: [Base], other: [Base]) -> Bool {
   }
 }
 
+// There's a run of just that size, or the size is 0.
+pub spec fn has_run(one: [Base], other: [Base], size: Int) -> Bool {
+  size == 0 or any i: Int, j: Int { is_run(one, other, i, j, size) }
+}
+
+pub spec fn is_longest_run(one: [Base], other: [Base], longest: Int) -> Bool {
+  has_run(one, other, longest) and every i: Int, j: Int, size: Int {
+    if is_run(one, other, i, j, size) { size <= longest }
+  }
+}
+
 // Any primer fits in a row of this many bytes, with its tail. Most fit in a short row, which is
 // quicker.
 pub const row_size = 128
@@ -111,6 +122,9 @@ pub fn pairing(one: [Base], other: [Base]) -> Pairing {
 
   // It never understates a run, so a pair within the limits has no longer one.
   claim covers_runs(result, one, other)
+
+  // Nor does it overstate the longest.
+  claim has_run(one, other, result.anywhere)
 
   if other.size <= short_row_size {
     pairing_in_row<short_row_size>(one, other)
@@ -124,21 +138,33 @@ pub fn pairing(one: [Base], other: [Base]) -> Pairing {
 simd fn pairing_in_row<width>(one: [Base], other: [Base]) -> Pairing {
   require other.size <= width
   claim covers_runs(result, one, other)
+  claim has_run(one, other, result.anywhere)
 
   // No base has these options, so nothing pairs past the end of `other`.
   var partners = [u8(255); width]
-  for j, base in other { partners[j] = complement(base).options }
+  for j, base in other {
+    invariant every k in 0..width {
+      partners[k] == if k < j { complement(other[k]).options } else { 255 }
+    }
+
+    partners[j] = complement(base).options
+  }
 
   // The strands are antiparallel, so as `one` goes on, a run moves from `other[j + 1]` to
   // `other[j]`. `runs` has those that end at the latest base of `one`.
   var runs = [u8(0); width + 1], longest = [u8(0); width]
   for i, base in one {
     invariant runs[width] == 0
+    invariant every k in 0..width { runs[k] == 0 or is_run(one, other, i - 1, k, runs[k]) }
+    invariant every k in 0..width { has_run(one, other, longest[k]) }
 
     for j in 0..width {
       // The row has taken in this base up to `j`, and from there on is still a base behind.
       invariant every k in 0..j { bounds_runs(runs[k], longest[k], one, other, i + 1, k) }
       invariant every k in j..width { bounds_runs(runs[k], longest[k], one, other, i, k) }
+      invariant every k in 0..j { runs[k] == 0 or is_run(one, other, i, k, runs[k]) }
+      invariant every k in j..width { runs[k] == 0 or is_run(one, other, i - 1, k, runs[k]) }
+      invariant every k in 0..width { has_run(one, other, longest[k]) }
 
       prove every size: Int {
         if is_run(one, other, i, j, size) {
@@ -147,6 +173,8 @@ simd fn pairing_in_row<width>(one: [Base], other: [Base]) -> Pairing {
       } by {
         prove size == 1 or is_run(one, other, i - 1, j + 1, size - 1)
       }
+
+      prove if partners[j] == base.options { is_run(one, other, i, j, runs[j + 1] + 1) }
 
       runs[j] = if partners[j] == base.options { runs[j + 1] + 1 } else { 0 }
       longest[j] = max(longest[j], runs[j])
@@ -161,9 +189,28 @@ simd fn pairing_in_row<width>(one: [Base], other: [Base]) -> Pairing {
         and if k + longest[k] == other.size { longest[k] <= at_end }
     }
 
+    invariant has_run(one, other, anywhere)
+
     anywhere = max(anywhere, longest[j])
     at_end = max(at_end, if j + longest[j] == other.size { longest[j] } else { runs[j] })
   }
 
   Pairing { anywhere, at_end }
+}
+
+// A run between two tails is still there when each has a primer after it.
+pub proof fn keeps_run(
+  one_tail: [Base],
+  other_tail: [Base],
+  one: [Base],
+  other: [Base],
+  size: Int,
+) {
+  require one.starts_with(one_tail), other.starts_with(other_tail)
+  require has_run(one_tail, other_tail, size)
+  claim has_run(one, other, size)
+
+  prove every i: Int, j: Int {
+    if is_run(one_tail, other_tail, i, j, size) { is_run(one, other, i, j, size) }
+  }
 }

@@ -64,17 +64,35 @@ fn enclosing_size(genome: Genome, repeat: InvertedRepeat, region: Span) -> Size 
 
 fn paragraph(lines: [Text]) -> Text { lines.join("\n") + "\n" }
 
+// The limits allow a product that holds the region, two of the shortest primers and the tails.
+spec fn has_room(genome: Genome, region: Span, limits: Limits) -> Bool {
+  longest = genome.bases.size + limits.tails_size()
+  limits.min_product <= longest
+    and region.size + 2 * limits.min_length + limits.tails_size()
+      <= min(limits.max_product, longest)
+}
+
+const verdict = "No pair meets your limits, and none of them was loosened.\n"
+
 pub fn why_no_pair(genome: Genome, region: Span, limits: Limits, outcome: Outcome) -> Text {
   claim result.starts_with("No pair meets your limits")
 
-  verdict = "No pair meets your limits, and none of them was loosened.\n"
+  // The tails are named just when they alone break --max-pairing, and there's room for a product.
+  spec runs = [
+    limits.tail_run(:plus, :plus),
+    limits.tail_run(:minus, :minus),
+    limits.tail_run(:plus, :minus),
+  ]
+  claim result.starts_with(verdict + "The ")
+    == (has_room(genome, region, limits) and any run in runs { run > limits.max_pairing })
+
   if lack_of_room(genome, region, limits) is some(reason) { return verdict + reason }
   clashes = tail_clash("The forward tail pairs with itself", limits.tail_run(:plus, :plus), limits)
     + tail_clash("The reverse tail pairs with itself", limits.tail_run(:minus, :minus), limits)
     + tail_clash("The two tails pair with each other", limits.tail_run(:plus, :minus), limits)
   if not clashes.is_empty() { return verdict + clashes }
 
-  var sections: List<Text> = [verdict, flaw_table(outcome, limits)]
+  var sections: List<Text> = [flaw_table(outcome, limits)]
   for (side, flank) in [("forward", outcome.forward), ("reverse", outcome.reverse)] {
     if flank.usable.is_empty() {
       sections.push(why_no_primer(genome, side, flank, outcome.repeats))
@@ -98,7 +116,7 @@ pub fn why_no_pair(genome: Genome, region: Span, limits: Limits, outcome: Outcom
     )
   }
 
-  sections.join("\n")
+  verdict + "\n" + sections.join("\n")
 }
 
 // The size of the band that a product of `size` of the genome's bases makes.
@@ -108,6 +126,8 @@ pub fn band(size: Int, limits: Limits) -> Text {
 }
 
 fn lack_of_room(genome: Genome, region: Span, limits: Limits) -> Text? {
+  claim (result is none) == has_room(genome, region, limits)
+
   tails = limits.tails_size()
   if limits.min_product > genome.size() + tails {
     return "--min-product is more than the whole genome.\n"

@@ -155,6 +155,8 @@ fn true_image(index: Index, laps: Laps, seed: Span, rough: InvertedRepeat) -> In
 // A repeat that was extended from a false image may have the wrong ends. This extends it again from
 // a true one, near `start` but well inside. It's left as it is if there's none.
 fn realign(index: Index, laps: Laps, rough: InvertedRepeat, start: Int) -> InvertedRepeat {
+  claim if succeeds and rough.fits(index.genome) { result.fits(index.genome) }
+
   last = rough.first.end() - margin
   for from in start.clamp(rough.first.start + margin, last)..=last by common_seed_spacing {
     seed = Span { start: from, size: rejoin_size }
@@ -198,6 +200,8 @@ pub fn find(index: Index) -> List<InvertedRepeat> {
   var next_common_seed = 0, common_in_a_row = 0
 
   for start in seed_starts(index) {
+    invariant every known in repeats { known.fits(genome) }
+
     seed = Span { start, size: rejoin_size }
     if repeats.any(known => known.placement(genome, seed) != :outside) { continue }
 
@@ -215,6 +219,8 @@ pub fn find(index: Index) -> List<InvertedRepeat> {
 
     var longest: InvertedRepeat? = none
     for hit in hits {
+      invariant if longest is some(known) { known.fits(genome) }
+
       axis = genome.wrap(start + hit)
       if extended_to.get(axis) is some(end) and start < end { continue }
       found = extend(genome, seed, hit) else continue

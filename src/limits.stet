@@ -59,6 +59,8 @@ pub fn Limits.tails_size(self) -> Size { @tail_on(:plus).size + @tail_on(:minus)
 // The longest run of base pairs between the tails on two strands, which may be the same. Any
 // primers with those tails have it too.
 pub fn Limits.tail_run(self, one: Strand, other: Strand) -> Size {
+  claim chemistry.is_longest_run(@tail_on(one), @tail_on(other), result)
+
   chemistry.pairing(@tail_on(one), @tail_on(other)).anywhere
 }
 

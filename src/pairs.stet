@@ -5,7 +5,7 @@ import ./limits { Limits }
 import ./primers { Penalty, Primer }
 import ./products
 import ./screen { Screen }
-import ./shortlists { Shortlists }
+import ./shortlists
 
 // A primer whose 3' end is nearer than this to a listed one's is the same primer for most purposes,
 // and would fail with it.
@@ -16,6 +16,12 @@ pub data Pair { forward: Primer, reverse: Primer, pairing: Pairing, penalty: Pen
 // The genome's part of the band, which leaves out any tails.
 pub fn product(forward: Primer, reverse: Primer) -> Span {
   Span { start: forward.site.span.start, size: reverse.site.span.end() - forward.site.span.start }
+}
+
+// They make a product, with at most `longest` of the genome's bases.
+pub spec fn is_within(forward: Primer, reverse: Primer, longest: Int) -> Bool {
+  length = reverse.site.span.start + reverse.site.span.size - forward.site.span.start
+  0 <= length <= min(longest, Size.largest())
 }
 
 pub spec fn is_compatible(pair: Pair, limits: Limits, longest_product: Int) -> Bool {
@@ -45,6 +51,15 @@ spec fn is_by_penalty(sorted: [Primer]) -> Bool {
   every j in 0..sorted.size {
     every i in 0..j { sorted[i].penalty <= sorted[j].penalty }
   }
+}
+
+// Each primer begins with its own side's tail, and the forward ones come first.
+spec fn are_two_sides(forwards: [Primer], reverses: [Primer], limits: Limits) -> Bool {
+  every primer in forwards { primer.oligo.starts_with(limits.tail_on(:plus)) }
+    and every primer in reverses { primer.oligo.starts_with(limits.tail_on(:minus)) }
+    and every forward in forwards {
+      every reverse in reverses { forward.site.span.start <= reverse.site.span.start }
+    }
 }
 
 // The two lists can make this pair within the limits.
@@ -101,10 +116,10 @@ fn best_pair(
   forwards: [Primer],
   reverses: [Primer],
   limits: Limits,
-  longest_product: Int,
+  longest_product: Size,
   screen: Screen?,
 ) -> Pair? {
-  proved require is_by_penalty(reverses)
+  proved require is_by_penalty(reverses), are_two_sides(forwards, reverses, limits)
   claim if result is some(found) {
     is_candidate(found, forwards, reverses, limits, longest_product)
   }
@@ -119,7 +134,7 @@ fn best_pair(
 
   // Every pair has the run between its tails, so none is better than its primers and that.
   unavoidable = Pairing { anywhere: limits.tail_run(:plus, :minus), at_end: 0 }
-  shortlists = Shortlists(screen, forwards, reverses, longest_product - tails)
+  partners = shortlists.by_forward(screen, forwards, reverses, longest_product - tails)
   var best: Pair? = none
   var lead: Size = 0
   for row, forward in forwards {
@@ -130,7 +145,30 @@ fn best_pair(
     }
 
     least = forward.penalty + primers.pairing_penalty(unavoidable)
-    for column in shortlists.of(row) {
+    prove every pair: Pair {
+      if is_candidate(pair, forwards, reverses, limits, longest_product) {
+        pair.pairing.anywhere >= unavoidable.anywhere
+      }
+    } by {
+      chemistry.keeps_run(
+        limits.tail_on(:plus),
+        limits.tail_on(:minus),
+        pair.forward.oligo,
+        pair.reverse.oligo,
+        unavoidable.anywhere,
+      )
+    }
+
+    for done, column in partners[row] {
+      invariant every pair: Pair {
+        if is_eligible(pair, forwards, reverses, limits, longest_product, screen)
+            and (forwards[..row].has(pair.forward)
+              or (pair.forward == forward
+                and any i in 0..done { pair.reverse == reverses[partners[row][i]] })) {
+          best is some(known) and known.penalty <= pair.penalty
+        }
+      }
+
       reverse = reverses[column]
       if best is some(known) and least + reverse.penalty >= known.penalty { break }
       if not has_length(forward, reverse, limits.min_product - tails, longest_product - tails) {
@@ -161,7 +199,7 @@ pub fn count_misfits(
   forwards: [Primer],
   reverses: [Primer],
   limits: Limits,
-  longest_product: Int,
+  longest_product: Size,
 ) -> Misfits {
   tails = limits.tails_size()
   sorted_reverses = reverses.sorted_by(primer => primer.penalty)
@@ -205,7 +243,16 @@ fn is_apart(one: Primer, other: Primer) -> Bool {
 }
 
 // Leaves out the primers that the screen would rule out with any partner.
-fn hopeful(candidates: [Primer], longest_product: Int, screen: Screen?) -> List<Primer> {
+fn hopeful(candidates: [Primer], longest_product: Size, screen: Screen?) -> List<Primer> {
+  claim every primer in result { candidates.has(primer) }
+  claim every forward: Primer, reverse: Primer {
+    if is_within(forward, reverse, longest_product)
+        and if screen is some(it) { products.is_specific(it.genome, forward, reverse, it.limits) } {
+      result.has(forward) == candidates.has(forward)
+        and result.has(reverse) == candidates.has(reverse)
+    }
+  }
+
   candidates.filter(
     primer => not (screen is some(it) and it.rules_out_alone(primer, longest_product))
   )
@@ -216,10 +263,11 @@ pub fn rank(
   forwards: [Primer],
   reverses: [Primer],
   limits: Limits,
-  longest_product: Int,
+  longest_product: Size,
   count: Int,
   screen: Screen? = none,
 ) -> List<Pair> {
+  proved require are_two_sides(forwards, reverses, limits)
   claim every pair in result {
     is_candidate(pair, forwards, reverses, limits, longest_product)
   }
@@ -255,6 +303,12 @@ pub fn rank(
   var reverses_left = hopeful(reverses, longest_product, screen).sorted_by(primer => primer.penalty)
   spec hopeful_forwards = forwards_left
   spec hopeful_reverses = reverses_left
+  prove every pair: Pair {
+    if is_eligible(pair, forwards, reverses, limits, longest_product, screen) {
+      hopeful_forwards.has(pair.forward) and hopeful_reverses.has(pair.reverse)
+    }
+  }
+
   var ranked = List<Pair>()
   while ranked.size < count {
     // What's left is just the primers that are apart from every listed one.

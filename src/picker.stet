@@ -103,6 +103,20 @@ spec fn is_acceptable(pair: Pair, genome: Genome, region: Span, limits: Limits) 
     }
 }
 
+// The tails are never blamed if there's a pair that would do.
+pub proof fn clash_rules_out(pair: Pair, genome: Genome, region: Span, limits: Limits) {
+  require limits.has_clashing_tails()
+  claim not is_acceptable(pair, genome, region, limits)
+
+  spec (plus, minus) = (limits.tail_on(:plus), limits.tail_on(:minus))
+  spec (forward, backward) = (pair.forward.oligo, pair.reverse.oligo)
+  if is_acceptable(pair, genome, region, limits) {
+    chemistry.keeps_run(plus, plus, forward, forward, limits.tail_run(:plus, :plus))
+    chemistry.keeps_run(minus, minus, backward, backward, limits.tail_run(:minus, :minus))
+    chemistry.keeps_run(plus, minus, forward, backward, limits.tail_run(:plus, :minus))
+  }
+}
+
 pub fn pick(index: Index, region: Span, limits: Limits, count: Int) -> Outcome {
   claim if succeeds {
     every suggestion in result.suggestions { is_right(suggestion, index.genome, region, limits) }
@@ -149,7 +163,13 @@ pub fn pick(index: Index, region: Span, limits: Limits, count: Int) -> Outcome {
 
   genome = index.genome
   repeats = inverted_repeat.find(index)
-  if limits.has_clashing_tails() { return Outcome { repeats } }
+  if limits.has_clashing_tails() {
+    prove every pair: Pair { not is_acceptable(pair, genome, region, limits) } by {
+      clash_rules_out(pair, genome, region, limits)
+    }
+
+    return Outcome { repeats }
+  }
 
   forward = primers.survey(index, region, :plus, limits)
   backward = primers.survey(index, region, :minus, limits)

@@ -122,6 +122,65 @@ fn reads_as(genome: Genome, own: Span, other: Site) -> Bool {
   true
 }
 
+// The file's base that's `offset` on from `start` isn't the one that far on from the site's 5' end.
+pub spec fn reads_otherwise(genome: Genome, start: Int, site: Site, offset: Int) -> Bool {
+  base_at(genome, start + offset) != match site.strand {
+    :plus => base_at(genome, site.span.start + offset)
+    :minus => complement(base_at(genome, site.span.start + site.span.size - 1 - offset))
+  }
+}
+
+// Or it's ambiguous, and the site isn't just the same place.
+pub spec fn differs_at(genome: Genome, start: Int, site: Site, offset: Int) -> Bool {
+  reads_otherwise(genome, start, site, offset)
+    or (not base_at(genome, start + offset).is_known()
+      and (site.strand == :minus or genome.number(site.span.start) != genome.number(start)))
+}
+
+// Two sites that face each other make a different product, if it has another size than the pair's
+// own, or if it differs from that as it's read from each of them.
+pub proof fn two_sites_rule_out(
+  genome: Genome,
+  forward: Primer,
+  reverse: Primer,
+  limits: Limits,
+  plus: Site,
+  minus: Site,
+  size: Int,
+) {
+  spec start = forward.site.span.start
+  spec own_size = reverse.site.span.start + reverse.site.span.size - start
+  spec lap = genome.bases.size
+
+  require pairs.is_within(forward, reverse, own_size)
+  require is_either_site(genome, forward, reverse, limits, plus), plus.strand == :plus
+  require is_either_site(genome, forward, reverse, limits, minus), minus.strand == :minus
+  require (minus.span.start + minus.span.size - plus.span.start - size).floor_mod(lap) == 0
+  require max(1, plus.span.size + minus.span.size) <= size <= min(limits.product_reach(), lap)
+  require size != own_size or any i in 0..size { differs_at(genome, start, plus, i) }
+  require size != own_size or any i in 0..size { differs_at(genome, start, minus, i) }
+
+  claim not is_specific(genome, forward, reverse, limits)
+
+  spec own = pairs.product(forward, reverse)
+  spec other = Span { start: plus.span.start, size }
+  prove makes(genome, plus, minus, other)
+  prove every i in 0..size {
+    (plus.span.start + size - 1 - i).floor_mod(lap)
+      == (minus.span.start + minus.span.size - 1 - i).floor_mod(lap)
+  }
+
+  prove every i in 0..size {
+    if is_at(genome, own, other) {
+      (start + i).floor_mod(lap) == (plus.span.start + i).floor_mod(lap)
+    }
+  }
+
+  prove not is_at(genome, own, other)
+  prove is_other(genome, forward, reverse, limits, other)
+  prove not is_same(genome, own, other)
+}
+
 // A pair's other products.
 pub data Products { same: List<Span> = [], shortest_different: Span? = none }
 

@@ -39,6 +39,10 @@ pub fn Screen.new(index: Index, candidates: [Primer], limits: Limits) -> Screen 
 }
 
 pub fn Screen.sites_of(self, primer: Primer) -> List<Site> {
+  claim every site in result {
+    sites.is_site(@genome, primer.bases, site, @limits.mismatches)
+  }
+
   its = @found.get(primer.bases) else panic("the screen has every candidate")
   its.plus + its.minus
 }
@@ -46,11 +50,20 @@ pub fn Screen.sites_of(self, primer: Primer) -> List<Site> {
 // Two of the primer's own sites make a product of over `longest` bases within the reach. That's a
 // different product, whatever its partner is.
 pub fn Screen.rules_out_alone(self, primer: Primer, longest: Int) -> Bool {
+  claim every forward: Primer, backward: Primer {
+    if result
+        and (primer == forward or primer == backward)
+        and pairs.is_within(forward, backward, longest) {
+      not products.is_specific(@genome, forward, backward, @limits)
+    }
+  }
+
   reach = @limits.product_reach()
   if reach <= longest { return false }
   its = @found.get(primer.bases) else panic("the screen has every candidate")
   its.plus.any(plus => its.minus.any(minus => {
-    products.between(@genome, plus, minus, primer.site.span, reach) is some(product) and product.size > longest
+    products.between(@genome, plus, minus, primer.site.span, reach) is some(product)
+      and product.size > longest
   }))
 }
 

@@ -19,6 +19,8 @@ const opening_size = 20
 // Where a copy of the file's strand lies: it's on `strand`, and `shift` bases further along.
 data Echo { strand: Strand, shift: Int }
 
+const itself = Echo { strand: :plus, shift: 0 }
+
 // Where the span is, in positions that count up from 5' to 3' on the strand.
 fn along(strand: Strand, span: Span) -> Span {
   if strand == :plus { span } else { Span { start: -span.end(), size: span.size } }
@@ -34,7 +36,7 @@ fn Echo.differs_at(self, genome: Genome, position: Int) -> Bool {
 fn echoes(screen: Screen, forward: Primer) -> List<Echo> {
   screen.sites_of(forward)
     .map(site => echo_at(screen.genome, forward, site))
-    .filter(it => it != Echo { strand: :plus, shift: 0 })
+    .filter(it => it != itself)
 }
 
 fn echo_at(genome: Genome, forward: Primer, site: Site) -> Echo {
@@ -59,8 +61,10 @@ fn forks_around(genome: Genome, echo: Echo, middle: Int, distance: Int) -> List<
   forks
 }
 
-// For each forward primer, a fork that lies ahead of it, in the copy that has the most of them.
-fn forks_ahead(screen: Screen, forwards: [Primer], longest: Int) -> List<Fork?> {
+// For each forward primer, forks in the copy that has the most of them. It only affects the speed.
+fn forks_to_try(screen: Screen, forwards: [Primer], longest: Int) -> List<List<Fork>> {
+  claim result.size == forwards.size
+
   var shares = Map<Echo, Int>()
   for forward in forwards {
     for echo in echoes(screen, forward) { shares.increment(echo) }
@@ -70,11 +74,10 @@ fn forks_ahead(screen: Screen, forwards: [Primer], longest: Int) -> List<Fork?> 
   middle = forwards.map(forward => forward.site.span.end()).max() else return []
   var known = Map<Echo, List<Fork>>()
   forwards.map(forward => {
-    (echo, share) =
-      try echoes(screen, forward).map(it => (it, shares.get(it) else 0)).max_by(it => it.1)
-    if share * rarest_share < forwards.size { return none }
-    forks = known.get_or_insert_by(echo, () => forks_around(screen.genome, echo, middle, longest))
-    forks.first_where(fork => fork.position > forward.site.span.end())
+    counted = echoes(screen, forward).map(echo => (echo, shares.get(echo) else 0))
+    (echo, share) = counted.max_by(it => it.1) else return []
+    if share * rarest_share < forwards.size { return [] }
+    known.get_or_insert_by(echo, () => forks_around(screen.genome, echo, middle, longest))
   })
 }
 
@@ -82,57 +85,200 @@ fn opening(genome: Genome, site: Site) -> List<Base> {
   List.filled_by(opening_size, offset => genome.base_in(site, offset))
 }
 
-// Whether a site of the reverse primer faces the fork in its copy, so as to make a different
-// product with any forward primer that leads to that fork. `openings` has those of the forward
-// primers.
+// How each of the forward primers' products begins.
+type Openings = Set<List<Base>>
+
+spec fn has_opening(openings: Openings, genome: Genome, start: Int) -> Bool {
+  any letters in openings {
+    letters.size == opening_size and every i in 0..opening_size {
+      letters[i] == genome.bases[(start + i).floor_mod(genome.bases.size)]
+    }
+  }
+}
+
+spec fn is_site(screen: Screen, primer: Primer, site: Site) -> Bool {
+  sites.is_site(screen.genome, primer.bases, site, screen.limits.mismatches)
+}
+
+// For a product that begins at `start`, `near` is the same place in the fork's copy. It ends
+// before the fork, and the copy does differ there.
+spec fn Fork.is_ahead(self, genome: Genome, start: Int, near: Site) -> Bool {
+  from = if near.strand == :plus { near.span.start } else { -near.span.start - near.span.size }
+  near.strand == @echo.strand
+    and (from - start - @echo.shift).floor_mod(genome.bases.size) == 0
+    and start + near.span.size <= @position
+    and products.differs_at(genome, start, near, @position - start)
+}
+
+fn Fork.is_ahead_at(self, genome: Genome, forward: Primer, site: Site) -> Bool {
+  claim if result { @is_ahead(genome, forward.site.span.start, site) }
+
+  if @echo != echo_at(genome, forward, site) or @echo == itself { return false }
+  offset = @position - forward.site.span.start
+  base = genome.at(@position)
+  offset >= site.span.size and (not base.is_known() or base != genome.base_in(site, offset))
+}
+
+spec fn Fork.is_led_to(self, screen: Screen, forward: Primer, openings: Openings) -> Bool {
+  start = forward.site.span.start
+  has_opening(openings, screen.genome, start) and any near: Site {
+    is_site(screen, forward, near) and @is_ahead(screen.genome, start, near)
+  }
+}
+
+// Whether the reverse primer's site `far` lies beyond the fork in its copy, and so ends a different
+// product for each forward primer that leads there.
 fn Fork.rules_out(
   self,
   screen: Screen,
   reverse: Primer,
+  far: Site,
   longest: Int,
-  openings: Set<List<Base>>,
+  openings: Openings,
 ) -> Bool {
+  proved require is_site(screen, reverse, far)
+  claim every forward: Primer {
+    if result
+        and @is_led_to(screen, forward, openings)
+        and pairs.is_within(forward, reverse, longest) {
+      not products.is_specific(screen.genome, forward, reverse, screen.limits)
+    }
+  }
+
   genome = screen.genome
   slack = min(screen.limits.product_reach(), genome.size()) - longest
+
+  // Both products are as long up to the fork, and these are their sizes from there on.
   own_rest = reverse.site.span.end() - @position
-  screen.sites_of(reverse).any(site => {
-    // Both products are as long up to the fork. If they're as long after it too, they differ at
-    // the fork, but could still be the same with one of them read from its other end.
-    rest = genome.wrap(along(@echo.strand, site.span).end() - @echo.shift - @position)
-    site.strand != @echo.strand
-      and max(site.span.size, opening_size) <= rest <= own_rest + slack
-      and (rest != own_rest or not openings.has(opening(genome, site)))
-  })
+  rest = genome.wrap(along(@echo.strand, far.span).end() - @echo.shift - @position)
+  if far.strand == @echo.strand { return false }
+  if not (max(far.span.size, opening_size) <= rest <= own_rest + slack) { return false }
+
+  // Two of one size differ at the fork, but could be the same with one read from its other end.
+  if rest == own_rest and openings.has(opening(genome, far)) { return false }
+
+  prove every start: Int {
+    if rest == own_rest and has_opening(openings, genome, start) {
+      any i in 0..opening_size { products.reads_otherwise(genome, start, far, i) }
+    }
+  } by {
+    prove rest != own_rest or every letters in openings { letters != opening(genome, far) }
+  }
+
+  prove every forward: Primer, near: Site {
+    start = forward.site.span.start
+    if has_opening(openings, genome, start)
+        and is_site(screen, forward, near)
+        and @is_ahead(genome, start, near)
+        and pairs.is_within(forward, reverse, longest) {
+      not products.is_specific(genome, forward, reverse, screen.limits)
+    }
+  } by {
+    spec size = @position - forward.site.span.start + rest
+    spec (plus, minus) = if near.strand == :plus { (near, far) } else { (far, near) }
+    products.two_sites_rule_out(genome, forward, reverse, screen.limits, plus, minus, size)
+  }
+
+  true
 }
 
-// A row is a forward primer's place in its list, and a column is a reverse primer's.
-pub type Shortlists { forks: List<Fork?>, columns: Map<Fork?, List<Size>> }
+pub spec fn are_in_order(columns: [Size], count: Int) -> Bool {
+  every j in 0..columns.size {
+    columns[j] < count and every i in 0..j { columns[i] < columns[j] }
+  }
+}
 
-// `longest` is the longest product that's wanted, without its tails.
-pub fn Shortlists.new(
+// It leaves off no reverse primer that would make a wanted product and no different one.
+pub spec fn is_shortlist(
+  columns: [Size],
+  screen: Screen?,
+  forward: Primer,
+  reverses: [Primer],
+  longest: Int,
+) -> Bool {
+  are_in_order(columns, reverses.size) and every column, reverse in reverses {
+    columns.has(column)
+      or not pairs.is_within(forward, reverse, longest)
+      or (screen is some(it) and not products.is_specific(it.genome, forward, reverse, it.limits))
+  }
+}
+
+spec fn Fork.has_shortlist(
+  self,
+  columns: [Size],
+  screen: Screen,
+  reverses: [Primer],
+  longest: Int,
+  openings: Openings,
+) -> Bool {
+  are_in_order(columns, reverses.size) and every forward: Primer {
+    if @is_led_to(screen, forward, openings) {
+      is_shortlist(columns, screen, forward, reverses, longest)
+    }
+  }
+}
+
+fn Fork.shortlist(
+  self,
+  screen: Screen,
+  reverses: [Primer],
+  longest: Int,
+  openings: Openings,
+) -> List<Size> {
+  claim @has_shortlist(result, screen, reverses, longest, openings)
+
+  var columns = List<Size>()
+  for column, reverse in reverses {
+    invariant @has_shortlist(columns, screen, reverses[..column], longest, openings)
+
+    its_sites = screen.sites_of(reverse)
+    if not its_sites.any(far => @rules_out(screen, reverse, far, longest, openings)) {
+      columns.push(column)
+    }
+  }
+
+  columns
+}
+
+// For each forward primer, the places in `reverses` that are worth trying. `longest` is the longest
+// product that's wanted, without its tails.
+pub fn by_forward(
   screen: Screen?,
   forwards: [Primer],
   reverses: [Primer],
   longest: Int,
-) -> Shortlists {
-  all: List<Size> = List.filled_by(reverses.size, column => column)
-  var columns = Map<Fork?, List<Size>>()
-  columns[none] = all
-  it = screen else return Shortlists { forks: List.filled(forwards.size, none), columns }
-
-  forks = forks_ahead(it, forwards, longest)
-  openings = Set.of(forwards.map(forward => opening(it.genome, forward.site)))
-  for ahead in forks {
-    if ahead is some(fork) and not columns.has(ahead) {
-      columns[ahead] =
-        all.filter(column => not fork.rules_out(it, reverses[column], longest, openings))
-    }
+) -> List<Frozen<List<Size>>> {
+  claim result.size == forwards.size
+  claim every row, columns in result {
+    is_shortlist(columns, screen, forwards[row], reverses, longest)
   }
 
-  Shortlists { forks, columns }
-}
+  all: List<Size> = List.filled_by(reverses.size, column => column)
+  var lists = List.filled(forwards.size, Frozen.of(all))
+  it = screen else return lists
 
-// The columns that are worth trying, in order.
-pub fn Shortlists.of(self, row: Size) -> read List<Size> {
-  @columns.get(@forks[row]) else panic("each fork has a shortlist")
+  openings =
+    Set.of(forwards.map(forward => opening(it.genome, Site { ..forward.site, strand: :plus })))
+  var made = Map<Fork, Frozen<List<Size>>>()
+  for row, forks in forks_to_try(it, forwards, longest) {
+    invariant every fork, columns in made {
+      fork.has_shortlist(columns, it, reverses, longest, openings)
+    }
+
+    invariant every i, columns in lists {
+      is_shortlist(columns, screen, forwards[i], reverses, longest)
+    }
+
+    forward = forwards[row]
+    its_sites = it.sites_of(forward)
+    fork = forks.first_where(
+      fork => its_sites.any(near => fork.is_ahead_at(it.genome, forward, near))
+    ) else continue
+    prove has_opening(openings, it.genome, forward.site.span.start)
+    prove fork.is_led_to(it, forward, openings)
+    lists[row] =
+      made.get_or_insert_by(fork, () => Frozen.of(fork.shortlist(it, reverses, longest, openings)))
+  }
+
+  lists
 }

@@ -19,14 +19,12 @@ fn check_left_off(ring: Genome, region: Span, max_product: Size, reach: Size) ->
   forwards = primers.survey(index, region, :plus, limits).usable
   reverses = primers.survey(index, region, :minus, limits).usable
   screen = Screen(index, forwards + reverses, limits)
-  shortlists = Shortlists(screen, forwards, reverses, max_product)
+  lists = by_forward(screen, forwards, reverses, max_product)
   var left_off = 0, lead: Size = 0
   for row, forward in forwards {
-    expect shortlists.of(row).is_sorted()
+    expect lists[row].is_sorted()
     for column, backward in reverses {
-      if shortlists.of(row).has(column) or pairs.product(forward, backward).size > max_product {
-        continue
-      }
+      if lists[row].has(column) or pairs.product(forward, backward).size > max_product { continue }
 
       expect screen.rules_out(forward, backward, edit lead)
       left_off += 1
