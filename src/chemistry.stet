@@ -142,13 +142,7 @@ simd fn pairing_in_row<width>(one: [Base], other: [Base]) -> Pairing {
 
   // No base has these options, so nothing pairs past the end of `other`.
   var partners = [u8(255); width]
-  for j, base in other {
-    invariant every k in 0..width {
-      partners[k] == if k < j { complement(other[k]).options } else { 255 }
-    }
-
-    partners[j] = complement(base).options
-  }
+  for j, base in other { partners[j] = complement(base).options }
 
   // The strands are antiparallel, so as `one` goes on, a run moves from `other[j + 1]` to
   // `other[j]`. `runs` has those that end at the latest base of `one`.
@@ -162,9 +156,7 @@ simd fn pairing_in_row<width>(one: [Base], other: [Base]) -> Pairing {
       // The row has taken in this base up to `j`, and from there on is still a base behind.
       invariant every k in 0..j { bounds_runs(runs[k], longest[k], one, other, i + 1, k) }
       invariant every k in j..width { bounds_runs(runs[k], longest[k], one, other, i, k) }
-      invariant every k in 0..j { runs[k] == 0 or is_run(one, other, i, k, runs[k]) }
       invariant every k in j..width { runs[k] == 0 or is_run(one, other, i - 1, k, runs[k]) }
-      invariant every k in 0..width { has_run(one, other, longest[k]) }
 
       prove every size: Int {
         if is_run(one, other, i, j, size) {
@@ -189,8 +181,6 @@ simd fn pairing_in_row<width>(one: [Base], other: [Base]) -> Pairing {
         and if k + longest[k] == other.size { longest[k] <= at_end }
     }
 
-    invariant has_run(one, other, anywhere)
-
     anywhere = max(anywhere, longest[j])
     at_end = max(at_end, if j + longest[j] == other.size { longest[j] } else { runs[j] })
   }
@@ -209,8 +199,4 @@ pub proof fn keeps_run(
   require one.starts_with(one_tail), other.starts_with(other_tail)
   require has_run(one_tail, other_tail, size)
   claim has_run(one, other, size)
-
-  prove every i: Int, j: Int {
-    if is_run(one_tail, other_tail, i, j, size) { is_run(one, other, i, j, size) }
-  }
 }

@@ -200,8 +200,6 @@ pub fn find(index: Index) -> List<InvertedRepeat> {
   var next_common_seed = 0, common_in_a_row = 0
 
   for start in seed_starts(index) {
-    invariant every known in repeats { known.fits(genome) }
-
     seed = Span { start, size: rejoin_size }
     if repeats.any(known => known.placement(genome, seed) != :outside) { continue }
 

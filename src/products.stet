@@ -176,8 +176,6 @@ pub proof fn two_sites_rule_out(
     }
   }
 
-  prove not is_at(genome, own, other)
-  prove is_other(genome, forward, reverse, limits, other)
   prove not is_same(genome, own, other)
 }
 
