@@ -144,12 +144,16 @@ fn mirror_images(index: Index, span: Span, limit: Size? = none) -> List<Int> {
 // are whole units away, and between two differences one of those may be exact for the most bases.
 fn true_image(index: Index, laps: Laps, seed: Span, rough: InvertedRepeat) -> Int? {
   genome = index.genome
-  hits = mirror_images(index, seed)
-  best = try hits.max_by(hit => exact_size(genome, laps, seed, hit))
+
+  // An image in a third copy is left for another repeat, unless it makes this one longer.
+  rivals = mirror_images(index, seed).filter(hit => {
+    genome.overlaps(rough.second, Span { ..seed, start: hit })
+      or exact_size(genome, laps, seed, hit) > rough.size()
+  })
+
+  best = try rivals.max_by(hit => exact_size(genome, laps, seed, hit))
   enough = max(shortest_repeat, rough.size() - margin)
-  if exact_size(genome, laps, seed, best) >= enough { return best }
-  within = hits.filter(hit => genome.overlaps(rough.second, Span { ..seed, start: hit }))
-  if within.size == 1 { within[0] } else { none }
+  if rivals.size == 1 or exact_size(genome, laps, seed, best) >= enough { best } else { none }
 }
 
 // A repeat that was extended from a false image may have the wrong ends. This extends it again from

@@ -150,3 +150,12 @@ test "exact copies are listed once with their own ends, however the file is turn
     }
   }
 }
+
+test "of three copies, the first is listed with the one that it mirrors for longest" {
+  one = random_bases(7, 1300)
+  var other = copy one
+  other[500] = complement(other[500])
+  ring = with_copies(one, other)
+  third = List.filled(3, Base.n) + dna.reverse_complement(one[..1200]) + List.filled(3, Base.n)
+  expect copies(Genome { ..ring, bases: ring.bases + third })[..2] == ["301-1600", "1901-3200"]
+}
