@@ -26,7 +26,7 @@ None.
 - With `--by-product`, a different product is the last limit that a pair is tried against. If there's no pair, the report names the one with the lowest penalty that broke only that limit, and its shortest different product. Ties go either way.
 - A primer's closest unwanted match is the closest, even if it can't bind there and could at a site that's less close.
 - Each listed pair is the best whose 3' ends are both at least 10 bases from those of the pairs above it, so the list has real alternatives. It has 5 pairs unless `--count` says otherwise, and says so if it runs out.
-- The inverted repeat is found from the sequence: any one of at least 1,000 bases counts. Its copies may differ, by up to 100 bases at a time, with about 20 or more that match in between. A longer difference cuts it into pieces. The heading lists each repeat or piece, longest first.
+- The inverted repeat is found from the sequence: any one of at least 1,000 bases counts. Its copies may differ, by up to 100 bases at a time, with about 20 or more that match in between. A longer difference cuts it into pieces. The heading lists each repeat or piece, longest first. Where the copies differ within a tandem repeat at one end, they can be lined up in more than one way, and that end may be off by some of its units.
 - A region inside the inverted repeat is still searched. Any pairs are listed after the explanation, which only calls their primers unique if they all are. With no pair, it says what amplifying just that copy takes: a product that spans all of it, or with `--by-product`, one primer that reaches outside it or binds where the copies differ.
 - A primer never has an N or another ambiguous base.
 - A circle of nothing but N is one run from position 1, if it has at least 10 bases.

@@ -68,7 +68,7 @@ A pair that's wholly inside the repeat amplifies both copies, and ends with a li
 
 **Products beyond the reach aren't looked for.** Raise `--reach` if your PCR could make longer ones. It can't be below `--max-product`.
 
-On a genome of rice's size, a run with the option takes 2 to 4 seconds at the default limits, even inside the repeat with no pair. With no pair every combination is counted, so `--max-product 5000` then takes about half a minute.
+On a genome of rice's size, a run with the option takes 2 to 4 seconds at the default limits, even inside the repeat with no pair. To amplify one copy where they differ, with a product of 10,000 that only just reaches out of the repeat, takes about as long. With no pair every combination is counted, so `--max-product 5000` then takes about 20 seconds, and 9000 a minute.
 
 ## The method
 - **Unique** means that every other site has more than 3 mismatches, and that each with no gap has one in the primer's last 12 bases. Copies in the nuclear or mitochondrial genomes, of which rice has many, aren't looked for.
@@ -95,7 +95,7 @@ These hold for every run that prints a report, with three things to bear in mind
 - At most one report is printed. Exit code 0 means that it has pairs, and 1 that it has none.
 
 **The pairs**
-- No more than `--count` pairs are listed, and each is within all of the limits. Its pairings are never understated. The limits on pairing and product length hold for the primers with their tails.
+- No more than `--count` pairs are listed, and each is within all of the limits. Its pairings are never understated, and the longest run anywhere is never overstated. The limits on pairing and product length hold for the primers with their tails.
 - Its primers face each other from outside the region, and its product, apart from any tails, doesn't lap the circle.
 - Without `--by-product`, no listed primer can bind at any other site of either strand, including across the file's ends. That's checked on every run, by a search that's proved to miss nothing. If the Go index had missed such a site, the run would stop with an error.
 - With `--by-product`, no listed pair makes a different product within the reach, from any two sites, including across the file's ends. That's checked on every run in the same way. So wherever its primers match in full and face each other within the reach, they amplify as many bases as they do at your region.
@@ -113,16 +113,18 @@ These hold for every run that prints a report, with three things to bear in mind
 - With `--by-product`, each pair ends with all of its same products, once each and in order of first position.
 - Every base that matches nothing is in a run that the heading's "Runs of N" row names.
 - "No pair meets your limits" is said just when no two primers of the genome do, with or without `--by-product`. That doesn't rely on the Go index.
+- After that, the tails are named just when they alone have a run longer than `--max-pairing`, and there's room for a product. No pair could then meet the limits. Which of the three lines are given, and their wording, are only tested.
 - A list of fewer than `--count` pairs ends with "Any other pair…". No pair that meets the limits and is spaced apart from those listed has then been missed.
 - Of the repeats that were found, "inside the inverted repeat" is said just when one copy has every base of the region, and "Part of your region" just when the copies have some of it but none has all.
 
 ## What's only tested
-- Finding the inverted repeat. Its copies are proved to be long enough and not to overlap, but not to mirror each other, or to be found whenever they exist.
-- The melting temperature, a single primer's penalty, that pairings aren't overstated, and which bases an ambiguity code matches.
+- Finding the inverted repeat. Its copies are proved to be long enough and not to overlap, but not to mirror each other, to be listed once with their own ends, or to be found whenever they exist.
+- The melting temperature, a single primer's penalty, that a run at a 3' end isn't overstated, and which bases an ambiguity code matches.
 - Reading the options from the command line's words, including which tail is which, and opening the file that it names.
+- How long a run takes.
 - That good input gets a report, and doesn't stop with exit code 2 or 3.
 - That each run of N is listed whole and in order, the rest of the heading with its Tails row, the Tm, GC and self-pairing beside each primer, and lining up the columns.
 - The explanation after "No pair": its counts, the primers, sites and products that it names, and when it suggests `--by-product`.
 - The note about the repeat, after its opening words. That includes its positions, its advice and "The primers below are unique all the same".
 
-src/report.tests types 1,350 sets of random limits into the command, 450 of them with `--by-product` and 300 with tails, on small circles with planted repeats, gaps and runs of N, and compares each line of the report with a plain picker's. test/full_size.py checks printed reports against an invented genome of 134,525 bases, with a Tm and a search for products of its own, including at all four junctions, and with its own pairings for primers with tails. src/explain.tests plants damaged inverted repeats in 200 circles. slow/simple_sequence.py times genomes that are full of short repeats, and is run by hand. Nothing has been tried on a real genome, or in a lab.
+src/report.tests types 1,500 sets of random limits into the command, 450 of them with `--by-product` and 450 with tails, on small circles with planted repeats, gaps and runs of N, and compares each line of the report with a plain picker's. test/full_size.py checks printed reports against an invented genome of 134,525 bases, with a Tm and a search for products of its own, including at all four junctions, and with its own pairings for primers with tails. src/explain.tests plants damaged inverted repeats in 200 circles, and holds the advice on amplifying one copy against the pairs that are listed. src/inverted_repeat.tests turns and flips 150 circles whose exact copies have tandem repeats. test/tails_speed.py and test/one_copy_speed.py time tails that pair, and pairs for one copy of the repeat, against like jobs that are quick. slow/simple_sequence.py times genomes that are full of short repeats, and is run by hand. Nothing has been tried on a real genome, or in a lab.

@@ -180,6 +180,7 @@ fn best_pair(
         continue
       }
 
+      // This comes before the pairing, which `count_misfits` would only work out again.
       if screen is some(it) and it.rules_out(forward, reverse, edit lead) { continue }
 
       pairing = chemistry.pairing(forward.oligo, reverse.oligo)

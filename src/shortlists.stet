@@ -13,7 +13,7 @@ import ./sites
 // if it has at least one in this many of them, which a site that's there by chance seldom does.
 const rarest_share = 200
 
-// Two products can't be the same if they differ within this many bases of their beginnings.
+// Enough bases from the end of a product that no other is likely to begin with them by chance.
 const opening_size = 20
 
 // Where a copy of the file's strand lies: it's on `strand`, and `shift` bases further along.
