@@ -4,8 +4,13 @@ import ./invented { invented_genome }
 import ./suffix_array { SuffixArrays }
 
 const example: [u8] = embed "../examples/invented.fasta"
-const two_pairs: [u8] = embed "../testdata/two_pairs.txt"
-const inside_repeat: [u8] = embed "../testdata/inside_repeat.txt"
+const testdata = embed "../testdata/"
+
+const by_product = "--max-product 200 --by-product"
+const m13_tails = "--forward-tail TGTAAAACGACGGCCAGT --reverse-tail CAGGAAACAGCTATGACC"
+
+const gateway_tails =
+  "--forward-tail GGGGACAAGTTTGTACAAAAAAGCAGGCT --reverse-tail GGGGACCACTTTGTACAAGAAAGCTGGGT"
 
 fn with_tool(scene: fn()) {
   scenarios.run(main, autostart: false, files: [("genome", example.utf8_lossy())], scene)
@@ -15,20 +20,28 @@ fn refusal(message: Str) -> CommandResult {
   CommandResult { exit_code: 2, stderr: "primer-pairs: {message}\n" }
 }
 
+fn test_file(name: Str) -> Text {
+  (_, contents) = testdata.first_where(file => file.0 == name) else panic("no such file")
+  contents.utf8_lossy()
+}
+
+// The report on testdata/NAME.fasta has to be testdata/NAME.txt, unless another `genome` is named.
+fn check_report(name: Str, arguments: Str, exit_code: u8 = 0, count: Int = 1, genome: Str? = none) {
+  with_tool(() => {
+    expect run_command("- {arguments} -n {count}", input: test_file("{genome else name}.fasta"))
+      == CommandResult { exit_code, stdout: test_file("{name}.txt") }
+  })
+}
+
+// ---- Input and output ----
+
 test "the example file is the invented genome" { expect fasta.parse(example) == invented_genome() }
 
 test "a whole report, from a file or from standard input" with scenarios {
   with_tool(() => {
-    expected = CommandResult { stdout: two_pairs.utf8_lossy() }
+    expected = CommandResult { stdout: test_file("two_pairs.txt") }
     expect run_command("genome 501-600 -n 2") == expected
     expect run_command("- 501-600 -n 2", input: example.utf8_lossy()) == expected
-  })
-}
-
-test "a region inside the inverted repeat gets an explanation, and exit code 1" with scenarios {
-  with_tool(() => {
-    expect run_command("genome 7901-8000")
-      == CommandResult { exit_code: 1, stdout: inside_repeat.utf8_lossy() }
   })
 }
 
@@ -39,6 +52,8 @@ test "a region may run across the file's ends" with scenarios {
     expect result.stdout.contains("11951-50, 100 bases, across the file's ends")
   })
 }
+
+// ---- Refusals and errors ----
 
 test "bad input is refused with its reason" with scenarios {
   with_tool(() => {
@@ -73,6 +88,15 @@ test "a limit that can't be kept as it's typed is refused, and not adjusted" wit
   })
 }
 
+test "a tail that isn't 1 to 40 of A, C, G and T is refused by its option's name" with scenarios {
+  option = each("--forward-tail", "--reverse-tail")
+  tail: Text = each("TGTAAAACGNCGGCCAGT", "AC".repeat(20) + "A", "")
+  with_tool(() => {
+    expect run_command("genome 201-264 {option}={tail}")
+      == refusal("{option} must be 1 to 40 of A, C, G and T (see --help)")
+  })
+}
+
 test "a wrong answer from the index stops the run" with scenarios {
   with_tool(() => {
     SuffixArrays.lookup.answer_next([-1])
@@ -83,20 +107,7 @@ test "a wrong answer from the index stops the run" with scenarios {
   })
 }
 
-const testdata = embed "../testdata/"
-
-fn test_file(name: Str) -> Text {
-  (_, contents) = testdata.first_where(file => file.0 == name) else panic("no such file")
-  contents.utf8_lossy()
-}
-
-// The report on testdata/NAME.fasta has to be testdata/NAME.txt, unless another `genome` is named.
-fn check_report(name: Str, arguments: Str, exit_code: u8 = 0, count: Int = 1, genome: Str? = none) {
-  with_tool(() => {
-    expect run_command("- {arguments} -n {count}", input: test_file("{genome else name}.fasta"))
-      == CommandResult { exit_code, stdout: test_file("{name}.txt") }
-  })
-}
+// ---- Matches with a gap ----
 
 test "a primer that matches the repeat's other copy but for a gap isn't offered" with scenarios {
   check_report("gap_in_repeat", "701-760 --max-product 160", exit_code: 1)
@@ -107,6 +118,8 @@ test "a match with a gap that's beyond the tolerance is shown as the closest" wi
     each(("three_mismatches_and_a_gap", 3), ("gap_across_ends", 3), ("gap_at_zero_tolerance", 0))
   check_report(name, "201-260 --max-product 160 --mismatches {tolerance}")
 }
+
+// ---- Runs of N ----
 
 test "100 Ns far from the region get a warning, and don't rule out every primer" with scenarios {
   check_report("draft_assembly", "101-160 --max-product 160")
@@ -121,7 +134,25 @@ test "a site that overlaps a run of N can still bind" with scenarios {
   check_report("site_overlaps_run", "101-160 {limits}", exit_code: 1)
 }
 
-const by_product = "--max-product 200 --by-product"
+// ---- The inverted repeat ----
+
+test "a region inside the inverted repeat gets an explanation, and exit code 1" with scenarios {
+  with_tool(() => {
+    expect run_command("genome 7901-8000")
+      == CommandResult { exit_code: 1, stdout: test_file("inside_repeat.txt") }
+  })
+}
+
+test "a tandem repeat at a junction doesn't move it" with scenarios {
+  limits = "--min-length 20 --max-length 20 --max-product 120"
+  check_report("tandem_at_junction", "2986-2995 {limits}", exit_code: 1)
+}
+
+test "a longer tandem unit doesn't get the inverted repeat listed twice" with scenarios {
+  check_report("longer_tandem", "2981-2995 --reverse-tail gcggccgc {by_product}", exit_code: 1)
+}
+
+// ---- Other products, with --by-product ----
 
 test "a junction gets a pair with one primer that isn't unique" with scenarios {
   check_report("junction", "3181-3220 {by_product}")
@@ -145,7 +176,7 @@ test "a copy with an ambiguous base is a different product" with scenarios {
   check_report("ambiguous_copy", "201-240 {by_product} --reach 200", exit_code: 1)
 }
 
-const m13_tails = "--forward-tail TGTAAAACGACGGCCAGT --reverse-tail CAGGAAACAGCTATGACC"
+// ---- Tails, and the band that they make ----
 
 test "each primer is printed with its own tail, and the band has both" with scenarios {
   check_report(
@@ -187,6 +218,8 @@ test "the limits on a product's length apply to the band, with its tails" with s
   })
 }
 
+// ---- Tails that pair ----
+
 test "tails that pair with each other get no pair, unless the limit allows it" with scenarios {
   arguments = "genome 501-600 --max-product 300 --forward-tail AACACCACAA --reverse-tail TTGTGGTGTT"
   with_tool(() => {
@@ -196,9 +229,6 @@ test "tails that pair with each other get no pair, unless the limit allows it" w
     expect run_command("{arguments} --max-pairing 10 -n 1").stdout.contains(", pairing 10/")
   })
 }
-
-const gateway_tails =
-  "--forward-tail GGGGACAAGTTTGTACAAAAAAGCAGGCT --reverse-tail GGGGACCACTTTGTACAAGAAAGCTGGGT"
 
 test "each way that the tails alone break --max-pairing is named, with its run" with scenarios {
   check_report("gateway_tails", "201-264 {gateway_tails}", exit_code: 1, genome: "both_tails")
@@ -220,22 +250,4 @@ test "a tail's run may equal --max-pairing" with scenarios {
 test "a lack of room is explained in place of a tail that pairs with itself" with scenarios {
   arguments = "201-264 --reverse-tail GCGGCCGC --max-product 107"
   check_report("tail_without_room", arguments, exit_code: 1, genome: "both_tails")
-}
-
-test "a tail that isn't 1 to 40 of A, C, G and T is refused by its option's name" with scenarios {
-  option = each("--forward-tail", "--reverse-tail")
-  tail: Text = each("TGTAAAACGNCGGCCAGT", "AC".repeat(20) + "A", "")
-  with_tool(() => {
-    expect run_command("genome 201-264 {option}={tail}")
-      == refusal("{option} must be 1 to 40 of A, C, G and T (see --help)")
-  })
-}
-
-test "a tandem repeat at a junction doesn't move it" with scenarios {
-  limits = "--min-length 20 --max-length 20 --max-product 120"
-  check_report("tandem_at_junction", "2986-2995 {limits}", exit_code: 1)
-}
-
-test "nor does a longer unit get the repeat listed twice" with scenarios {
-  check_report("longer_tandem", "2981-2995 --reverse-tail gcggccgc {by_product}", exit_code: 1)
 }
