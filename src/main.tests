@@ -53,6 +53,28 @@ test "a region may run across the file's ends" with scenarios {
   })
 }
 
+test "bare letters in lower case are read, and a list that runs out says so" with scenarios {
+  check_report("lower_case", "151-200 --max-product 130", count: 5)
+}
+
+// ---- Explaining why there's no pair ----
+
+test "primers and pairs are counted by the first limit that they break" with scenarios {
+  tm = "--min-tm 55.5 --max-tm 61.5 --max-tm-difference 0.2"
+  gc = "--min-gc 40 --max-gc 60"
+  product = "--min-product 138 --max-product 140"
+  pairing = "--max-pairing 4 --max-end-pairing 1"
+  check_report("every_limit", "151-210 {tm} {gc} {product} {pairing}", exit_code: 1, count: 5)
+}
+
+test "each side that has no usable primer gets its own reason" with scenarios {
+  check_report("both_sides_fail", "151-210 --max-product 150", exit_code: 1, count: 5)
+}
+
+test "a region that's typed backward may leave no room on the circle" with scenarios {
+  check_report("no_room_on_circle", "70-51", exit_code: 1, count: 5, genome: "small_circle")
+}
+
 // ---- Refusals and errors ----
 
 test "bad input is refused with its reason" with scenarios {
@@ -143,6 +165,10 @@ test "a region inside the inverted repeat gets an explanation, and exit code 1" 
   })
 }
 
+test "a product that spans one copy of the repeat has unique primers" with scenarios {
+  check_report("unique_in_repeat", "1051-1150 --min-length 22 --max-length 22 --max-product 1100")
+}
+
 test "a tandem repeat at a junction doesn't move it" with scenarios {
   limits = "--min-length 20 --max-length 20 --max-product 120"
   check_report("tandem_at_junction", "2986-2995 {limits}", exit_code: 1)
@@ -165,6 +191,11 @@ test "a same product is listed, also across the file's ends" with scenarios {
 
 test "if the repeat's copies differ in the region, the different product is named" with scenarios {
   check_report("copies_differ", "3681-3720 {by_product}", exit_code: 1)
+}
+
+test "one primer outside the repeat is enough to amplify just one copy" with scenarios {
+  limits = "--min-length 20 --max-length 22 --max-product 270 --by-product --reach 300"
+  check_report("one_copy", "751-790 {limits}", count: 5)
 }
 
 test "one more base of reach rules out a primer that makes a product alone" with scenarios {
@@ -216,6 +247,12 @@ test "the limits on a product's length apply to the band, with its tails" with s
     expect result.stdout.contains("Tails")
     expect result.stdout.contains("198 bases with tails at 131-292") == is_listed
   })
+}
+
+test "a band may have the whole circle and its tail, but not a base more" with scenarios {
+  (band, exit_code) = each((240, u8(0)), (241, u8(1)))
+  arguments = "21-70 --forward-tail {"AC".repeat(20)} --min-product {band}"
+  check_report("band_of_{band}", arguments, exit_code, genome: "small_circle")
 }
 
 // ---- Tails that pair ----

@@ -1,0 +1,12 @@
+Genome           made_up, a circle of 200 bases
+Inverted repeat  none of 1000 bases or more
+Region           21-70, 50 bases
+Primers          18-26 bases, Tm 57.0-63.0 C, GC 35-65%
+Tails            forward acacacacacacacacacacacacacacacacacacacac, reverse none
+Pairs            product 241-1000 bases, Tm within 3.0 C
+Pairing          at most 7/4 base pairs in a row (anywhere/at a 3' end)
+Unique           no other site on either strand matches within 3 mismatches, or in all of the last 12 bases; one gap of one base counts as a mismatch
+Tm formula       nearest neighbor (SantaLucia 1998), 50 nM primer, 50 mM K+, 1.5 mM Mg2+, 0.6 mM dNTP
+
+No pair meets your limits, and none of them was loosened.
+--min-product is more than the whole genome.

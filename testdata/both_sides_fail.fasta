@@ -1,0 +1,9 @@
+>made_up
+TTCAGCTCCGTGATGATTTTCTTGCACGTTCTATGATCTGACTACTAGATTCACGTAGTGTTTTTATATA
+AATTAATTTTTTTATATTTTTTATTTTATATTATAATATAATATTTTATTTAATAATAAATTAAAAATAA
+TAATAATTTAGTAGTCAGCACCGGCCTAGATCAAATCACTGGTCCGAACAGCTGCCTCGACAAGCGTTCC
+CTTTATGATTCGCATATGAAGTATATCAACTTAGGCTAAAGGTTTATTGTTGCGAGAACTTCGAATACGA
+CAAAGACCCATCTTCCGCCTTTGCTGAATAACGCCGGCCTATCCATTTCGACAATAAACGATTACGTCTC
+CCGAGACTTTAAATTGTTAATAAAATCAAGGTTCYCTTTATGAYTCGCATATRAAGTATATYAACTTAGG
+YTAAAGGTTYATTGTTGCRAGAACTTCRAATACGACRAAGACCCAAATCTTGGAATTTGCCACGTTCATT
+ACGATTTAAC

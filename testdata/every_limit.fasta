@@ -1,0 +1,7 @@
+>made_up
+GTTTTTACTGTACAGGAAATTATAGAATAATTATGGATGTTACAAACGAGCCTCCCTATATTATCGAAAT
+ATTTCCGTATTTATACGTCTGCCAAAGTAATGCAGTCCATACTATTGTACATACTTTCCTCACACTTGCC
+AATTCTTGGTCTACTGATGGAGAGCTGTCGTTCTTGTTGGATTCGTTATGGCGTGTAACGAGGACAAACA
+AACCGGATACACATCAGAGCGTTCTGCAGGTTGCTAAGGAGTCCAATCTTGATCCCTCACAGCATTAGAT
+TAAATAGCGGTATCGCAGCCTGAACTTGATCGTGCTCCTAATATGCATTACGCCAGTAATTGATTTTATA
+GTTAATAGCAGAACAAGTTACCGCTCAGAGGTGGAGATGAACTATGAGAA

@@ -1,0 +1,10 @@
+ttcagctccgtgatgattttcttgcacgttctatgatctgactactagattcacgtagtg
+tgtggcgcgaaaggcattttttgctatttgtgcgtttagcgtataatctaagagtggagg
+gcctaataaattacaaagcagaatactttagtagtcagcaccggcctagatcaaatcact
+ggtccgaacagctgcctcgacaagcgttccctttatgattcgcatatgaagtatatcaac
+ttaggctaaaggtttattgttgcgagaactgcgctcctctcttagaatataggcccgcct
+ttgccaatcttaaagggtacgcatgtttcgacaatcagcttagtaatttatttggccgtc
+aaattgcggatatcaagtatatcatcttacgcggtctcgttgaagaattcctagaataac
+cttgatcgcacaaggagcctctgcgcaggtattttgtgtatctctaatcttggaatttgc
+cacgttcattacgatttaacacattataagtaacagtaactatccattgatagatttcat
+acaaaaacgtacgacctacctcaacttaggtcctcactacgcaaggaatggatcgtatat

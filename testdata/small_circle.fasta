@@ -1,0 +1,4 @@
+>made_up
+TTCAGCTCCGTGATGATTTTCTTGCACGTTCTATGATCTGACTACTAGATTCACGTAGTGTGTGGCGCGA
+AAGGCATTTTTTGCTATTTGTGCGTTTAGCGTATAATCTAAGAGTGGAGGGCCTAATAAATTACAAAGCA
+GAATACTTTAGTAGTCAGCACCGGCCTAGATCAAATCACTGGTCCGAACAGCTGCCTCGA
