@@ -1,4 +1,4 @@
-import ./helpers { circle, minus, plus }
+import ./helpers { circle, circle_of, minus, plus }
 import ./invented { invented_genome, plant, random_bases }
 
 fn verdict(ring: Genome, own: Site, tolerance: Int = 3) -> Verdict {
@@ -28,7 +28,7 @@ test "the tolerance decides whether a near match counts" {
 test "a match of the last 12 bases counts, whatever the rest is" {
   var bases = random_bases(2, 300)
   plant(edit bases, 200, bases[100..109].map(base => complement(base)) + bases[109..121])
-  ring = Genome { name: "", bases }
+  ring = circle_of(bases)
   expect verdict(ring, plus(101, 20))
     == :also_binds(Match { site: plus(201, 20), mismatches: 8, is_anchored: true })
   expect verdict(ring, plus(100, 20)) is :unique(_)
@@ -37,13 +37,13 @@ test "a match of the last 12 bases counts, whatever the rest is" {
 test "a palindrome binds the other strand of its own site" {
   var bases = random_bases(2, 300)
   plant(edit bases, 110, dna.reverse_complement(bases[100..110]))
-  expect bound_site(Genome { name: "", bases }, plus(100, 20)) == minus(100, 20)
+  expect bound_site(circle_of(bases), plus(100, 20)) == minus(100, 20)
 }
 
 test "unknown bases may hide a match" {
   var bases = random_bases(2, 300)
   plant(edit bases, 200, bases[100..111] + List.filled(9, Base.n))
-  expect verdict(Genome { name: "", bases }, plus(100, 20)) is :also_binds(_)
+  expect verdict(circle_of(bases), plus(100, 20)) is :also_binds(_)
 }
 
 const primer_letters = "GTTTCACGCCGGCTAACGAT"
@@ -69,7 +69,7 @@ test "of two equally close sites, the one with no gap is kept" {
 }
 
 test "a site with a gap doesn't count if it shares a position with the primer, on its strand" {
-  ring = Genome { name: "", bases: random_bases(2, 100) }
+  ring = circle_of(random_bases(2, 100))
   own = plus(-10, 20)
   (site, counts) = each(
     (plus(9, 19), false),

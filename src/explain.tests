@@ -1,7 +1,11 @@
 import random
 import ./dna { Base }
+import ./helpers { circle_of }
 import ./index { Index }
-import ./invented { invented_genome, plant, random_bases, rotated }
+import ./invented {
+  draw_bases, draw_bases_between, invented_genome, plant, random_bases, rotated, spacer,
+  with_copies,
+}
 import ./report
 import ./tail { Tail }
 
@@ -21,31 +25,29 @@ test "a region in either copy of the inverted repeat is explained" {
 test "a region on either side of a long difference between the copies is explained" {
   one = random_bases(7, 3000)
   first = one[..1800] + random_bases(8, 150) + one[1800..]
-  bases = random_bases(9, 300) + first + random_bases(10, 300) + dna.reverse_complement(one)
+  ring = with_copies(first, one, before: random_bases(9, 300), between: random_bases(10, 300))
   (start, copies) = each((1000, "300-2100 and 4951-1"), (2800, "2251-3450 and 3751-4950"))
-  text = told(start, 100, short, Genome { name: "", bases })
+  text = told(start, 100, short, ring)
   expect text.contains("Your region lies inside the inverted repeat ({copies})")
   expect text.contains("That match is in the inverted repeat.")
   expect text.contains("Inverted repeat  300-2100 and 4951-1; 2251-3450 and 3751-4950\n")
 }
 
 test "a shorter repeat doesn't hide one whose copies differ every 100 bases" {
-  var bases = copy invented_genome().bases
   longer = random_bases(7, 2500)
-  var other = dna.reverse_complement(longer)
+  var other = copy longer
   for i in 10..2500 by 100 {
     other[i] = dna.complement(other[i])
     other[2499 - i] = dna.complement(other[2499 - i])
   }
 
-  bases.append(longer + random_bases(8, 300) + other)
-  expect told(13_000, 100, short, Genome { name: "", bases })
-    .contains("Your region lies inside the inverted repeat")
+  ring = with_copies(longer, other, before: invented_genome().bases, between: random_bases(8, 300))
+  expect told(13_000, 100, short, ring).contains("Your region lies inside the inverted repeat")
 }
 
 test "the size to span is that of the copy with the region in it" {
   bases = invented_genome().bases
-  longer_first = Genome { name: "", bases: bases[..8500] + random_bases(3, 40) + bases[8500..] }
+  longer_first = circle_of(bases[..8500] + random_bases(3, 40) + bases[8500..])
   expect told(7900, 100, short, longer_first).contains("span all 2040 of its bases")
   expect told(10_500, 100, short, longer_first).contains("span all 2000 of its bases")
 }
@@ -72,7 +74,7 @@ test "by product, the primers are only called unique if they all are" {
 fn told_with_insertions(extra: [Base]) -> Text {
   bases = invented_genome().bases
   longer = bases[..7880] + extra + bases[7880..8040] + extra + bases[8040..]
-  told(7900, 100, short, Genome { name: "", bases: longer })
+  told(7900, 100, short, circle_of(longer))
 }
 
 test "a one-base insertion doesn't make a primer in the repeat unique" {
@@ -89,7 +91,7 @@ test "primers that are unique only by a longer insertion aren't promised a singl
 test "a region that only one copy has isn't said to be there twice" {
   bases = invented_genome().bases
   longer = bases[..8000] + random_bases(3, 90) + bases[8000..]
-  expect told(8020, 50, short, Genome { name: "", bases: longer })
+  expect told(8020, 50, short, circle_of(longer))
     .contains("Except where the copies differ, the genome has it twice")
 }
 
@@ -105,7 +107,7 @@ test "a region at the repeat's edge, or just beside it" {
 test "a primer's exact copy is named, and not a weaker match that's found first" {
   var bases = copy invented_genome().bases
   plant(edit bases, 3500, copy bases[7888..7900])
-  expect told(7900, 100, short, Genome { name: "", bases }).contains(
+  expect told(7900, 100, short, circle_of(bases)).contains(
     "at 7878-7900 (+), also matches 10601-10623 (-) with 0 mismatches.\nThat match is in the inverted"
   )
 }
@@ -132,7 +134,7 @@ test "tails take up room" {
 }
 
 test "tails can make a band longer than the genome, but only by their own length" {
-  ring = Genome { name: "", bases: random_bases(5, 200) }
+  ring = circle_of(random_bases(5, 200))
   limits = Limits { min_product: 240, forward_tail: Tail.read("AC".repeat(20)) }
   expect told(20, 50, limits, ring).contains("Pair 1: product of 240 bases with tails")
   expect told(20, 50, Limits { ..limits, min_product: 241 }, ring)
@@ -159,7 +161,7 @@ test "usable primers that don't fit together" {
 test "ambiguous bases are named as the cause" {
   var bases = copy invented_genome().bases
   plant(edit bases, 3500, List.filled_by(50, i => if i % 10 == 0 { Base.r } else { Base.n }))
-  expect told(500, 100, short, Genome { name: "", bases }).contains("That site has ambiguous bases")
+  expect told(500, 100, short, circle_of(bases)).contains("That site has ambiguous bases")
 }
 
 test "a short list says why it's short" {
@@ -173,12 +175,12 @@ fn damaged_copies(edit rng: random.Rng, size: Int) -> (List<Base>, List<Base>) {
   longest_run = if rng.chance(0.5) { 30 } else { 900 }
   var one = List<Base>(), other = List<Base>()
   loop {
-    run = random_bases(rng.below(1 << 30), rng.between(30, longest_run))
+    run = draw_bases_between(edit rng, 30, longest_run)
     one.append(run)
     other.append(run)
     if min(one.size, other.size) >= size { return (one, other) }
-    one.append(random_bases(rng.below(1 << 30), rng.below(101)))
-    other.append(random_bases(rng.below(1 << 30), rng.below(101)))
+    one.append(draw_bases_between(edit rng, 0, 100))
+    other.append(draw_bases_between(edit rng, 0, 100))
   }
 }
 
@@ -192,15 +194,16 @@ test "a region is said to be inside the inverted repeat just where one was plant
     var planted = List<Span>()
     for _ in 0..rng.between(1, 3) {
       (one, other) = damaged_copies(edit rng, rng.between(1000, 2000))
-      before = random_bases(rng.below(1 << 30), 150) + one
-      for edit span in planted { span.start += before.size }
-      planted.push(Span { start: 150, size: one.size })
-      planted.push(Span { start: before.size + bases.size, size: other.size })
-      bases = before + bases + dna.reverse_complement(other) + random_bases(rng.below(1 << 30), 150)
+      first = Span { start: 150, size: one.size }
+      for edit span in planted { span.start += first.end() }
+      planted.push(first)
+      planted.push(Span { start: first.end() + bases.size, size: other.size })
+      before = draw_bases(edit rng, first.start)
+      bases = with_copies(one, other, before, between: bases).bases + draw_bases(edit rng, 150)
     }
 
     cut = rng.below(bases.size)
-    ring = rotated(Genome { name: "", bases }, cut)
+    ring = rotated(circle_of(bases), cut)
     outcome = picker.pick(Index(ring), Span { start: 0, size: ring.size() }, short, 5)
     expect 2 * outcome.repeats.size == planted.size
     for span in planted {
@@ -247,10 +250,9 @@ test "no pair for one copy of the repeat is easier than the note says" {
     // Far from the region, they may also differ by enough for a primer to bind just one.
     if by_product and rng.chance(0.5) { plant(edit one, at + 200, random_bases(100 + seed, 40)) }
 
-    spacer = List.filled(3, Base.a) + random_bases(200 + seed, 1500) + List.filled(3, Base.a)
-    bases = spacer + one + spacer.reversed() + dna.reverse_complement(other)
-    index = Index(Genome { name: "", bases })
-    this = Span { start: spacer.size, size: one.size }
+    before = spacer(200 + seed, 1506)
+    index = Index(with_copies(one, other, before, between: before.reversed()))
+    this = Span { start: before.size, size: one.size }
     region = Span { start: this.start + at - rng.below(20), size: 20 }
     near = Limits { max_product: 150, min_length: 22, max_length: 22, by_product }
     refused = picker.pick(index, region, near, 5)

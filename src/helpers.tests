@@ -8,6 +8,7 @@ pub fn bases(letters: Str) -> List<Base> {
   letters.bytes.map(letter => dna.from_letter(letter) else panic("not a base"))
 }
 
-pub fn circle(letters: Str) -> Genome { Genome { name: "test", bases: bases(letters) } }
+pub fn circle_of(sequence: [Base]) -> Genome { Genome { name: "test", bases: sequence } }
+pub fn circle(letters: Str) -> Genome { circle_of(bases(letters)) }
 pub fn plus(start: Int, size: Size) -> Site { Site { span: Span { start, size }, strand: :plus } }
 pub fn minus(start: Int, size: Size) -> Site { Site { span: Span { start, size }, strand: :minus } }

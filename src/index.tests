@@ -1,5 +1,5 @@
 import random
-import ./helpers { bases, circle, minus, plus }
+import ./helpers { bases, circle, circle_of, minus, plus }
 import ./invented { invented_genome, plant, random_bases }
 import ./suffix_array { SuffixArrays }
 
@@ -51,7 +51,7 @@ fn random_trial(edit rng: random.Rng, trial: Int, size_change: Int) -> (Index, S
   if size_change > 0 { damaged.insert(rng.below(size), Base.all[rng.below(4)]) }
   if rng.chance(0.5) { damaged = dna.reverse_complement(damaged) }
   plant(edit letters, rng.between(70, 130), damaged)
-  (Index(Genome { name: "", bases: letters }), own, tolerance)
+  (Index(circle_of(letters)), own, tolerance)
 }
 
 test "the index finds another site just when a search of every position does" {

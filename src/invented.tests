@@ -8,6 +8,7 @@
 import random
 import ./dna { Base, complement, reverse_complement }
 import ./genome { Genome }
+import ./helpers { circle_of }
 
 // These are 40% GC, about as in rice's chloroplast.
 pub fn random_bases(seed: Int, size: Size) -> List<Base> {
@@ -15,6 +16,36 @@ pub fn random_bases(seed: Int, size: Size) -> List<Base> {
   var rng = random.new(seed), bases = List<Base>()
   for _ in 0..size { bases.push(pool[rng.below(pool.size)]) }
   bases
+}
+
+// These three are for a test that draws a whole case from one generator.
+pub fn draw_seed(edit rng: random.Rng) -> Int { rng.below(1 << 30) }
+
+pub fn draw_bases(edit rng: random.Rng, size: Size) -> List<Base> {
+  random_bases(draw_seed(edit rng), size)
+}
+
+pub fn draw_bases_between(edit rng: random.Rng, fewest: Size, most: Size) -> List<Base> {
+  seed = draw_seed(edit rng)
+  random_bases(seed, rng.between(fewest, most))
+}
+
+// Random bases with three As at each end, which keep a repeat beside them from running on by
+// chance.
+pub fn spacer(seed: Int, size: Size) -> List<Base> {
+  List.filled(3, Base.a) + random_bases(seed, size - 6) + List.filled(3, Base.a)
+}
+
+const usual_spacer = spacer(6, 300)
+
+// A circle with an inverted repeat whose copies are `one` and `other`, read from the same end.
+pub fn with_copies(
+  one: [Base],
+  other: [Base],
+  before: [Base] = usual_spacer,
+  between: [Base] = usual_spacer,
+) -> Genome {
+  circle_of(before + one + between + reverse_complement(other))
 }
 
 pub fn plant(edit bases: [Base], start: Int, stretch: [Base]) {

@@ -1,7 +1,10 @@
 import random
 import ./dna { Base }
-import ./helpers { circle }
-import ./invented { invented_genome, plant, random_bases, rotated }
+import ./helpers { circle, circle_of }
+import ./invented {
+  draw_bases, draw_bases_between, draw_seed, invented_genome, plant, random_bases, rotated,
+  with_copies,
+}
 
 fn copies(ring: Genome) -> List<Text> {
   find(Index(ring))
@@ -20,14 +23,7 @@ test "the copies may differ by substitutions, insertions and unknown bases" {
   bases[7400] = complement(bases[7400])
   bases[10_300] = :n
   longer = bases[..8500] + random_bases(3, 40) + bases[8500..]
-  expect copies(Genome { name: "", bases: longer }) == ["7001-9040", "9541-11540"]
-}
-
-// A circle with a repeat whose copies are these two, read from the same end. The As on each side
-// keep it from running on by chance.
-fn with_copies(one: [Base], other: [Base]) -> Genome {
-  spacer = List.filled(3, Base.a) + random_bases(6, 294) + List.filled(3, Base.a)
-  Genome { name: "", bases: spacer + one + spacer + dna.reverse_complement(other) }
+  expect copies(circle_of(longer)) == ["7001-9040", "9541-11540"]
 }
 
 test "it's found even if the copies differ at every place that a sample would try" {
@@ -41,7 +37,7 @@ test "no seed with a mirror image is ruled out, wherever the file begins" {
   var bases = random_bases(7, 200)
   plant(edit bases, 120, dna.reverse_complement(bases[30..50]))
   cut = each(0..200)
-  starts = seed_starts(Index(rotated(Genome { name: "", bases }, cut)))
+  starts = seed_starts(Index(rotated(circle_of(bases), cut)))
   expect starts.has((30 - cut).floor_mod(200)) and starts.has((120 - cut).floor_mod(200))
 }
 
@@ -70,7 +66,7 @@ test "a repeat has to be inverted, and long enough" {
   var bases: List<Base> = random_bases(4, 6000)
   plant(edit bases, 4000, copy bases[..1500])
   plant(edit bases, 3000, dna.reverse_complement(bases[2000..2900]))
-  expect copies(Genome { name: "", bases }).is_empty()
+  expect copies(circle_of(bases)).is_empty()
 }
 
 test "tiny and simple genomes" {
@@ -95,12 +91,12 @@ fn tandem(unit: [Base], size: Size) -> List<Base> { List.filled_by(size, i => un
 // within, and one at an end may go on past just one of the copies.
 fn exact_copies(edit rng: random.Rng) -> (List<Base>, List<Span>) {
   (flank, size) = (300, rng.between(1000, 1400))
-  var one = random_bases(rng.below(1 << 30), size)
-  var outer = random_bases(rng.below(1 << 30), flank)
-  var inner = random_bases(rng.below(1 << 30), flank)
+  var one = draw_bases(edit rng, size)
+  var outer = draw_bases(edit rng, flank)
+  var inner = draw_bases(edit rng, flank)
   for place in ["within", "start", "end"] {
     if rng.chance(0.3) { continue }
-    unit = random_bases(rng.below(1 << 30), rng.between(1, [3, 30, 150][rng.below(3)]))
+    unit = random_bases(draw_seed(edit rng), rng.between(1, [3, 30, 150][rng.below(3)]))
     inside = min(size - 40, 2 * unit.size + rng.below([5, 60, 1400][rng.below(3)]))
     beyond = if rng.chance(0.5) { rng.below(100) } else { 0 }
     stretch = tandem(unit, beyond + inside)
@@ -121,7 +117,7 @@ fn exact_copies(edit rng: random.Rng) -> (List<Base>, List<Span>) {
 
   // Or they're one tandem repeat from end to end, which only an N is sure to cut short.
   if rng.chance(0.1) {
-    one = tandem(random_bases(rng.below(1 << 30), rng.between(1, 40)), size)
+    one = tandem(draw_bases_between(edit rng, 1, 40), size)
     for i in [0, flank - 1] {
       outer[i] = :n
       inner[i] = :n
@@ -129,7 +125,7 @@ fn exact_copies(edit rng: random.Rng) -> (List<Base>, List<Span>) {
   }
 
   spans = [Span { start: flank, size }, Span { start: 2 * flank + size, size }]
-  (outer + one + inner + dna.reverse_complement(one), spans)
+  (with_copies(one, one, before: outer, between: inner).bases, spans)
 }
 
 test "exact copies are listed once with their own ends, however the file is turned or flipped" {
@@ -143,7 +139,7 @@ test "exact copies are listed once with their own ends, however the file is turn
       starts = spans.map(span => if is_flipped { bases.size - span.end() } else { span.start })
       junction = starts[rng.below(2)] + rng.below(2) * spans[0].size
       for cut in [0, junction + rng.below(81) - 40, rng.below(bases.size)] {
-        ring = rotated(Genome { name: "", bases: letters }, cut.floor_mod(bases.size))
+        ring = rotated(circle_of(letters), cut.floor_mod(bases.size))
         planted = starts.map(start => ring.coordinates(Span { ..spans[0], start: start - cut }))
         expect copies(ring).sorted() == planted.sorted()
       }

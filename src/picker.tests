@@ -1,4 +1,5 @@
 import ./dna
+import ./helpers { circle_of }
 import ./invented { invented_genome, plant, random_bases, rotated }
 import ./suffix_array { SuffixArray, SuffixArrays }
 
@@ -60,7 +61,7 @@ test "a region deep in any planted repeat gets no pairs" {
 }
 
 test "a product never laps a small circle" {
-  suggestions = suggest(Genome { name: "", bases: random_bases(5, 200) }, 20, Limits {})
+  suggestions = suggest(circle_of(random_bases(5, 200)), 20, Limits {})
   expect not suggestions.is_empty()
   expect suggestions.all(it => pairs.product(it.pair.forward, it.pair.reverse).size <= 200)
 }

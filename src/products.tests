@@ -1,5 +1,5 @@
 import ./dna { Base, reverse_complement }
-import ./helpers { minus, plus }
+import ./helpers { circle_of, minus, plus }
 import ./invented { plant, random_bases }
 import ./chemistry
 
@@ -16,7 +16,7 @@ fn primer_at(ring: Genome, site: Site) -> Primer {
 fn products_with(planted: [(Int, List<Base>)], reach: Size = 300) -> Products {
   var bases = copy letters
   for (start, stretch) in planted { plant(edit bases, start, stretch) }
-  ring = Genome { name: "", bases }
+  ring = circle_of(bases)
   limits = Limits { min_product: 0, max_product: 0, by_product: true, reach }
   search_circle(ring, primer_at(ring, plus(100, 20)), primer_at(ring, minus(180, 20)), limits)
 }

@@ -3,7 +3,7 @@
 import random
 import server/scenarios { run_command }
 import ./chemistry { Celsius }
-import ./invented { plant, random_bases }
+import ./invented { draw_bases, draw_bases_between, draw_seed, plant, random_bases }
 import ./main
 import ./plain { Alignment, Candidate, Couple, Couples, Job, Side }
 import ./helpers
@@ -144,7 +144,7 @@ fn with_tails(seed: Int, job: Job) -> Job {
   for side in 0..2 {
     if side == bare { continue }
     size = if rng.chance(0.3) { rng.between(36, 40) } else { rng.between(1, 20) }
-    var letters = random_bases(rng.below(1 << 30), size)
+    var letters = draw_bases(edit rng, size)
     if rng.chance(0.3) {
       from = (job.first - rng.below(40)).floor_mod(job.letters.size)
       stretch = helpers.bases(job.letters.repeat(2)[from..from + min(size, 9)].replace("N", "A"))
@@ -172,16 +172,12 @@ fn with_tails(seed: Int, job: Job) -> Job {
 fn with_pairing_tails(seed: Int, job: Job) -> Job {
   var rng = random.new(19 * seed)
   most = rng.between(5, 9)
-  shared = random_bases(rng.below(1 << 30), if rng.chance(0.5) { most + rng.below(2) } else { 1 })
+  shared = random_bases(draw_seed(edit rng), if rng.chance(0.5) { most + rng.below(2) } else { 1 })
   var tails = List<Text>()
   for stretch in [shared, dna.reverse_complement(shared)] {
     half =
-      random_bases(rng.below(1 << 30), if rng.chance(0.5) { most / 2 + rng.below(2) } else { 0 })
-    var parts = [
-      stretch,
-      half + dna.reverse_complement(half),
-      random_bases(rng.below(1 << 30), rng.below(4)),
-    ]
+      random_bases(draw_seed(edit rng), if rng.chance(0.5) { most / 2 + rng.below(2) } else { 0 })
+    var parts = [stretch, half + dna.reverse_complement(half), draw_bases_between(edit rng, 0, 3)]
     rng.shuffle(edit parts)
     tails.push(dna.spell(parts[0] + parts[1] + parts[2]))
   }

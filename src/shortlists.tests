@@ -1,11 +1,17 @@
 import random
 import ./dna { reverse_complement }
+import ./helpers { circle_of }
 import ./index { Index }
-import ./invented { random_bases, rotated }
+import ./invented { draw_bases_between, random_bases, rotated, with_copies }
 import ./limits { Limits }
 
-// Returns how many pairs around the region were left off, each of which the screen has to rule out.
-fn check_left_off(ring: Genome, region: Span, max_product: Size, reach: Size) -> Int {
+// Returns the pairs around the region that were left off, each of which the screen has to rule out.
+fn check_left_off(
+  ring: Genome,
+  region: Span,
+  max_product: Size,
+  reach: Size,
+) -> List<(Primer, Primer)> {
   limits = Limits {
     min_length: 22,
     max_length: 22,
@@ -20,14 +26,14 @@ fn check_left_off(ring: Genome, region: Span, max_product: Size, reach: Size) ->
   reverses = primers.survey(index, region, :minus, limits).usable
   screen = Screen(index, forwards + reverses, limits)
   lists = by_forward(screen, forwards, reverses, max_product)
-  var left_off = 0, lead: Size = 0
+  var left_off = List<(Primer, Primer)>(), lead: Size = 0
   for row, forward in forwards {
     expect lists[row].is_sorted()
     for column, backward in reverses {
       if lists[row].has(column) or pairs.product(forward, backward).size > max_product { continue }
 
       expect screen.rules_out(forward, backward, edit lead)
-      left_off += 1
+      left_off.push((forward, backward))
     }
   }
 
@@ -44,8 +50,7 @@ test "a pair is only left off if it makes a different product" {
     var other = copy one
     for _ in 0..rng.between(1, 3) {
       at = rng.between(60, 240)
-      other =
-        other[..at] + random_bases(rng.below(1 << 30), rng.below(4)) + other[at + rng.below(4)..]
+      other = other[..at] + draw_bases_between(edit rng, 0, 3) + other[at + rng.below(4)..]
     }
 
     if rng.chance(0.2) { other[rng.below(other.size)] = :n }
@@ -53,17 +58,20 @@ test "a pair is only left off if it makes a different product" {
     bases = one + random_bases(100 + seed, 300) + other + random_bases(200 + seed, 300)
     cut = rng.below(bases.size)
     region = Span { start: (140 - cut).floor_mod(bases.size), size: 20 }
-    ring = rotated(Genome { name: "", bases }, cut)
-    if check_left_off(ring, region, 200, 200 + rng.below(4)) > 100 { busy += 1 }
+    ring = rotated(circle_of(bases), cut)
+    if check_left_off(ring, region, 200, 200 + rng.below(4)).size > 100 { busy += 1 }
   }
 
   expect busy >= 20
 }
 
 // The region lies between two copies of an inverted repeat, so each primer's other site is across
-// it. A pair at the same place in both copies makes no product but its own.
+// it. A pair at the same place in both copies is one primer twice over, and makes no product but
+// its own. So it has to be kept, though other pairs here are left off.
 test "a pair isn't left off for the product that it's meant to make" {
   one = random_bases(3, 150)
-  bases = random_bases(4, 200) + one + random_bases(5, 40) + reverse_complement(one)
-  _ = check_left_off(Genome { name: "", bases }, Span { start: 350, size: 40 }, 340, 340)
+  ring = with_copies(one, one, before: random_bases(4, 200), between: random_bases(5, 40))
+  left_off = check_left_off(ring, Span { start: 350, size: 40 }, 340, 340)
+  expect not left_off.is_empty()
+  expect left_off.all(((forward, reverse)) => forward.bases != reverse.bases)
 }
