@@ -2,7 +2,8 @@
 """Where nearly every pair makes a different product, the few that don't are listed in about the
 time that it takes where there are plenty."""
 from rice_sized import LARGE_COPY, REPEAT, SMALL_COPY, genome, other_strand, rng
-from timed import products, report_within, timed
+from reports import products
+from timed import report_within, timed
 
 changed = genome[:90_049] + "C" + genome[90_050:]
 JOB = "90000-90100 --by-product --max-product"

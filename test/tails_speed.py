@@ -1,7 +1,8 @@
 #!/usr/bin/env python3
 """Tails that pair take about as long as tails that don't."""
 from rice_sized import genome, invent, other_strand, rng
-from timed import products, report_within, timed
+from reports import products
+from timed import report_within, timed
 
 JOB = "54095-54100 --max-product 10000 --forward-tail TGTAAAACGACGGCCAGT"
 _, usual = timed(genome, f"{JOB} --reverse-tail CAGGAAACAGCTATGACC")

@@ -1,9 +1,8 @@
 """Times the built program. A run is compared with a like one that's known to be quick, and by
 processor time, so that neither a slow machine nor a busy one matters."""
-import os
-import re
 import resource
-import subprocess
+
+from program import run
 
 
 def processor_seconds():
@@ -13,10 +12,8 @@ def processor_seconds():
 
 def timed(letters, arguments, timeout=None):
     before = processor_seconds()
-    done = subprocess.run([os.environ["PROGRAM"], "-", *arguments.split()],
-                          input=letters, capture_output=True, text=True, timeout=timeout)
-    assert done.returncode in (0, 1), done
-    return done.stdout, processor_seconds() - before
+    report = run(letters, arguments, exit_codes=(0, 1), timeout=timeout)
+    return report, processor_seconds() - before
 
 
 def report_within(usual_seconds, letters, arguments):
@@ -24,7 +21,3 @@ def report_within(usual_seconds, letters, arguments):
     report, seconds = timed(letters, arguments, timeout=20 * usual_seconds)
     assert seconds <= 3 * usual_seconds, f"{arguments} took {seconds:.1f} s, not {usual_seconds:.1f}"
     return report
-
-
-def products(report):
-    return re.findall(r"Pair \d+: .* at (\d+-\d+),", report)
