@@ -95,7 +95,7 @@ spec fn is_closer(one: Match, other: Match) -> Bool {
 }
 
 // On either strand, with or without a gap, the primer can only bind at its own site.
-pub spec fn is_clear(genome: Genome, primer: [Base], own: Site, tolerance: Int) -> Bool {
+pub spec fn is_unique(genome: Genome, primer: [Base], own: Site, tolerance: Int) -> Bool {
   every other: Match {
     if is_unwanted(genome, primer, own, other) { not binds(other, tolerance) }
   }
@@ -105,16 +105,6 @@ pub spec fn is_closest(genome: Genome, primer: [Base], own: Site, closest: Match
   is_unwanted(genome, primer, own, closest) and every other: Match {
     if is_unwanted(genome, primer, own, other) { not is_closer(other, closest) }
   }
-}
-
-pub spec fn is_unique(
-  genome: Genome,
-  primer: [Base],
-  own: Site,
-  tolerance: Int,
-  closest: Match,
-) -> Bool {
-  is_clear(genome, primer, own, tolerance) and is_closest(genome, primer, own, closest)
 }
 
 // The primer can bind at `worst`, and at no other place that's a closer match.
@@ -162,12 +152,13 @@ fn compare(genome: Genome, primer: [Base], site: Site) -> Match {
   Match { site, mismatches, is_anchored: matching_from <= max(0, primer.size - anchor_size) }
 }
 
-// Puts the gap where it leaves the fewest mismatches. It's none if the distance is over `reach`.
-fn compare_with_gap(genome: Genome, primer: [Base], site: Site, reach: Int) -> Match? {
+// Puts the gap where it leaves the fewest mismatches. It's none if the distance is over
+// `max_distance`.
+fn compare_with_gap(genome: Genome, primer: [Base], site: Site, max_distance: Int) -> Match? {
   proved require site.span.size == primer.size - 1 or site.span.size == primer.size + 1
   claim if result is some(best) { best.site == site and is_true(genome, primer, best) }
   claim every gap: Gap {
-    (result?.mismatches else reach) <= mismatches_at(genome, primer, site, gap)
+    (result?.mismatches else max_distance) <= mismatches_at(genome, primer, site, gap)
   }
 
   pairs = min(primer.size, site.span.size)
@@ -192,8 +183,10 @@ fn compare_with_gap(genome: Genome, primer: [Base], site: Site, reach: Int) -> M
       best_gap = pair + 1
     }
 
-    if fewest >= reach {
-      prove every gap: Gap { reach <= mismatches_in(genome, primer, site, gap, pairs) } by {
+    if fewest >= max_distance {
+      prove every gap: Gap {
+        max_distance <= mismatches_in(genome, primer, site, gap, pairs)
+      } by {
         mismatches_only_grow(genome, primer, site, gap, pair + 1, pairs)
       }
 
@@ -218,8 +211,14 @@ proof fn mismatches_only_grow(
 }
 
 // The primer's best match at `site`, unless that's its own place. A match with a gap is slow to
-// work out, so it's left out too if its distance is over `reach`.
-pub fn unwanted_at(genome: Genome, primer: [Base], own: Site, site: Site, reach: Int) -> Match? {
+// work out, so it's left out too if its distance is over `max_distance`.
+pub fn unwanted_at(
+  genome: Genome,
+  primer: [Base],
+  own: Site,
+  site: Site,
+  max_distance: Int,
+) -> Match? {
   require site.span.size > 0, own.span.size > 0
   proved require 0 <= site.span.start < genome.bases.size,
     primer.size - 1 <= site.span.size <= primer.size + 1
@@ -228,7 +227,7 @@ pub fn unwanted_at(genome: Genome, primer: [Base], own: Site, site: Site, reach:
     if is_unwanted(genome, primer, own, other) and other.site == site {
       match result {
         some(best) => best.is_anchored == other.is_anchored and not is_closer(other, best)
-        none => other.gap is not none and distance_of(other) > reach
+        none => other.gap is not none and distance_of(other) > max_distance
       }
     }
   }
@@ -238,7 +237,7 @@ pub fn unwanted_at(genome: Genome, primer: [Base], own: Site, site: Site, reach:
     return compare(genome, primer, site)
   }
 
-  best = try compare_with_gap(genome, primer, site, reach)
+  best = try compare_with_gap(genome, primer, site, max_distance)
   if site.strand == own.strand and genome.overlaps(own.span, site.span) { none } else { best }
 }
 
@@ -299,7 +298,7 @@ pub fn worst_site(
   claim if binds(known, tolerance) or binds(result, tolerance) {
     is_worst_site(genome, primer, own, tolerance, result)
   } else {
-    is_unique(genome, primer, own, tolerance, result)
+    is_unique(genome, primer, own, tolerance) and is_closest(genome, primer, own, result)
   }
 
   var worst = known
@@ -360,8 +359,12 @@ pub fn closest_site(genome: Genome, primer: [Base], own: Site, known: Match) -> 
 
 pub type Verdict = unique(closest: Match) | also_binds(Match)
 
-pub fn search_circle(genome: Genome, primer: [Base], own: Site, tolerance: Int) -> Verdict {
-  claim if result is :unique(closest) { is_unique(genome, primer, own, tolerance, closest) }
+// Whether the primer could bind anywhere but at its own site, by a search of every position.
+pub fn judge_uniqueness(genome: Genome, primer: [Base], own: Site, tolerance: Int) -> Verdict {
+  claim if result is :unique(closest) {
+    is_unique(genome, primer, own, tolerance) and is_closest(genome, primer, own, closest)
+  }
+
   claim if result is :also_binds(other) {
     is_unwanted(genome, primer, own, other) and binds(other, tolerance)
   }

@@ -2,7 +2,7 @@ import ./helpers { circle, circle_of, minus, plus }
 import ./invented { invented_genome, plant, random_bases }
 
 fn verdict(ring: Genome, own: Site, tolerance: Int = 3) -> Verdict {
-  search_circle(ring, ring.bases_at(own), own, tolerance)
+  judge_uniqueness(ring, ring.bases_at(own), own, tolerance)
 }
 
 fn bound_site(ring: Genome, own: Site) -> Site? {

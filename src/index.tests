@@ -60,7 +60,7 @@ test "the index finds another site just when a search of every position does" {
   for trial in 0..3000 {
     (index, own, tolerance) = random_trial(edit rng, trial, size_change)
     primer = index.genome.bases_at(own)
-    is_unique = binding.search_circle(index.genome, primer, own, tolerance) is :unique(_)
+    is_unique = binding.judge_uniqueness(index.genome, primer, own, tolerance) is :unique(_)
     expect (index.other_site(primer, own, tolerance) is none) == is_unique
     if is_unique { unique_count += 1 }
   }
@@ -76,7 +76,7 @@ test "the index finds all of the sites that a search of every position does" {
     primer = index.genome.bases_at(own)
     var hits = Hits()
     found = Strand.all.flat_map(strand => index.sites_on(strand, primer, tolerance, edit hits))
-    all = sites.search_circle(index.genome, primer, tolerance)
+    all = sites.find_all(index.genome, primer, tolerance)
     expect found.size == all.size and Set.of(found) == Set.of(all)
 
     // Leaving out some sites with a gap never makes a primer look unique.

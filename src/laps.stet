@@ -40,7 +40,9 @@ pub fn Laps.agreement(self, genome: Genome, start: Int, other: Site) -> Size {
   @sure[own..own + size].common_prefix(letters).size
 }
 
-pub fn Laps.read_alike(self, genome: Genome, own: Span, other: Span) -> Bool {
+// It's proved never to deny that a product is the same, which is all that ruling out a pair needs.
+// `products.has_same_letters` has the last word.
+pub fn Laps.may_be_same(self, genome: Genome, own: Span, other: Span) -> Bool {
   require other.size <= genome.size()
   proved require @are_of(genome)
   claim if products.is_same(genome, own, other) { result }

@@ -34,7 +34,7 @@ pub data Outcome {
 
 pub spec fn is_true_of(found: Uniqueness, primer: Primer, genome: Genome, limits: Limits) -> Bool {
   binding.is_closest(genome, primer.bases, primer.site, found.closest)
-    and found.is_unique == binding.is_clear(genome, primer.bases, primer.site, limits.mismatches)
+    and found.is_unique == binding.is_unique(genome, primer.bases, primer.site, limits.mismatches)
 }
 
 // The index has passed this primer, but confirming its hits can't show that it left none out. So a
@@ -45,7 +45,7 @@ fn uniqueness(genome: Genome, primer: Primer, limits: Limits) -> Uniqueness {
     is_true_of(result, primer, genome, limits) and (limits.by_product or result.is_unique)
   }
 
-  match binding.search_circle(genome, primer.bases, primer.site, limits.mismatches) {
+  match binding.judge_uniqueness(genome, primer.bases, primer.site, limits.mismatches) {
     :unique(closest) => Uniqueness { closest, is_unique: true }
     :also_binds(other) if limits.by_product => Uniqueness {
       closest: binding.closest_site(genome, primer.bases, primer.site, other),
@@ -67,7 +67,7 @@ fn same_products(genome: Genome, pair: Pair, limits: Limits) -> List<Span> {
   claim if succeeds { has_only(result, pair, genome, limits) }
 
   if not limits.by_product { return [] }
-  found = products.search_circle(genome, pair.forward, pair.reverse, limits)
+  found = products.find_others(genome, pair.forward, pair.reverse, limits)
   if found.shortest_different is not none { fail WrongIndex {} }
   found.same
 }
@@ -79,14 +79,14 @@ spec fn longest_band(genome: Genome, limits: Limits) -> Int {
 
 pub spec fn is_right(suggestion: Suggestion, genome: Genome, region: Span, limits: Limits) -> Bool {
   forward = suggestion.pair.forward
-  backward = suggestion.pair.reverse
+  reverse = suggestion.pair.reverse
   primers.is_beside(forward.site, region, :plus)
-    and primers.is_beside(backward.site, region, :minus)
+    and primers.is_beside(reverse.site, region, :minus)
     and primers.is_sound(forward, genome, limits)
-    and primers.is_sound(backward, genome, limits)
+    and primers.is_sound(reverse, genome, limits)
     and pairs.is_compatible(suggestion.pair, limits, longest_band(genome, limits))
     and is_true_of(suggestion.forward, forward, genome, limits)
-    and is_true_of(suggestion.reverse, backward, genome, limits)
+    and is_true_of(suggestion.reverse, reverse, genome, limits)
     and (limits.by_product or (suggestion.forward.is_unique and suggestion.reverse.is_unique))
     and has_only(suggestion.same_products, suggestion.pair, genome, limits)
 }
@@ -109,11 +109,11 @@ pub proof fn clash_rules_out(pair: Pair, genome: Genome, region: Span, limits: L
   claim not is_acceptable(pair, genome, region, limits)
 
   spec (plus, minus) = (limits.tail_on(:plus), limits.tail_on(:minus))
-  spec (forward, backward) = (pair.forward.oligo, pair.reverse.oligo)
+  spec (forward, reverse) = (pair.forward.oligo, pair.reverse.oligo)
   if is_acceptable(pair, genome, region, limits) {
     chemistry.keeps_run(plus, plus, forward, forward, limits.tail_run(:plus, :plus))
-    chemistry.keeps_run(minus, minus, backward, backward, limits.tail_run(:minus, :minus))
-    chemistry.keeps_run(plus, minus, forward, backward, limits.tail_run(:plus, :minus))
+    chemistry.keeps_run(minus, minus, reverse, reverse, limits.tail_run(:minus, :minus))
+    chemistry.keeps_run(plus, minus, forward, reverse, limits.tail_run(:plus, :minus))
   }
 }
 
@@ -172,24 +172,24 @@ pub fn pick(index: Index, region: Span, limits: Limits, count: Int) -> Outcome {
   }
 
   forward = primers.survey(index, region, :plus, limits)
-  backward = primers.survey(index, region, :minus, limits)
+  reverse = primers.survey(index, region, :minus, limits)
   longest = primers.longest_product(genome, limits)
   screen: Screen? = if limits.by_product {
-    Screen(index, forward.usable + backward.usable, limits)
+    Screen(index, forward.usable + reverse.usable, limits)
   } else {
     none
   }
 
-  ranked = pairs.rank(forward.usable, backward.usable, limits, longest, count, screen)
+  ranked = pairs.rank(forward.usable, reverse.usable, limits, longest, count, screen)
   if ranked.is_empty() and count > 0 {
-    misfits = pairs.count_misfits(forward.usable, backward.usable, limits, longest)
+    misfits = pairs.count_misfits(forward.usable, reverse.usable, limits, longest)
     different_product = if misfits.runner_up is some(pair) {
-      products.search_circle(genome, pair.forward, pair.reverse, limits).shortest_different
+      products.find_others(genome, pair.forward, pair.reverse, limits).shortest_different
     } else {
       none
     }
 
-    return Outcome { repeats, forward, reverse: backward, misfits, different_product }
+    return Outcome { repeats, forward, reverse, misfits, different_product }
   }
 
   var suggestions = List<Suggestion>()
@@ -204,7 +204,7 @@ pub fn pick(index: Index, region: Span, limits: Limits, count: Int) -> Outcome {
     })
   }
 
-  Outcome { repeats, forward, reverse: backward, suggestions }
+  Outcome { repeats, forward, reverse, suggestions }
 }
 
 // The product is what the two primers would amplify: at most a lap of the circle, which begins with
@@ -217,16 +217,16 @@ pub proof fn amplifies_the_region(
 ) {
   require is_right(suggestion, genome, region, limits)
 
-  spec forward = suggestion.pair.forward.bases
-  spec backward = suggestion.pair.reverse.bases
+  spec forward_bases = suggestion.pair.forward.bases
+  spec reverse_bases = suggestion.pair.reverse.bases
   spec product = pairs.product(suggestion.pair.forward, suggestion.pair.reverse)
   spec end = product.start + product.size
   spec lap = genome.bases.size
   claim product.size <= lap
-  claim product.start + forward.size <= region.start
-    and region.start + region.size <= end - backward.size
-  claim every i, base in forward { base == genome.bases[(product.start + i).floor_mod(lap)] }
-  claim every i, base in backward {
+  claim product.start + forward_bases.size <= region.start
+    and region.start + region.size <= end - reverse_bases.size
+  claim every i, base in forward_bases { base == genome.bases[(product.start + i).floor_mod(lap)] }
+  claim every i, base in reverse_bases {
     base == complement(genome.bases[(end - 1 - i).floor_mod(lap)])
   }
 }
@@ -242,24 +242,24 @@ pub proof fn holds_as_ordered(
   require is_right(suggestion, genome, region, limits)
 
   spec forward = suggestion.pair.forward
-  spec backward = suggestion.pair.reverse
+  spec reverse = suggestion.pair.reverse
   claim forward.oligo == match limits.forward_tail {
     some(tail) => tail.bases + forward.bases
     none => forward.bases
   }
 
-  claim backward.oligo == match limits.reverse_tail {
-    some(tail) => tail.bases + backward.bases
-    none => backward.bases
+  claim reverse.oligo == match limits.reverse_tail {
+    some(tail) => tail.bases + reverse.bases
+    none => reverse.bases
   }
 
-  spec between = backward.site.span.start - (forward.site.span.start + forward.site.span.size)
+  spec between = reverse.site.span.start - (forward.site.span.start + forward.site.span.size)
   claim limits.min_product
-    <= forward.oligo.size + between + backward.oligo.size
+    <= forward.oligo.size + between + reverse.oligo.size
     <= limits.max_product
 
   spec most = chemistry.Pairing { anywhere: limits.max_pairing, at_end: limits.max_end_pairing }
-  claim chemistry.covers_runs(most, forward.oligo, backward.oligo)
+  claim chemistry.covers_runs(most, forward.oligo, reverse.oligo)
     and chemistry.covers_runs(most, forward.oligo, forward.oligo)
-    and chemistry.covers_runs(most, backward.oligo, backward.oligo)
+    and chemistry.covers_runs(most, reverse.oligo, reverse.oligo)
 }

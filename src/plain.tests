@@ -333,13 +333,13 @@ pub data Couples {
 pub fn Job.couples(self, forwards: [Candidate], reverses: [Candidate]) -> Couples {
   var couples = Couples {}
   for forward in forwards {
-    for backward in reverses {
+    for reverse in reverses {
       product = forward.letters.size
         + forward.gap
         + @length(@first, @last)
-        + backward.gap
-        + backward.letters.size
-      tenths = (forward.tm.units - backward.tm.units).abs()
+        + reverse.gap
+        + reverse.letters.size
+      tenths = (forward.tm.units - reverse.tm.units).abs()
       if product + @tails_size() < @limits.min_product or @is_too_long(product) {
         couples.product += 1
         continue
@@ -350,22 +350,22 @@ pub fn Job.couples(self, forwards: [Candidate], reverses: [Candidate]) -> Couple
         continue
       }
 
-      pairing = chemistry.pairing(bases(forward.ordered()), bases(backward.ordered()))
+      pairing = chemistry.pairing(bases(forward.ordered()), bases(reverse.ordered()))
       if @pairs_too_well(pairing) {
         couples.pairing += 1
         continue
       }
 
       penalty = forward.penalty
-        + backward.penalty
+        + reverse.penalty
         + 10 * tenths
         + 20 * pairing.anywhere
         + 30 * pairing.at_end
-      own = Place { first: forward.place.first, last: backward.place.last, strand: "+" }
-      others = @products(forward.sites + backward.sites).filter(other => other != own)
+      own = Place { first: forward.place.first, last: reverse.place.last, strand: "+" }
+      others = @products(forward.sites + reverse.sites).filter(other => other != own)
       same = others.filter(other => @is_same(own, other))
       different = others.filter(other => not @is_same(own, other))
-      couple = Couple { forward, reverse: backward, pairing, penalty, same, different }
+      couple = Couple { forward, reverse, pairing, penalty, same, different }
       if different.is_empty() {
         couples.fitting.push(couple)
       } else {

@@ -50,7 +50,7 @@ pub spec fn is_sound(primer: Primer, genome: Genome, limits: Limits) -> Bool {
 pub spec fn is_usable(primer: Primer, genome: Genome, limits: Limits) -> Bool {
   is_sound(primer, genome, limits)
     and (limits.by_product
-      or binding.is_clear(genome, primer.bases, primer.site, limits.mismatches))
+      or binding.is_unique(genome, primer.bases, primer.site, limits.mismatches))
 }
 
 pub fn allows(limits: Limits, pairing: Pairing) -> Bool {

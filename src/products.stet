@@ -94,7 +94,8 @@ pub fn between(genome: Genome, plus: Site, minus: Site, own: Span, reach: Int) -
   Span { start: plus.span.start, size }
 }
 
-pub fn reads_alike(genome: Genome, own: Span, other: Span) -> Bool {
+// Whether `other` is the same product as `own`. `Laps.may_be_same` is quicker, but promises less.
+pub fn has_same_letters(genome: Genome, own: Span, other: Span) -> Bool {
   claim result == is_same(genome, own, other)
 
   other.size == own.size
@@ -242,7 +243,7 @@ fn made_by(genome: Genome, all: [Site], own: Span, reach: Int) -> List<Span> {
 }
 
 // Tries both primers at every position, and every two of their sites together.
-pub fn search_circle(genome: Genome, forward: Primer, reverse: Primer, limits: Limits) -> Products {
+pub fn find_others(genome: Genome, forward: Primer, reverse: Primer, limits: Limits) -> Products {
   claim (result.shortest_different is none) == is_specific(genome, forward, reverse, limits)
   claim if result.shortest_different is none {
     lists_others(result.same, genome, forward, reverse, limits)
@@ -261,15 +262,15 @@ pub fn search_circle(genome: Genome, forward: Primer, reverse: Primer, limits: L
   }
 
   own = pairs.product(forward, reverse)
-  all = sites.search_circle(genome, forward.bases, limits.mismatches)
-    + sites.search_circle(genome, reverse.bases, limits.mismatches)
+  all = sites.find_all(genome, forward.bases, limits.mismatches)
+    + sites.find_all(genome, reverse.bases, limits.mismatches)
   others = made_by(genome, all, own, limits.product_reach())
   prove every product: Span {
     others.has(product) == is_other(genome, forward, reverse, limits, product)
   }
 
-  same = others.filter(product => reads_alike(genome, own, product))
-  different = others.filter(product => not reads_alike(genome, own, product))
+  same = others.filter(product => has_same_letters(genome, own, product))
+  different = others.filter(product => not has_same_letters(genome, own, product))
   Products {
     same: same.sorted_by(product => product.start),
     shortest_different: different.min_by(product => product.size),

@@ -18,7 +18,7 @@ fn products_with(planted: [(Int, List<Base>)], reach: Size = 300) -> Products {
   for (start, stretch) in planted { plant(edit bases, start, stretch) }
   ring = circle_of(bases)
   limits = Limits { min_product: 0, max_product: 0, by_product: true, reach }
-  search_circle(ring, primer_at(ring, plus(100, 20)), primer_at(ring, minus(180, 20)), limits)
+  find_others(ring, primer_at(ring, plus(100, 20)), primer_at(ring, minus(180, 20)), limits)
 }
 
 fn different(start: Int, size: Size) -> Products {

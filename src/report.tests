@@ -318,15 +318,15 @@ fn check_list(job: Job, shown: [List<Text>], fitting: [Couple]) {
   }
 }
 
-fn expected_flaws(job: Job, forward: Side, backward: Side) -> List<Text> {
+fn expected_flaws(job: Job, forward: Side, reverse: Side) -> List<Text> {
   var lines: List<Text> = [
     "Forward Reverse Primer sites within --max-product, by the first limit that they break",
-    "{forward.ambiguous} {backward.ambiguous} have an ambiguous base",
-    "{forward.tm} {backward.tm} are outside --min-tm to --max-tm",
-    "{forward.gc} {backward.gc} are outside --min-gc to --max-gc",
-    "{forward.self_pairing} {backward.self_pairing} pair with themselves (--max-pairing, --max-end-pairing)",
-    "{forward.not_unique.size} {backward.not_unique.size} could bind elsewhere (--mismatches)",
-    "{forward.usable.size} {backward.usable.size} are usable",
+    "{forward.ambiguous} {reverse.ambiguous} have an ambiguous base",
+    "{forward.tm} {reverse.tm} are outside --min-tm to --max-tm",
+    "{forward.gc} {reverse.gc} are outside --min-gc to --max-gc",
+    "{forward.self_pairing} {reverse.self_pairing} pair with themselves (--max-pairing, --max-end-pairing)",
+    "{forward.not_unique.size} {reverse.not_unique.size} could bind elsewhere (--mismatches)",
+    "{forward.usable.size} {reverse.usable.size} are usable",
   ]
   if job.limits.by_product { _ = lines.remove(5) }
   lines
@@ -393,11 +393,11 @@ fn reasons(job: Job, name: Str, side: Side) -> List<List<Text>> {
 
 // A line for each way that the tails alone break --max-pairing.
 fn expected_clashes(job: Job) -> List<Text> {
-  (forward, backward, most) = (job.forward_tail, job.reverse_tail, job.limits.max_pairing)
+  (forward, reverse, most) = (job.forward_tail, job.reverse_tail, job.limits.max_pairing)
   runs = [
     ("The forward tail pairs with itself", plain.longest_run(forward, forward)),
-    ("The reverse tail pairs with itself", plain.longest_run(backward, backward)),
-    ("The two tails pair with each other", plain.longest_run(forward, backward)),
+    ("The reverse tail pairs with itself", plain.longest_run(reverse, reverse)),
+    ("The two tails pair with each other", plain.longest_run(forward, reverse)),
   ]
   runs
     .filter(((_, run)) => run > most)
@@ -408,7 +408,7 @@ fn check_explanation(
   job: Job,
   shown: [List<Text>],
   forward: Side,
-  backward: Side,
+  reverse: Side,
   couples: Couples,
 ) {
   verdict: Text = "No pair meets your limits, and none of them was loosened."
@@ -439,15 +439,15 @@ fn check_explanation(
     return
   }
 
-  expect shown[..2] == [[verdict], expected_flaws(job, forward, backward)]
-  bare = [("forward", forward), ("reverse", backward)].filter(((_, side)) => side.usable.is_empty())
+  expect shown[..2] == [[verdict], expected_flaws(job, forward, reverse)]
+  bare = [("forward", forward), ("reverse", reverse)].filter(((_, side)) => side.usable.is_empty())
   var endings = bare.map(((name, side)) => reasons(job, name, side))
   if bare.is_empty() { endings.push([expected_misfits(job, couples)]) }
   if not couples.different_product.is_empty() {
     endings.push(runners_up(job, couples.different_product))
   }
 
-  if forward.not_unique.size + backward.not_unique.size > 0 {
+  if forward.not_unique.size + reverse.not_unique.size > 0 {
     endings.push([
       ["With --by-product, a primer may bind elsewhere if its pair makes no different product."],
     ])
@@ -463,11 +463,11 @@ fn check_run(job: Job) -> Text {
   shown = paragraphs(result.stdout)
   expect result.stderr == ""
   expect shown[0] == expected_heading(job)
-  (forward, backward) = (job.side("+"), job.side("-"))
-  couples = job.couples(forward.usable, backward.usable)
+  (forward, reverse) = (job.side("+"), job.side("-"))
+  couples = job.couples(forward.usable, reverse.usable)
   if couples.fitting.is_empty() {
     expect result.exit_code == 1
-    check_explanation(job, shown[1..], forward, backward, couples)
+    check_explanation(job, shown[1..], forward, reverse, couples)
   } else {
     expect result.exit_code == 0
     check_list(job, shown[1..], couples.fitting)

@@ -50,11 +50,11 @@ pub fn Screen.sites_of(self, primer: Primer) -> List<Site> {
 // Two of the primer's own sites make a product of over `longest` bases within the reach. That's a
 // different product, whatever its partner is.
 pub fn Screen.rules_out_alone(self, primer: Primer, longest: Int) -> Bool {
-  claim every forward: Primer, backward: Primer {
+  claim every forward: Primer, reverse: Primer {
     if result
-        and (primer == forward or primer == backward)
-        and pairs.is_within(forward, backward, longest) {
-      not products.is_specific(@genome, forward, backward, @limits)
+        and (primer == forward or primer == reverse)
+        and pairs.is_within(forward, reverse, longest) {
+      not products.is_specific(@genome, forward, reverse, @limits)
     }
   }
 
@@ -92,6 +92,6 @@ fn Screen.makes_different(self, plus: Site, minuses: [Site], own: Span) -> Bool 
   reach = @limits.product_reach()
   minuses.any(
     minus => products.between(@genome, plus, minus, own, reach) is some(product)
-      and not @laps.read_alike(@genome, own, product)
+      and not @laps.may_be_same(@genome, own, product)
   )
 }

@@ -1,7 +1,7 @@
 // Where a long stretch has a copy that differs, millions of pairs make a different product from it.
 // This rules those out in bulk, and leaves each forward primer a shortlist of reverse ones. It only
 // saves time, since the screen would rule out each of those pairs too.
-import ./dna { Base }
+import ./dna { Base, complement }
 import ./genome { Genome, Site, Span, Strand }
 import ./pairs
 import ./primers { Primer }
@@ -26,10 +26,15 @@ fn along(strand: Strand, span: Span) -> Span {
   if strand == :plus { span } else { Span { start: -span.end(), size: span.size } }
 }
 
+// The strand's base at one of those positions.
+fn base_along(genome: Genome, strand: Strand, position: Int) -> Base {
+  if strand == :plus { genome.at(position) } else { complement(genome.at(-1 - position)) }
+}
+
+// The file's base at the position is ambiguous, or the copy has another in its place.
 fn Echo.differs_at(self, genome: Genome, position: Int) -> Bool {
-  strand = Site { span: Span { start: 0, size: 0 }, strand: @strand }
-  not genome.at(position).is_known()
-    or genome.at(position) != genome.base_in(strand, position + @shift)
+  base = genome.at(position)
+  not base.is_known() or base != base_along(genome, @strand, position + @shift)
 }
 
 // The copy that each of a forward primer's other sites would be part of.

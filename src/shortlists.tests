@@ -29,11 +29,11 @@ fn check_left_off(
   var left_off = List<(Primer, Primer)>(), lead: Size = 0
   for row, forward in forwards {
     expect lists[row].is_sorted()
-    for column, backward in reverses {
-      if lists[row].has(column) or pairs.product(forward, backward).size > max_product { continue }
+    for column, reverse in reverses {
+      if lists[row].has(column) or pairs.product(forward, reverse).size > max_product { continue }
 
-      expect screen.rules_out(forward, backward, edit lead)
-      left_off.push((forward, backward))
+      expect screen.rules_out(forward, reverse, edit lead)
+      left_off.push((forward, reverse))
     }
   }
 

@@ -94,7 +94,7 @@ fn binds_from(genome: Genome, primer: [Base], site: Site, offset: Int, tolerance
 }
 
 // Tries the primer at every position of both strands, with and without a gap.
-pub fn search_circle(genome: Genome, primer: [Base], tolerance: Int) -> List<Site> {
+pub fn find_all(genome: Genome, primer: [Base], tolerance: Int) -> List<Site> {
   require primer.size > 1
   claim every site: Site { result.has(site) == is_site(genome, primer, site, tolerance) }
 

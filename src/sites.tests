@@ -1,7 +1,7 @@
 import ./helpers { bases, circle, minus, plus }
 import ./invented { invented_genome }
 
-fn sites_of(ring: Genome, own: Site) -> List<Site> { search_circle(ring, ring.bases_at(own), 3) }
+fn sites_of(ring: Genome, own: Site) -> List<Site> { find_all(ring, ring.bases_at(own), 3) }
 
 test "a primer's sites are its own and its copies, also across the file's ends" {
   ring = invented_genome()
@@ -14,7 +14,7 @@ const primer_letters = "GTTTCACGCCGGCTAACGAT"
 
 // `stretch` begins at 30.
 fn sites_in(stretch: Str, tolerance: Int) -> List<Site> {
-  search_circle(circle("A".repeat(30) + stretch), bases(primer_letters), tolerance)
+  find_all(circle("A".repeat(30) + stretch), bases(primer_letters), tolerance)
 }
 
 test "a site may have a gap, or match only in the last 12 bases" {
