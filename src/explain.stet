@@ -66,10 +66,10 @@ fn paragraph(lines: [Text]) -> Text { lines.join("\n") + "\n" }
 
 // The limits allow a product that holds the region, two of the shortest primers and the tails.
 spec fn has_room(genome: Genome, region: Span, limits: Limits) -> Bool {
-  longest = genome.bases.size + limits.tails_size()
-  limits.min_product <= longest
+  whole_circle_band = genome.bases.size + limits.tails_size()
+  limits.min_product <= whole_circle_band
     and region.size + 2 * limits.min_length + limits.tails_size()
-      <= min(limits.max_product, longest)
+      <= min(limits.max_product, whole_circle_band)
 }
 
 const verdict = "No pair meets your limits, and none of them was loosened.\n"
@@ -119,31 +119,31 @@ pub fn why_no_pair(genome: Genome, region: Span, limits: Limits, outcome: Outcom
   verdict + "\n" + sections.join("\n")
 }
 
-// The size of the band that a product of `size` of the genome's bases makes.
-pub fn band(size: Int, limits: Limits) -> Text {
+// The size of the band, for a product whose genome part has that many bases.
+pub fn band(genome_part: Int, limits: Limits) -> Text {
   added = limits.tails_size()
-  if added == 0 { "{size} bases" } else { "{size + added} bases with tails" }
+  if added == 0 { "{genome_part} bases" } else { "{genome_part + added} bases with tails" }
 }
 
 fn lack_of_room(genome: Genome, region: Span, limits: Limits) -> Text? {
   claim (result is none) == has_room(genome, region, limits)
 
-  tails = limits.tails_size()
-  if limits.min_product > genome.size() + tails {
+  genome_part = limits.genome_part(genome)
+  if genome_part.shortest > genome.size() {
     return "--min-product is more than the whole genome.\n"
   }
 
-  shortest = region.size + 2 * limits.min_length
-  if shortest + tails <= primers.longest_product(genome, limits) { return none }
+  needed = region.size + 2 * limits.min_length
+  if needed <= genome_part.longest { return none }
 
-  obstacle: Text = if shortest > genome.size() {
+  obstacle: Text = if needed > genome.size() {
     "that's more than the whole genome"
   } else {
     "--max-product is {limits.max_product}"
   }
 
   var lines: List<Text> = [
-    "Your region and two primers of {limits.min_length} bases make a product of at least {band(shortest, limits)}, but {obstacle}.",
+    "Your region and two primers of {limits.min_length} bases make a product of at least {band(needed, limits)}, but {obstacle}.",
   ]
   if region.end() > genome.size() {
     lines.push(

@@ -1,8 +1,11 @@
 // What the user asks of a pair. Every limit includes its own value.
+//
+// A product has two sizes. Its band has any tails, and is what the user limits and is shown. Its
+// genome part leaves them out, and is what the search works with.
 import cli
 import ./chemistry { Celsius }
 import ./dna { Base }
-import ./genome { Strand }
+import ./genome { Genome, Strand }
 import ./tail { Tail }
 
 // A primer has to hold the 3' anchor, and the temperature formula isn't meant for longer ones.
@@ -55,6 +58,15 @@ pub fn Limits.tail_on(self, strand: Strand) -> List<Base> {
 
 // How much longer the tails make a band.
 pub fn Limits.tails_size(self) -> Size { @tail_on(:plus).size + @tail_on(:minus).size }
+
+pub data SizeRange { shortest: Int, longest: Int }
+
+// The sizes that a product's genome part may have, if its band is to be within the limits. It can't
+// go around the circle more than once. Long tails may leave it no size at all.
+pub fn Limits.genome_part(self, genome: Genome) -> SizeRange {
+  tails = @tails_size()
+  SizeRange { shortest: @min_product - tails, longest: min(@max_product - tails, genome.size()) }
+}
 
 // The longest run of base pairs between the tails on two strands, which may be the same. Any
 // primers with those tails have it too.

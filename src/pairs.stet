@@ -1,7 +1,7 @@
 // Matches forward primers with reverse primers, and ranks the pairs.
 import ./chemistry { Pairing }
-import ./genome { Span }
-import ./limits { Limits }
+import ./genome { Genome, Span }
+import ./limits { Limits, SizeRange }
 import ./primers { Penalty, Primer }
 import ./products
 import ./screen { Screen }
@@ -18,15 +18,24 @@ pub fn product(forward: Primer, reverse: Primer) -> Span {
   Span { start: forward.site.span.start, size: reverse.site.span.end() - forward.site.span.start }
 }
 
-// They make a product, with at most `longest` of the genome's bases.
-pub spec fn is_within(forward: Primer, reverse: Primer, longest: Int) -> Bool {
-  length = reverse.site.span.start + reverse.site.span.size - forward.site.span.start
-  0 <= length <= min(longest, Size.largest())
+// The size of that, as a claim counts it. It's negative if the primers are the wrong way around.
+spec fn genome_part_size(forward: Primer, reverse: Primer) -> Int {
+  reverse.site.span.start + reverse.site.span.size - forward.site.span.start
 }
 
-pub spec fn is_compatible(pair: Pair, limits: Limits, longest_product: Int) -> Bool {
-  length = pair.reverse.site.span.start + pair.reverse.site.span.size - pair.forward.site.span.start
-  limits.min_product <= length + limits.tails_size() <= longest_product
+// They make a product, and its genome part isn't longer than that.
+pub spec fn is_within(forward: Primer, reverse: Primer, longest_genome_part: Int) -> Bool {
+  0 <= genome_part_size(forward, reverse) <= min(longest_genome_part, Size.largest())
+}
+
+// It's within --max-product, and has at most one lap of the circle between its tails.
+spec fn longest_band(genome: Genome, limits: Limits) -> Int {
+  min(limits.max_product, genome.bases.size + limits.tails_size())
+}
+
+pub spec fn is_compatible(pair: Pair, genome: Genome, limits: Limits) -> Bool {
+  band = genome_part_size(pair.forward, pair.reverse) + limits.tails_size()
+  limits.min_product <= band <= longest_band(genome, limits)
     and -limits.max_tm_difference <= pair.forward.tm - pair.reverse.tm <= limits.max_tm_difference
     and pair.reverse.oligo.size <= chemistry.row_size
     and pair.pairing == chemistry.pairing(pair.forward.oligo, pair.reverse.oligo)
@@ -67,12 +76,10 @@ spec fn is_candidate(
   pair: Pair,
   forwards: [Primer],
   reverses: [Primer],
+  genome: Genome,
   limits: Limits,
-  longest_product: Int,
 ) -> Bool {
-  forwards.has(pair.forward)
-    and reverses.has(pair.reverse)
-    and is_compatible(pair, limits, longest_product)
+  forwards.has(pair.forward) and reverses.has(pair.reverse) and is_compatible(pair, genome, limits)
 }
 
 // Nor does it make a different product, if there's a screen for those.
@@ -80,11 +87,11 @@ spec fn is_eligible(
   pair: Pair,
   forwards: [Primer],
   reverses: [Primer],
+  genome: Genome,
   limits: Limits,
-  longest_product: Int,
   screen: Screen?,
 ) -> Bool {
-  is_candidate(pair, forwards, reverses, limits, longest_product)
+  is_candidate(pair, forwards, reverses, genome, limits)
     and if screen is some(it) {
       products.is_specific(it.genome, pair.forward, pair.reverse, it.limits)
     }
@@ -99,8 +106,8 @@ pub data Misfits {
   runner_up: Pair? = none,  // the best of those that make a different product
 }
 
-fn has_length(forward: Primer, reverse: Primer, shortest: Int, longest: Int) -> Bool {
-  shortest <= product(forward, reverse).size <= longest
+fn has_length(forward: Primer, reverse: Primer, genome_part: SizeRange) -> Bool {
+  genome_part.shortest <= product(forward, reverse).size <= genome_part.longest
 }
 
 fn penalty_of(forward: Primer, reverse: Primer, pairing: Pairing) -> Penalty {
@@ -115,38 +122,36 @@ fn penalty_of(forward: Primer, reverse: Primer, pairing: Pairing) -> Penalty {
 fn best_pair(
   forwards: [Primer],
   reverses: [Primer],
+  genome: Genome,
   limits: Limits,
-  longest_product: Size,
   screen: Screen?,
 ) -> Pair? {
   proved require is_by_penalty(reverses), are_two_sides(forwards, reverses, limits)
-  claim if result is some(found) {
-    is_candidate(found, forwards, reverses, limits, longest_product)
-  }
+  claim if result is some(found) { is_candidate(found, forwards, reverses, genome, limits) }
 
   claim every pair: Pair {
-    if is_eligible(pair, forwards, reverses, limits, longest_product, screen) {
+    if is_eligible(pair, forwards, reverses, genome, limits, screen) {
       result is some(found) and found.penalty <= pair.penalty
     }
   }
 
-  tails = limits.tails_size()
+  genome_part = limits.genome_part(genome)
 
   // Every pair has the run between its tails, so none is better than its primers and that.
   unavoidable = Pairing { anywhere: limits.tail_run(:plus, :minus), at_end: 0 }
-  partners = shortlists.by_forward(screen, forwards, reverses, longest_product - tails)
+  partners = shortlists.by_forward(screen, forwards, reverses, genome_part.longest)
   var best: Pair? = none
   var lead: Size = 0
   for row, forward in forwards {
     invariant every pair: Pair {
-      if is_eligible(pair, forwards[..row], reverses, limits, longest_product, screen) {
+      if is_eligible(pair, forwards[..row], reverses, genome, limits, screen) {
         best is some(known) and known.penalty <= pair.penalty
       }
     }
 
     least = forward.penalty + primers.pairing_penalty(unavoidable)
     prove every pair: Pair {
-      if is_candidate(pair, forwards, reverses, limits, longest_product) {
+      if is_candidate(pair, forwards, reverses, genome, limits) {
         pair.pairing.anywhere >= unavoidable.anywhere
       }
     } by {
@@ -161,7 +166,7 @@ fn best_pair(
 
     for done, column in partners[row] {
       invariant every pair: Pair {
-        if is_eligible(pair, forwards, reverses, limits, longest_product, screen)
+        if is_eligible(pair, forwards, reverses, genome, limits, screen)
             and (forwards[..row].has(pair.forward)
               or (pair.forward == forward
                 and any i in 0..done { pair.reverse == reverses[partners[row][i]] })) {
@@ -171,9 +176,7 @@ fn best_pair(
 
       reverse = reverses[column]
       if best is some(known) and least + reverse.penalty >= known.penalty { break }
-      if not has_length(forward, reverse, limits.min_product - tails, longest_product - tails) {
-        continue
-      }
+      if not has_length(forward, reverse, genome_part) { continue }
 
       if (forward.tm - reverse.tm).abs() > limits.max_tm_difference { continue }
       if best is some(known) and penalty_of(forward, reverse, unavoidable) >= known.penalty {
@@ -199,15 +202,15 @@ fn best_pair(
 pub fn count_misfits(
   forwards: [Primer],
   reverses: [Primer],
+  genome: Genome,
   limits: Limits,
-  longest_product: Size,
 ) -> Misfits {
-  tails = limits.tails_size()
+  genome_part = limits.genome_part(genome)
   sorted_reverses = reverses.sorted_by(primer => primer.penalty)
   var misfits = Misfits {}
   for forward in forwards.sorted_by(primer => primer.penalty) {
     for reverse in sorted_reverses {
-      if not has_length(forward, reverse, limits.min_product - tails, longest_product - tails) {
+      if not has_length(forward, reverse, genome_part) {
         misfits.product += 1
         continue
       }
@@ -244,10 +247,10 @@ fn is_apart(one: Primer, other: Primer) -> Bool {
 }
 
 // Leaves out the primers that the screen would rule out with any partner.
-fn hopeful(candidates: [Primer], longest_product: Size, screen: Screen?) -> List<Primer> {
+fn hopeful(candidates: [Primer], longest_genome_part: Int, screen: Screen?) -> List<Primer> {
   claim every primer in result { candidates.has(primer) }
   claim every forward: Primer, reverse: Primer {
-    if is_within(forward, reverse, longest_product)
+    if is_within(forward, reverse, longest_genome_part)
         and if screen is some(it) { products.is_specific(it.genome, forward, reverse, it.limits) } {
       result.has(forward) == candidates.has(forward)
         and result.has(reverse) == candidates.has(reverse)
@@ -255,7 +258,7 @@ fn hopeful(candidates: [Primer], longest_product: Size, screen: Screen?) -> List
   }
 
   candidates.filter(
-    primer => not (screen is some(it) and it.rules_out_alone(primer, longest_product))
+    primer => not (screen is some(it) and it.rules_out_alone(primer, longest_genome_part))
   )
 }
 
@@ -263,19 +266,17 @@ fn hopeful(candidates: [Primer], longest_product: Size, screen: Screen?) -> List
 pub fn rank(
   forwards: [Primer],
   reverses: [Primer],
+  genome: Genome,
   limits: Limits,
-  longest_product: Size,
   count: Int,
   screen: Screen? = none,
 ) -> List<Pair> {
   proved require are_two_sides(forwards, reverses, limits)
-  claim every pair in result {
-    is_candidate(pair, forwards, reverses, limits, longest_product)
-  }
+  claim every pair in result { is_candidate(pair, forwards, reverses, genome, limits) }
 
   claim if count >= 0 { result.size <= count }
   claim every pair: Pair {
-    if count > 0 and is_eligible(pair, forwards, reverses, limits, longest_product, screen) {
+    if count > 0 and is_eligible(pair, forwards, reverses, genome, limits, screen) {
       not result.is_empty()
     }
   }
@@ -285,7 +286,7 @@ pub fn rank(
   // Each pair is the best alternative to those above it, and a short list has no more.
   claim every i in 0..result.size {
     every pair: Pair {
-      if is_eligible(pair, forwards, reverses, limits, longest_product, screen)
+      if is_eligible(pair, forwards, reverses, genome, limits, screen)
           and is_alternative(pair, result[..i]) {
         result[i].penalty <= pair.penalty
       }
@@ -294,18 +295,21 @@ pub fn rank(
 
   claim if result.size < count {
     every pair: Pair {
-      if is_eligible(pair, forwards, reverses, limits, longest_product, screen) {
+      if is_eligible(pair, forwards, reverses, genome, limits, screen) {
         not is_alternative(pair, result)
       }
     }
   }
 
-  var forwards_left = hopeful(forwards, longest_product, screen).sorted_by(primer => primer.penalty)
-  var reverses_left = hopeful(reverses, longest_product, screen).sorted_by(primer => primer.penalty)
+  longest_genome_part = limits.genome_part(genome).longest
+  var forwards_left =
+    hopeful(forwards, longest_genome_part, screen).sorted_by(primer => primer.penalty)
+  var reverses_left =
+    hopeful(reverses, longest_genome_part, screen).sorted_by(primer => primer.penalty)
   spec hopeful_forwards = forwards_left
   spec hopeful_reverses = reverses_left
   prove every pair: Pair {
-    if is_eligible(pair, forwards, reverses, limits, longest_product, screen) {
+    if is_eligible(pair, forwards, reverses, genome, limits, screen) {
       hopeful_forwards.has(pair.forward) and hopeful_reverses.has(pair.reverse)
     }
   }
@@ -325,22 +329,20 @@ pub fn rank(
           and every above in ranked { is_apart(primer, above.reverse) })
     }
 
-    invariant every pair in ranked {
-      is_candidate(pair, forwards, reverses, limits, longest_product)
-    }
+    invariant every pair in ranked { is_candidate(pair, forwards, reverses, genome, limits) }
 
     invariant is_by_penalty(reverses_left)
     invariant every i in 0..ranked.size { is_alternative(ranked[i], ranked[..i]) }
     invariant every i in 0..ranked.size {
       every pair: Pair {
-        if is_eligible(pair, forwards, reverses, limits, longest_product, screen)
+        if is_eligible(pair, forwards, reverses, genome, limits, screen)
             and is_alternative(pair, ranked[..i]) {
           ranked[i].penalty <= pair.penalty
         }
       }
     }
 
-    pair = best_pair(forwards_left, reverses_left, limits, longest_product, screen) else break
+    pair = best_pair(forwards_left, reverses_left, genome, limits, screen) else break
     forwards_left.retain(primer => is_apart(primer, pair.forward))
     reverses_left.retain(primer => is_apart(primer, pair.reverse))
     ranked.push(pair)

@@ -51,18 +51,18 @@ test "the ranking agrees with scoring every combination" {
     Limits { max_product: 250, max_pairing: 4, max_end_pairing: 2 },
   )
   (forwards, reverses) = flanks(limits, each(500, 2600))
-  ranked = rank(forwards, reverses, limits, limits.max_product, 100)
+  ranked = rank(forwards, reverses, invented_genome(), limits, 100)
   expect ranked.map(
     pair => (pair.penalty.units, pair.forward.site.span.end(), pair.reverse.site.span.start)
   ) == model_penalties(forwards, reverses, limits)
-  expect rank(forwards, reverses, limits, limits.max_product, 1) == ranked[..1]
+  expect rank(forwards, reverses, invented_genome(), limits, 1) == ranked[..1]
 }
 
 test "if nothing fits, every combination is accounted for" {
   (forwards, reverses) = flanks(Limits { max_product: 220 }, 500)
   limits = Limits { max_product: 220, max_tm_difference: 1, max_pairing: 0 }
-  expect rank(forwards, reverses, limits, 220, 5).is_empty()
-  misfits = count_misfits(forwards, reverses, limits, 220)
+  expect rank(forwards, reverses, invented_genome(), limits, 5).is_empty()
+  misfits = count_misfits(forwards, reverses, invented_genome(), limits)
   expect misfits.product > 0 and misfits.tm_difference > 0 and misfits.pairing > 0
   expect misfits.product + misfits.tm_difference + misfits.pairing == forwards.size * reverses.size
 }

@@ -72,11 +72,6 @@ fn same_products(genome: Genome, pair: Pair, limits: Limits) -> List<Span> {
   found.same
 }
 
-// It's within --max-product, and has at most one lap of the circle between its tails.
-spec fn longest_band(genome: Genome, limits: Limits) -> Int {
-  min(limits.max_product, genome.bases.size + limits.tails_size())
-}
-
 pub spec fn is_right(suggestion: Suggestion, genome: Genome, region: Span, limits: Limits) -> Bool {
   forward = suggestion.pair.forward
   reverse = suggestion.pair.reverse
@@ -84,7 +79,7 @@ pub spec fn is_right(suggestion: Suggestion, genome: Genome, region: Span, limit
     and primers.is_beside(reverse.site, region, :minus)
     and primers.is_sound(forward, genome, limits)
     and primers.is_sound(reverse, genome, limits)
-    and pairs.is_compatible(suggestion.pair, limits, longest_band(genome, limits))
+    and pairs.is_compatible(suggestion.pair, genome, limits)
     and is_true_of(suggestion.forward, forward, genome, limits)
     and is_true_of(suggestion.reverse, reverse, genome, limits)
     and (limits.by_product or (suggestion.forward.is_unique and suggestion.reverse.is_unique))
@@ -97,7 +92,7 @@ spec fn is_acceptable(pair: Pair, genome: Genome, region: Span, limits: Limits) 
     and primers.is_beside(pair.reverse.site, region, :minus)
     and primers.is_usable(pair.forward, genome, limits)
     and primers.is_usable(pair.reverse, genome, limits)
-    and pairs.is_compatible(pair, limits, longest_band(genome, limits))
+    and pairs.is_compatible(pair, genome, limits)
     and if limits.by_product {
       products.is_specific(genome, pair.forward, pair.reverse, limits)
     }
@@ -173,16 +168,15 @@ pub fn pick(index: Index, region: Span, limits: Limits, count: Int) -> Outcome {
 
   forward = primers.survey(index, region, :plus, limits)
   reverse = primers.survey(index, region, :minus, limits)
-  longest = primers.longest_product(genome, limits)
   screen: Screen? = if limits.by_product {
     Screen(index, forward.usable + reverse.usable, limits)
   } else {
     none
   }
 
-  ranked = pairs.rank(forward.usable, reverse.usable, limits, longest, count, screen)
+  ranked = pairs.rank(forward.usable, reverse.usable, genome, limits, count, screen)
   if ranked.is_empty() and count > 0 {
-    misfits = pairs.count_misfits(forward.usable, reverse.usable, limits, longest)
+    misfits = pairs.count_misfits(forward.usable, reverse.usable, genome, limits)
     different_product = if misfits.runner_up is some(pair) {
       products.find_others(genome, pair.forward, pair.reverse, limits).shortest_different
     } else {

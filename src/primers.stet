@@ -100,11 +100,6 @@ fn distance_from_ideal(bases: [Base], tm: Celsius, limits: Limits) -> Penalty {
   Penalty.units(tm_off + gc_off)
 }
 
-// With its tails. The rest of a product can't go around the circle more than once.
-pub fn longest_product(genome: Genome, limits: Limits) -> Size {
-  min(limits.max_product, genome.size() + limits.tails_size())
-}
-
 // What became of the sites on one side of the region.
 pub data Flank {
   usable: List<Primer> = [],
@@ -138,9 +133,9 @@ pub fn survey(index: Index, region: Span, strand: Strand, limits: Limits) -> Fla
   }
 
   var flank = Flank {}
-  tails = limits.tails_size()
-  if limits.min_product > index.genome.size() + tails { return flank }
-  room = longest_product(index.genome, limits) - tails - region.size - limits.min_length
+  genome_part = limits.genome_part(index.genome)
+  if genome_part.shortest > index.genome.size() { return flank }
+  room = genome_part.longest - region.size - limits.min_length
   for gap in 0..room {
     invariant is_surveyed(flank.usable, index.genome, region, strand, limits, gap, 0)
 

@@ -47,23 +47,23 @@ pub fn Screen.sites_of(self, primer: Primer) -> List<Site> {
   its.plus + its.minus
 }
 
-// Two of the primer's own sites make a product of over `longest` bases within the reach. That's a
-// different product, whatever its partner is.
-pub fn Screen.rules_out_alone(self, primer: Primer, longest: Int) -> Bool {
+// Two of the primer's own sites make a product within the reach that's longer than any pair's own.
+// That's a different product, whatever its partner is.
+pub fn Screen.rules_out_alone(self, primer: Primer, longest_genome_part: Int) -> Bool {
   claim every forward: Primer, reverse: Primer {
     if result
         and (primer == forward or primer == reverse)
-        and pairs.is_within(forward, reverse, longest) {
+        and pairs.is_within(forward, reverse, longest_genome_part) {
       not products.is_specific(@genome, forward, reverse, @limits)
     }
   }
 
   reach = @limits.product_reach()
-  if reach <= longest { return false }
+  if reach <= longest_genome_part { return false }
   its = @found.get(primer.bases) else panic("the screen has every candidate")
   its.plus.any(plus => its.minus.any(minus => {
     products.between(@genome, plus, minus, primer.site.span, reach) is some(product)
-      and product.size > longest
+      and product.size > longest_genome_part
   }))
 }
 

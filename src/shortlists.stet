@@ -67,7 +67,7 @@ fn forks_around(genome: Genome, echo: Echo, middle: Int, distance: Int) -> List<
 }
 
 // For each forward primer, forks in the copy that has the most of them. It only affects the speed.
-fn forks_to_try(screen: Screen, forwards: [Primer], longest: Int) -> List<List<Fork>> {
+fn forks_to_try(screen: Screen, forwards: [Primer], longest_genome_part: Int) -> List<List<Fork>> {
   claim result.size == forwards.size
 
   var shares = Map<Echo, Int>()
@@ -82,7 +82,10 @@ fn forks_to_try(screen: Screen, forwards: [Primer], longest: Int) -> List<List<F
     counted = echoes(screen, forward).map(echo => (echo, shares.get(echo) else 0))
     (echo, share) = counted.max_by(it => it.1) else return []
     if share * rarest_share < forwards.size { return [] }
-    known.get_or_insert_by(echo, () => forks_around(screen.genome, echo, middle, longest))
+    known.get_or_insert_by(
+      echo,
+      () => forks_around(screen.genome, echo, middle, longest_genome_part),
+    )
   })
 }
 
@@ -138,20 +141,20 @@ fn Fork.rules_out(
   screen: Screen,
   reverse: Primer,
   far: Site,
-  longest: Int,
+  longest_genome_part: Int,
   openings: Openings,
 ) -> Bool {
   proved require is_site(screen, reverse, far)
   claim every forward: Primer {
     if result
         and @is_led_to(screen, forward, openings)
-        and pairs.is_within(forward, reverse, longest) {
+        and pairs.is_within(forward, reverse, longest_genome_part) {
       not products.is_specific(screen.genome, forward, reverse, screen.limits)
     }
   }
 
   genome = screen.genome
-  slack = min(screen.limits.product_reach(), genome.size()) - longest
+  slack = min(screen.limits.product_reach(), genome.size()) - longest_genome_part
 
   // Both products are as long up to the fork, and these are their sizes from there on.
   own_rest = reverse.site.span.end() - @position
@@ -175,7 +178,7 @@ fn Fork.rules_out(
     if has_opening(openings, genome, start)
         and is_site(screen, forward, near)
         and @is_ahead(genome, start, near)
-        and pairs.is_within(forward, reverse, longest) {
+        and pairs.is_within(forward, reverse, longest_genome_part) {
       not products.is_specific(genome, forward, reverse, screen.limits)
     }
   } by {
@@ -199,11 +202,11 @@ pub spec fn is_shortlist(
   screen: Screen?,
   forward: Primer,
   reverses: [Primer],
-  longest: Int,
+  longest_genome_part: Int,
 ) -> Bool {
   are_in_order(columns, reverses.size) and every column, reverse in reverses {
     columns.has(column)
-      or not pairs.is_within(forward, reverse, longest)
+      or not pairs.is_within(forward, reverse, longest_genome_part)
       or (screen is some(it) and not products.is_specific(it.genome, forward, reverse, it.limits))
   }
 }
@@ -213,12 +216,12 @@ spec fn Fork.has_shortlist(
   columns: [Size],
   screen: Screen,
   reverses: [Primer],
-  longest: Int,
+  longest_genome_part: Int,
   openings: Openings,
 ) -> Bool {
   are_in_order(columns, reverses.size) and every forward: Primer {
     if @is_led_to(screen, forward, openings) {
-      is_shortlist(columns, screen, forward, reverses, longest)
+      is_shortlist(columns, screen, forward, reverses, longest_genome_part)
     }
   }
 }
@@ -227,17 +230,17 @@ fn Fork.shortlist(
   self,
   screen: Screen,
   reverses: [Primer],
-  longest: Int,
+  longest_genome_part: Int,
   openings: Openings,
 ) -> List<Size> {
-  claim @has_shortlist(result, screen, reverses, longest, openings)
+  claim @has_shortlist(result, screen, reverses, longest_genome_part, openings)
 
   var columns = List<Size>()
   for column, reverse in reverses {
-    invariant @has_shortlist(columns, screen, reverses[..column], longest, openings)
+    invariant @has_shortlist(columns, screen, reverses[..column], longest_genome_part, openings)
 
     its_sites = screen.sites_of(reverse)
-    if not its_sites.any(far => @rules_out(screen, reverse, far, longest, openings)) {
+    if not its_sites.any(far => @rules_out(screen, reverse, far, longest_genome_part, openings)) {
       columns.push(column)
     }
   }
@@ -245,17 +248,16 @@ fn Fork.shortlist(
   columns
 }
 
-// For each forward primer, the places in `reverses` that are worth trying. `longest` is the longest
-// product that's wanted, without its tails.
+// For each forward primer, the places in `reverses` that are worth trying.
 pub fn by_forward(
   screen: Screen?,
   forwards: [Primer],
   reverses: [Primer],
-  longest: Int,
+  longest_genome_part: Int,
 ) -> List<Frozen<List<Size>>> {
   claim result.size == forwards.size
   claim every row, columns in result {
-    is_shortlist(columns, screen, forwards[row], reverses, longest)
+    is_shortlist(columns, screen, forwards[row], reverses, longest_genome_part)
   }
 
   all: List<Size> = List.filled_by(reverses.size, column => column)
@@ -265,13 +267,13 @@ pub fn by_forward(
   openings =
     Set.of(forwards.map(forward => opening(it.genome, Site { ..forward.site, strand: :plus })))
   var made = Map<Fork, Frozen<List<Size>>>()
-  for row, forks in forks_to_try(it, forwards, longest) {
+  for row, forks in forks_to_try(it, forwards, longest_genome_part) {
     invariant every fork, columns in made {
-      fork.has_shortlist(columns, it, reverses, longest, openings)
+      fork.has_shortlist(columns, it, reverses, longest_genome_part, openings)
     }
 
     invariant every i, columns in lists {
-      is_shortlist(columns, screen, forwards[i], reverses, longest)
+      is_shortlist(columns, screen, forwards[i], reverses, longest_genome_part)
     }
 
     forward = forwards[row]
@@ -281,8 +283,10 @@ pub fn by_forward(
     ) else continue
     prove has_opening(openings, it.genome, forward.site.span.start)
     prove fork.is_led_to(it, forward, openings)
-    lists[row] =
-      made.get_or_insert_by(fork, () => Frozen.of(fork.shortlist(it, reverses, longest, openings)))
+    lists[row] = made.get_or_insert_by(
+      fork,
+      () => Frozen.of(fork.shortlist(it, reverses, longest_genome_part, openings)),
+    )
   }
 
   lists
