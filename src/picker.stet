@@ -6,9 +6,11 @@ import ./genome { Genome, Span }
 import ./index { Index, WrongIndex }
 import ./inverted_repeat { InvertedRepeat }
 import ./limits { Limits }
-import ./pairs { Misfits, Pair }
+import ./misfits { Misfits }
+import ./pairs { Pair }
 import ./primers { Flank, Primer }
 import ./products
+import ./ranking
 import ./screen { Screen }
 
 // A primer's closest unwanted match. It may be able to bind at another that's less close.
@@ -138,9 +140,9 @@ pub fn pick(index: Index, region: Span, limits: Limits, count: Int) -> Outcome {
   claim if succeeds {
     listed = result.suggestions.map(suggestion => suggestion.pair)
     every i in 0..listed.size {
-      pairs.is_alternative(listed[i], listed[..i]) and every pair: Pair {
+      ranking.is_alternative(listed[i], listed[..i]) and every pair: Pair {
         if is_acceptable(pair, index.genome, region, limits)
-            and pairs.is_alternative(pair, listed[..i]) {
+            and ranking.is_alternative(pair, listed[..i]) {
           listed[i].penalty <= pair.penalty
         }
       }
@@ -151,7 +153,7 @@ pub fn pick(index: Index, region: Span, limits: Limits, count: Int) -> Outcome {
     listed = result.suggestions.map(suggestion => suggestion.pair)
     every pair: Pair {
       if is_acceptable(pair, index.genome, region, limits) {
-        not pairs.is_alternative(pair, listed)
+        not ranking.is_alternative(pair, listed)
       }
     }
   }
@@ -174,16 +176,16 @@ pub fn pick(index: Index, region: Span, limits: Limits, count: Int) -> Outcome {
     none
   }
 
-  ranked = pairs.rank(forward.usable, reverse.usable, genome, limits, count, screen)
+  ranked = ranking.rank(forward.usable, reverse.usable, genome, limits, count, screen)
   if ranked.is_empty() and count > 0 {
-    misfits = pairs.count_misfits(forward.usable, reverse.usable, genome, limits)
-    different_product = if misfits.runner_up is some(pair) {
+    counted = misfits.tally(forward.usable, reverse.usable, genome, limits)
+    different_product = if counted.runner_up is some(pair) {
       products.find_others(genome, pair.forward, pair.reverse, limits).shortest_different
     } else {
       none
     }
 
-    return Outcome { repeats, forward, reverse, misfits, different_product }
+    return Outcome { repeats, forward, reverse, misfits: counted, different_product }
   }
 
   var suggestions = List<Suggestion>()

@@ -11,10 +11,10 @@ import ./n_runs
 import ./pairs
 import ./picker { Outcome, Suggestion, Uniqueness }
 import ./primers { Primer }
+import ./ranking
 import ./tail { Tail }
 
-const no_more =
-  "Any other pair within your limits has a 3' end less than {pairs.spacing} bases from one above.\n"
+const no_more = "Any other pair within your limits has a 3' end less than {ranking.spacing} bases from one above.\n"
 
 pub fn write(genome: Genome, region: Span, limits: Limits, count: Int, outcome: Outcome) -> Text {
   proved require region.size > 0, every repeat in outcome.repeats { repeat.fits(genome) }

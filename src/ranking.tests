@@ -1,5 +1,7 @@
+import ./genome { Span }
 import ./index { Index }
 import ./invented { invented_genome }
+import ./misfits
 
 fn flanks(limits: Limits, start: Int) -> (List<Primer>, List<Primer>) {
   index = Index(invented_genome())
@@ -62,7 +64,7 @@ test "if nothing fits, every combination is accounted for" {
   (forwards, reverses) = flanks(Limits { max_product: 220 }, 500)
   limits = Limits { max_product: 220, max_tm_difference: 1, max_pairing: 0 }
   expect rank(forwards, reverses, invented_genome(), limits, 5).is_empty()
-  misfits = count_misfits(forwards, reverses, invented_genome(), limits)
-  expect misfits.product > 0 and misfits.tm_difference > 0 and misfits.pairing > 0
-  expect misfits.product + misfits.tm_difference + misfits.pairing == forwards.size * reverses.size
+  counted = misfits.tally(forwards, reverses, invented_genome(), limits)
+  expect counted.product > 0 and counted.tm_difference > 0 and counted.pairing > 0
+  expect counted.product + counted.tm_difference + counted.pairing == forwards.size * reverses.size
 }
