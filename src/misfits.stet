@@ -1,8 +1,7 @@
 // Counts the limits that rule out each combination of primers, once there's known to be no pair.
 import ./genome { Genome }
 import ./limits { Limits }
-import ./pairs { Misfit, Pair }
-import ./primers { Primer }
+import ./pairs { Candidates, Misfit, Pair }
 
 // How many combinations broke each limit, by the first that they broke.
 pub data Misfits {
@@ -24,11 +23,11 @@ fn Misfits.add(edit self, misfit: Misfit) {
 
 // There's no pair, so a combination that gets as far as the last limit has broken it, and isn't
 // tried against it. That's the different product with --by-product, and otherwise the pairing.
-pub fn tally(forwards: [Primer], reverses: [Primer], genome: Genome, limits: Limits) -> Misfits {
+pub fn tally(candidates: Candidates, genome: Genome, limits: Limits) -> Misfits {
   genome_part = limits.genome_part(genome)
-  sorted_reverses = reverses.sorted_by(primer => primer.penalty)
+  sorted_reverses = candidates.reverses.sorted_by(primer => primer.penalty)
   var misfits = Misfits {}
-  for forward in forwards.sorted_by(primer => primer.penalty) {
+  for forward in candidates.forwards.sorted_by(primer => primer.penalty) {
     for reverse in sorted_reverses {
       if pairs.quick_misfit(forward, reverse, limits, genome_part) is some(misfit) {
         misfits.add(misfit)

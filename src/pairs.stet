@@ -7,6 +7,9 @@ import ./primers { Penalty, Primer }
 
 pub data Pair { forward: Primer, reverse: Primer, pairing: Pairing, penalty: Penalty }
 
+// The primers on each side of a region, any two of which might make a pair.
+pub data Candidates { forwards: [Primer], reverses: [Primer] }
+
 // Where the product's genome part lies. Any tails add to its band, but not to this.
 pub fn product(forward: Primer, reverse: Primer) -> Span {
   Span { start: forward.site.span.start, size: reverse.site.span.end() - forward.site.span.start }

@@ -7,7 +7,7 @@ import ./index { Index, WrongIndex }
 import ./inverted_repeat { InvertedRepeat }
 import ./limits { Limits }
 import ./misfits { Misfits }
-import ./pairs { Pair }
+import ./pairs { Candidates, Pair }
 import ./primers { Flank, Primer }
 import ./products
 import ./ranking
@@ -170,15 +170,10 @@ pub fn pick(index: Index, region: Span, limits: Limits, count: Int) -> Outcome {
 
   forward = primers.survey(index, region, :plus, limits)
   reverse = primers.survey(index, region, :minus, limits)
-  screen: Screen? = if limits.by_product {
-    Screen(index, forward.usable + reverse.usable, limits)
-  } else {
-    none
-  }
-
-  ranked = ranking.rank(forward.usable, reverse.usable, genome, limits, count, screen)
+  candidates = Candidates { forwards: forward.usable, reverses: reverse.usable }
+  ranked = ranking.rank(candidates, Screen(index, candidates, limits), count)
   if ranked.is_empty() and count > 0 {
-    counted = misfits.tally(forward.usable, reverse.usable, genome, limits)
+    counted = misfits.tally(candidates, genome, limits)
     different_product = if counted.runner_up is some(pair) {
       products.find_others(genome, pair.forward, pair.reverse, limits).shortest_different
     } else {

@@ -12,6 +12,10 @@ fn flanks(limits: Limits, start: Int) -> (List<Primer>, List<Primer>) {
   )
 }
 
+fn ranked_within(limits: Limits, candidates: Candidates, count: Int) -> List<Pair> {
+  rank(candidates, Screen(Index(invented_genome()), candidates, limits), count)
+}
+
 // Scores every combination, sorts them, and goes down the list.
 fn model_penalties(
   forwards: [Primer],
@@ -53,18 +57,20 @@ test "the ranking agrees with scoring every combination" {
     Limits { max_product: 250, max_pairing: 4, max_end_pairing: 2 },
   )
   (forwards, reverses) = flanks(limits, each(500, 2600))
-  ranked = rank(forwards, reverses, invented_genome(), limits, 100)
+  candidates = Candidates { forwards, reverses }
+  ranked = ranked_within(limits, candidates, 100)
   expect ranked.map(
     pair => (pair.penalty.units, pair.forward.site.span.end(), pair.reverse.site.span.start)
   ) == model_penalties(forwards, reverses, limits)
-  expect rank(forwards, reverses, invented_genome(), limits, 1) == ranked[..1]
+  expect ranked_within(limits, candidates, 1) == ranked[..1]
 }
 
 test "if nothing fits, every combination is accounted for" {
   (forwards, reverses) = flanks(Limits { max_product: 220 }, 500)
+  candidates = Candidates { forwards, reverses }
   limits = Limits { max_product: 220, max_tm_difference: 1, max_pairing: 0 }
-  expect rank(forwards, reverses, invented_genome(), limits, 5).is_empty()
-  counted = misfits.tally(forwards, reverses, invented_genome(), limits)
+  expect ranked_within(limits, candidates, 5).is_empty()
+  counted = misfits.tally(candidates, invented_genome(), limits)
   expect counted.product > 0 and counted.tm_difference > 0 and counted.pairing > 0
   expect counted.product + counted.tm_difference + counted.pairing == forwards.size * reverses.size
 }

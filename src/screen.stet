@@ -1,11 +1,14 @@
 // Rules out pairs that make a different product, from the sites that the index finds. It only rules
 // one out for a product that the sequence confirms, so a site that's missed can't cost a pair.
+//
+// Every search has a screen, and reads its genome and limits from that. Without --by-product, the
+// screen looks up no sites and rules nothing out.
 import ./dna { Base }
 import ./genome { Genome, Site, Span }
 import ./index { Hits, Index }
 import ./laps { Laps }
-import ./limits { Limits }
-import ./pairs
+import ./limits { Limits, SizeRange }
+import ./pairs { Candidates }
 import ./primers { Primer }
 import ./products
 import ./sites
@@ -15,6 +18,7 @@ data Found { plus: List<Site>, minus: List<Site> }
 pub type Screen {
   pub readonly genome: Genome,
   pub readonly limits: Limits,
+  pub readonly genome_part: SizeRange,
   found: Map<List<Base>, Found>,
   laps: Laps,
 }
@@ -22,12 +26,24 @@ pub type Screen {
     every site in its.plus + its.minus { sites.is_site(@genome, primer, site, @limits.mismatches) }
   }
   claim @laps.are_of(@genome)
+  claim @genome_part == @limits.genome_part(@genome)
 
-pub fn Screen.new(index: Index, candidates: [Primer], limits: Limits) -> Screen {
+// The pair makes no different product, or the user hasn't asked about those.
+pub spec fn Screen.allows(self, forward: Primer, reverse: Primer) -> Bool {
+  not @limits.by_product or products.is_specific(@genome, forward, reverse, @limits)
+}
+
+pub fn Screen.new(index: Index, candidates: Candidates, limits: Limits) -> Screen {
   claim if succeeds { result.genome == index.genome and result.limits == limits }
 
+  screened: List<Primer> = if limits.by_product {
+    candidates.forwards + candidates.reverses
+  } else {
+    []
+  }
+
   var found = Map<List<Base>, Found>(), hits = Hits()
-  for primer in candidates {
+  for primer in screened {
     if found.has(primer.bases) { continue }
     found[primer.bases] = Found {
       plus: index.sites_on(:plus, primer.bases, limits.mismatches, edit hits),
@@ -35,7 +51,8 @@ pub fn Screen.new(index: Index, candidates: [Primer], limits: Limits) -> Screen 
     }
   }
 
-  Screen { genome: index.genome, limits, found, laps: Laps(index.genome) }
+  genome = index.genome
+  Screen { genome, limits, genome_part: limits.genome_part(genome), found, laps: Laps(genome) }
 }
 
 pub fn Screen.sites_of(self, primer: Primer) -> List<Site> {
@@ -49,29 +66,30 @@ pub fn Screen.sites_of(self, primer: Primer) -> List<Site> {
 
 // Two of the primer's own sites make a product within the reach that's longer than any pair's own.
 // That's a different product, whatever its partner is.
-pub fn Screen.rules_out_alone(self, primer: Primer, longest_genome_part: Int) -> Bool {
+pub fn Screen.rules_out_alone(self, primer: Primer) -> Bool {
   claim every forward: Primer, reverse: Primer {
     if result
         and (primer == forward or primer == reverse)
-        and pairs.is_within(forward, reverse, longest_genome_part) {
-      not products.is_specific(@genome, forward, reverse, @limits)
+        and pairs.is_within(forward, reverse, @genome_part.longest) {
+      not @allows(forward, reverse)
     }
   }
 
   reach = @limits.product_reach()
-  if reach <= longest_genome_part { return false }
+  if not @limits.by_product or reach <= @genome_part.longest { return false }
   its = @found.get(primer.bases) else panic("the screen has every candidate")
   its.plus.any(plus => its.minus.any(minus => {
     products.between(@genome, plus, minus, primer.site.span, reach) is some(product)
-      and product.size > longest_genome_part
+      and product.size > @genome_part.longest
   }))
 }
 
 // Neighboring pairs tend to fail at the same place. So `lead` keeps which of the (+) sites ruled
 // out the last one, and that's tried first. It only affects the speed.
 pub fn Screen.rules_out(self, forward: Primer, reverse: Primer, edit lead: Size) -> Bool {
-  claim if result { not products.is_specific(@genome, forward, reverse, @limits) }
+  claim if result { not @allows(forward, reverse) }
 
+  if not @limits.by_product { return false }
   one = @found.get(forward.bases) else panic("the screen has every candidate")
   other = @found.get(reverse.bases) else panic("the screen has every candidate")
   own = pairs.product(forward, reverse)

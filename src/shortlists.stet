@@ -3,7 +3,7 @@
 // saves time, since the screen would rule out each of those pairs too.
 import ./dna { Base, complement }
 import ./genome { Genome, Site, Span, Strand }
-import ./pairs
+import ./pairs { Candidates }
 import ./primers { Primer }
 import ./products
 import ./screen { Screen }
@@ -67,7 +67,7 @@ fn forks_around(genome: Genome, echo: Echo, middle: Int, distance: Int) -> List<
 }
 
 // For each forward primer, forks in the copy that has the most of them. It only affects the speed.
-fn forks_to_try(screen: Screen, forwards: [Primer], longest_genome_part: Int) -> List<List<Fork>> {
+fn forks_to_try(screen: Screen, forwards: [Primer]) -> List<List<Fork>> {
   claim result.size == forwards.size
 
   var shares = Map<Echo, Int>()
@@ -84,7 +84,7 @@ fn forks_to_try(screen: Screen, forwards: [Primer], longest_genome_part: Int) ->
     if share * rarest_share < forwards.size { return [] }
     known.get_or_insert_by(
       echo,
-      () => forks_around(screen.genome, echo, middle, longest_genome_part),
+      () => forks_around(screen.genome, echo, middle, screen.genome_part.longest),
     )
   })
 }
@@ -136,25 +136,18 @@ spec fn Fork.is_led_to(self, screen: Screen, forward: Primer, openings: Openings
 
 // Whether the reverse primer's site `far` lies beyond the fork in its copy, and so ends a different
 // product for each forward primer that leads there.
-fn Fork.rules_out(
-  self,
-  screen: Screen,
-  reverse: Primer,
-  far: Site,
-  longest_genome_part: Int,
-  openings: Openings,
-) -> Bool {
+fn Fork.rules_out(self, screen: Screen, reverse: Primer, far: Site, openings: Openings) -> Bool {
   proved require is_site(screen, reverse, far)
   claim every forward: Primer {
     if result
         and @is_led_to(screen, forward, openings)
-        and pairs.is_within(forward, reverse, longest_genome_part) {
+        and pairs.is_within(forward, reverse, screen.genome_part.longest) {
       not products.is_specific(screen.genome, forward, reverse, screen.limits)
     }
   }
 
   genome = screen.genome
-  slack = min(screen.limits.product_reach(), genome.size()) - longest_genome_part
+  slack = min(screen.limits.product_reach(), genome.size()) - screen.genome_part.longest
 
   // Both products are as long up to the fork, and these are their sizes from there on.
   own_rest = reverse.site.span.end() - @position
@@ -178,7 +171,7 @@ fn Fork.rules_out(
     if has_opening(openings, genome, start)
         and is_site(screen, forward, near)
         and @is_ahead(genome, start, near)
-        and pairs.is_within(forward, reverse, longest_genome_part) {
+        and pairs.is_within(forward, reverse, screen.genome_part.longest) {
       not products.is_specific(genome, forward, reverse, screen.limits)
     }
   } by {
@@ -199,15 +192,14 @@ pub spec fn are_in_order(columns: [Size], count: Int) -> Bool {
 // It leaves off no reverse primer that would make a wanted product and no different one.
 pub spec fn is_shortlist(
   columns: [Size],
-  screen: Screen?,
+  screen: Screen,
   forward: Primer,
   reverses: [Primer],
-  longest_genome_part: Int,
 ) -> Bool {
   are_in_order(columns, reverses.size) and every column, reverse in reverses {
     columns.has(column)
-      or not pairs.is_within(forward, reverse, longest_genome_part)
-      or (screen is some(it) and not products.is_specific(it.genome, forward, reverse, it.limits))
+      or not pairs.is_within(forward, reverse, screen.genome_part.longest)
+      or not screen.allows(forward, reverse)
   }
 }
 
@@ -216,77 +208,59 @@ spec fn Fork.has_shortlist(
   columns: [Size],
   screen: Screen,
   reverses: [Primer],
-  longest_genome_part: Int,
   openings: Openings,
 ) -> Bool {
   are_in_order(columns, reverses.size) and every forward: Primer {
-    if @is_led_to(screen, forward, openings) {
-      is_shortlist(columns, screen, forward, reverses, longest_genome_part)
-    }
+    if @is_led_to(screen, forward, openings) { is_shortlist(columns, screen, forward, reverses) }
   }
 }
 
-fn Fork.shortlist(
-  self,
-  screen: Screen,
-  reverses: [Primer],
-  longest_genome_part: Int,
-  openings: Openings,
-) -> List<Size> {
-  claim @has_shortlist(result, screen, reverses, longest_genome_part, openings)
+fn Fork.shortlist(self, screen: Screen, reverses: [Primer], openings: Openings) -> List<Size> {
+  proved require screen.limits.by_product
+  claim @has_shortlist(result, screen, reverses, openings)
 
   var columns = List<Size>()
   for column, reverse in reverses {
-    invariant @has_shortlist(columns, screen, reverses[..column], longest_genome_part, openings)
+    invariant @has_shortlist(columns, screen, reverses[..column], openings)
 
     its_sites = screen.sites_of(reverse)
-    if not its_sites.any(far => @rules_out(screen, reverse, far, longest_genome_part, openings)) {
-      columns.push(column)
-    }
+    if not its_sites.any(far => @rules_out(screen, reverse, far, openings)) { columns.push(column) }
   }
 
   columns
 }
 
-// For each forward primer, the places in `reverses` that are worth trying.
-pub fn by_forward(
-  screen: Screen?,
-  forwards: [Primer],
-  reverses: [Primer],
-  longest_genome_part: Int,
-) -> List<Frozen<List<Size>>> {
-  claim result.size == forwards.size
+// For each forward primer, the places among the reverse ones that are worth trying.
+pub fn by_forward(screen: Screen, candidates: Candidates) -> List<Frozen<List<Size>>> {
+  claim result.size == candidates.forwards.size
   claim every row, columns in result {
-    is_shortlist(columns, screen, forwards[row], reverses, longest_genome_part)
+    is_shortlist(columns, screen, candidates.forwards[row], candidates.reverses)
   }
 
+  Candidates { forwards, reverses } = candidates
   all: List<Size> = List.filled_by(reverses.size, column => column)
   var lists = List.filled(forwards.size, Frozen.of(all))
-  it = screen else return lists
+  if not screen.limits.by_product { return lists }
 
   openings =
-    Set.of(forwards.map(forward => opening(it.genome, Site { ..forward.site, strand: :plus })))
+    Set.of(forwards.map(forward => opening(screen.genome, Site { ..forward.site, strand: :plus })))
   var made = Map<Fork, Frozen<List<Size>>>()
-  for row, forks in forks_to_try(it, forwards, longest_genome_part) {
+  for row, forks in forks_to_try(screen, forwards) {
     invariant every fork, columns in made {
-      fork.has_shortlist(columns, it, reverses, longest_genome_part, openings)
+      fork.has_shortlist(columns, screen, reverses, openings)
     }
 
-    invariant every i, columns in lists {
-      is_shortlist(columns, screen, forwards[i], reverses, longest_genome_part)
-    }
+    invariant every i, columns in lists { is_shortlist(columns, screen, forwards[i], reverses) }
 
     forward = forwards[row]
-    its_sites = it.sites_of(forward)
+    its_sites = screen.sites_of(forward)
     fork = forks.first_where(
-      fork => its_sites.any(near => fork.is_ahead_at(it.genome, forward, near))
+      fork => its_sites.any(near => fork.is_ahead_at(screen.genome, forward, near))
     ) else continue
-    prove has_opening(openings, it.genome, forward.site.span.start)
-    prove fork.is_led_to(it, forward, openings)
-    lists[row] = made.get_or_insert_by(
-      fork,
-      () => Frozen.of(fork.shortlist(it, reverses, longest_genome_part, openings)),
-    )
+    prove has_opening(openings, screen.genome, forward.site.span.start)
+    prove fork.is_led_to(screen, forward, openings)
+    lists[row] =
+      made.get_or_insert_by(fork, () => Frozen.of(fork.shortlist(screen, reverses, openings)))
   }
 
   lists

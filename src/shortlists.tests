@@ -24,8 +24,9 @@ fn check_left_off(
   index = Index(ring)
   forwards = primers.survey(index, region, :plus, limits).usable
   reverses = primers.survey(index, region, :minus, limits).usable
-  screen = Screen(index, forwards + reverses, limits)
-  lists = by_forward(screen, forwards, reverses, max_product)
+  candidates = Candidates { forwards, reverses }
+  screen = Screen(index, candidates, limits)
+  lists = by_forward(screen, candidates)
   var left_off = List<(Primer, Primer)>(), lead: Size = 0
   for row, forward in forwards {
     expect lists[row].is_sorted()
