@@ -8,16 +8,23 @@ import ./laps { Laps }
 // A chloroplast's is usually over 20,000 bases. Shorter repeats are just other places to bind.
 pub const shortest_repeat = 1000
 
-// A seed with this many hits is in simple sequence, where its neighbors have as many. Extending a
-// hit is slow, so only one such seed is followed up in every `common_seed_spacing` bases.
-const hits_per_seed = 8
-const common_seed_spacing = 100
-const seeds_per_repeat = shortest_repeat - rejoin_size + 1
-
 // The copies in a published genome often differ here and there. The repeat goes on past a
 // difference of up to `longest_difference` bases if `rejoin_size` bases match after it.
 const longest_difference = 100
 const rejoin_size = 20
+
+// A seed is a stretch whose mirror images are looked up, and those are its hits. It's no longer
+// than the shortest match between two differences, so that every such match has a seed.
+const seed_size = rejoin_size
+
+// A seed with this many hits is common: it's in simple sequence, where its neighbors have as many.
+const hits_per_seed = 8
+
+// Extending a hit is slow, so only one common seed is followed up in this many bases.
+const common_seed_spacing = 100
+
+// A copy of the shortest repeat has this many seeds.
+const seeds_per_repeat = shortest_repeat - seed_size + 1
 
 // A stretch of this size seldom has a mirror image by chance.
 const core_size = 12
@@ -25,6 +32,9 @@ const core_size = 12
 // A repeat that's extended from a false image may run on past its true end, by about one
 // difference. This is safely more than that.
 const margin = 250
+
+// How far apart the seeds are that are tried for a true image.
+const realign_spacing = 100
 
 pub data InvertedRepeat { first: Span, second: Span }
 
@@ -162,8 +172,8 @@ fn realign(index: Index, laps: Laps, rough: InvertedRepeat, start: Int) -> Inver
   claim if succeeds and rough.fits(index.genome) { result.fits(index.genome) }
 
   last = rough.first.end() - margin
-  for from in start.clamp(rough.first.start + margin, last)..=last by common_seed_spacing {
-    seed = Span { start: from, size: rejoin_size }
+  for from in start.clamp(rough.first.start + margin, last)..=last by realign_spacing {
+    seed = Span { start: from, size: seed_size }
     hit = true_image(index, laps, seed, rough) else continue
     aligned = extend(index.genome, seed, hit) else continue
     if aligned.size() >= shortest_repeat { return aligned }
@@ -176,7 +186,7 @@ fn realign(index: Index, laps: Laps, rough: InvertedRepeat, start: Int) -> Inver
 // differ at each position in it. But neighboring seeds share a core, and if that has no image, then
 // one lookup rules them all out.
 fn seed_starts(index: Index) -> List<Int> {
-  neighbors = rejoin_size - core_size + 1
+  neighbors = seed_size - core_size + 1
   var starts = List<Int>()
   for first in 0..index.genome.size() by neighbors {
     core = Span { start: first + neighbors - 1, size: core_size }
@@ -185,6 +195,65 @@ fn seed_starts(index: Index) -> List<Int> {
   }
 
   starts
+}
+
+// Decides which hits are extended, as the seeds go by in order.
+data Rationing { next_common_seed: Int = 0, common_in_a_row: Int = 0 }
+
+// A rare seed gets all of its hits. A common one gets its first few, or none if it's too soon after
+// the last that did.
+fn Rationing.hits_to_extend(edit self, index: Index, laps: Laps, seed: Span) -> List<Int> {
+  hits = mirror_images(index, seed, hits_per_seed)
+  if hits.size < hits_per_seed {
+    @common_in_a_row = 0
+    return hits
+  }
+
+  // So many in a row could be a whole copy, in which no seed's first few hits have its true image.
+  @common_in_a_row += 1
+  if @common_in_a_row == seeds_per_repeat {
+    @common_in_a_row = 0
+    return if best_image(index, laps, seed) is some(best) { [best] } else { hits }
+  }
+
+  if seed.start < @next_common_seed { return [] }
+  @next_common_seed = seed.start + common_seed_spacing
+  hits
+}
+
+// Of all the seed's images, the one that's exact for the most bases.
+fn best_image(index: Index, laps: Laps, seed: Span) -> Int? {
+  mirror_images(index, seed).max_by(hit => exact_size(index.genome, laps, seed, hit))
+}
+
+// A seed and its hit add up to the same axis all along a repeat. This has where the last repeat on
+// each axis ended, if it was too short, so that it isn't extended again from each of its seeds.
+type ShortRepeatEnds = Map<Int, Int>
+
+// The longest repeat that one of the seed's hits extends to, unless they're all too short.
+fn longest_from(
+  genome: Genome,
+  seed: Span,
+  hits: [Int],
+  edit short_ends: ShortRepeatEnds,
+) -> InvertedRepeat? {
+  claim if result is some(repeat) { repeat.fits(genome) }
+
+  var longest: InvertedRepeat? = none
+  for hit in hits {
+    invariant if longest is some(known) { known.fits(genome) }
+
+    axis = genome.wrap(seed.start + hit)
+    if short_ends.get(axis) is some(end) and seed.start < end { continue }
+    found = extend(genome, seed, hit) else continue
+    if found.size() < shortest_repeat {
+      short_ends[axis] = found.first.end()
+    } else if longest is not some(known) or found.size() > known.size() {
+      longest = found
+    }
+  }
+
+  longest
 }
 
 // The inverted repeats of at least `shortest_repeat` bases, longest first. There's usually one, but
@@ -197,40 +266,13 @@ pub fn find(index: Index) -> List<InvertedRepeat> {
   genome = index.genome
   laps = Laps(genome)
   var repeats = List<InvertedRepeat>()
-
-  // A seed and its hit add up to the same axis all along a repeat. This has where the last short
-  // repeat on each axis ended, so that it isn't extended again from each of its seeds.
-  var extended_to = Map<Int, Int>()
-  var next_common_seed = 0, common_in_a_row = 0
-
+  var rationing = Rationing {}, short_ends = ShortRepeatEnds()
   for start in seed_starts(index) {
-    seed = Span { start, size: rejoin_size }
+    seed = Span { start, size: seed_size }
     if repeats.any(known => known.placement(genome, seed) != :outside) { continue }
 
-    var hits = mirror_images(index, seed, hits_per_seed)
-    common_in_a_row = if hits.size == hits_per_seed { common_in_a_row + 1 } else { 0 }
-    if common_in_a_row == seeds_per_repeat {
-      // This could be a whole copy, in which no seed's first few hits have its true image.
-      all = mirror_images(index, seed)
-      if all.max_by(hit => exact_size(genome, laps, seed, hit)) is some(best) { hits = [best] }
-      common_in_a_row = 0
-    } else if hits.size == hits_per_seed {
-      if start < next_common_seed { continue }
-      next_common_seed = start + common_seed_spacing
-    }
-
-    var longest: InvertedRepeat? = none
-    for hit in hits {
-      invariant if longest is some(known) { known.fits(genome) }
-
-      axis = genome.wrap(start + hit)
-      if extended_to.get(axis) is some(end) and start < end { continue }
-      found = extend(genome, seed, hit) else continue
-      if found.size() < shortest_repeat { extended_to[axis] = found.first.end() }
-      if found.size() > (longest?.size() else shortest_repeat - 1) { longest = found }
-    }
-
-    rough = longest else continue
+    hits = rationing.hits_to_extend(index, laps, seed)
+    rough = longest_from(genome, seed, hits, edit short_ends) else continue
     repeat = realign(index, laps, rough, start)
 
     // A seed outside a repeat may lead into it. It's left to its own seeds, so it's listed once.

@@ -96,44 +96,45 @@ fn heading_rows(
   }
 
   across = if region.end() > genome.size() { ", across the file's ends" } else { "" }
-  tolerated = limits.mismatches.with_noun("mismatch", "mismatches")
-  var rows: List<List<Text>> = [
-    ["Genome", "{genome.name}, a circle of {bases(genome.size())}"],
-    ["Inverted repeat", copies],
-    ["Region", "{genome.coordinates(region)}, {bases(region.size)}{across}"],
-    [
-      "Primers",
-      "{limits.min_length}-{limits.max_length} bases, Tm {limits.min_tm}-{limits.max_tm} C, GC {limits.min_gc}-{limits.max_gc}%",
-    ],
-    [
-      "Pairs",
-      "product {limits.min_product}-{limits.max_product} bases, Tm within {limits.max_tm_difference} C",
-    ],
-    [
-      "Pairing",
-      "at most {limits.max_pairing}/{limits.max_end_pairing} base pairs in a row (anywhere/at a 3' end)",
-    ],
-    [
-      "Unique",
-      "no other site on either strand matches within {tolerated}, or in all of the last {anchor_size} bases; one gap of one base counts as a mismatch",
-    ],
-  ]
 
-  if limits.tails_size() > 0 { rows.insert(4, ["Tails", tails(limits)]) }
-  if limits.by_product {
-    rows.push([
-      "Products",
-      "a primer needn't be unique, but a pair may make no different product of up to {bases(limits.product_reach())}",
-    ])
-  }
-
+  var rows = List<List<Text>>()
+  rows.push(["Genome", "{genome.name}, a circle of {bases(genome.size())}"])
+  rows.push(["Inverted repeat", copies])
+  if runs_of_n(genome) is some(warning) { rows.push(["Runs of N", warning]) }
+  rows.push(["Region", "{genome.coordinates(region)}, {bases(region.size)}{across}"])
+  rows.push(["Primers", primer_limits(limits)])
+  if limits.tails_size() > 0 { rows.push(["Tails", tails(limits)]) }
+  rows.push(["Pairs", pair_limits(limits)])
+  rows.push(["Pairing", pairing_limits(limits)])
+  rows.push(["Unique", uniqueness_rule(limits)])
+  if limits.by_product { rows.push(["Products", product_rule(limits)]) }
   rows.push(["Tm formula", chemistry.formula])
-  if runs_of_n(genome) is some(warning) { rows.insert(2, ["Runs of N", warning]) }
   rows
+}
+
+fn primer_limits(limits: Limits) -> Text {
+  "{limits.min_length}-{limits.max_length} bases, Tm {limits.min_tm}-{limits.max_tm} C, GC {limits.min_gc}-{limits.max_gc}%"
 }
 
 fn tails(limits: Limits) -> Text {
   "forward {limits.forward_tail?.text() else "none"}, reverse {limits.reverse_tail?.text() else "none"}"
+}
+
+fn pair_limits(limits: Limits) -> Text {
+  "product {limits.min_product}-{limits.max_product} bases, Tm within {limits.max_tm_difference} C"
+}
+
+fn pairing_limits(limits: Limits) -> Text {
+  "at most {limits.max_pairing}/{limits.max_end_pairing} base pairs in a row (anywhere/at a 3' end)"
+}
+
+fn uniqueness_rule(limits: Limits) -> Text {
+  tolerated = limits.mismatches.with_noun("mismatch", "mismatches")
+  "no other site on either strand matches within {tolerated}, or in all of the last {anchor_size} bases; one gap of one base counts as a mismatch"
+}
+
+fn product_rule(limits: Limits) -> Text {
+  "a primer needn't be unique, but a pair may make no different product of up to {bases(limits.product_reach())}"
 }
 
 fn runs_of_n(genome: Genome) -> Text? {

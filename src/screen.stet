@@ -75,13 +75,25 @@ pub fn Screen.rules_out_alone(self, primer: Primer) -> Bool {
     }
   }
 
-  reach = @limits.product_reach()
-  if not @limits.by_product or reach <= @genome_part.longest { return false }
+  if not @limits.by_product or @limits.product_reach() <= @genome_part.longest { return false }
   its = @found.get(primer.bases) else panic("the screen has every candidate")
-  its.plus.any(plus => its.minus.any(minus => {
-    products.between(@genome, plus, minus, primer.site.span, reach) is some(product)
-      and product.size > @genome_part.longest
-  }))
+  its.plus.any(plus => its.minus.any(minus => @makes_too_long(primer, plus, minus)))
+}
+
+fn Screen.makes_too_long(self, primer: Primer, plus: Site, minus: Site) -> Bool {
+  proved require sites.is_site(@genome, primer.bases, plus, @limits.mismatches)
+  proved require sites.is_site(@genome, primer.bases, minus, @limits.mismatches)
+  claim every forward: Primer, reverse: Primer {
+    if result
+        and (primer == forward or primer == reverse)
+        and pairs.is_within(forward, reverse, @genome_part.longest) {
+      not products.is_specific(@genome, forward, reverse, @limits)
+    }
+  }
+
+  reach = @limits.product_reach()
+  product = products.between(@genome, plus, minus, primer.site.span, reach) else return false
+  product.size > @genome_part.longest
 }
 
 // Neighboring pairs tend to fail at the same place. So `lead` keeps which of the (+) sites ruled

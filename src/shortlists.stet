@@ -104,6 +104,12 @@ spec fn has_opening(openings: Openings, genome: Genome, start: Int) -> Bool {
   }
 }
 
+fn openings_of(genome: Genome, forwards: [Primer]) -> Openings {
+  claim every forward in forwards { has_opening(result, genome, forward.site.span.start) }
+
+  Set.of(forwards.map(forward => opening(genome, Site { ..forward.site, strand: :plus })))
+}
+
 spec fn is_site(screen: Screen, primer: Primer, site: Site) -> Bool {
   sites.is_site(screen.genome, primer.bases, site, screen.limits.mismatches)
 }
@@ -242,8 +248,7 @@ pub fn by_forward(screen: Screen, candidates: Candidates) -> List<Frozen<List<Si
   var lists = List.filled(forwards.size, Frozen.of(all))
   if not screen.limits.by_product { return lists }
 
-  openings =
-    Set.of(forwards.map(forward => opening(screen.genome, Site { ..forward.site, strand: :plus })))
+  openings = openings_of(screen.genome, forwards)
   var made = Map<Fork, Frozen<List<Size>>>()
   for row, forks in forks_to_try(screen, forwards) {
     invariant every fork, columns in made {
