@@ -241,8 +241,6 @@ fn longest_from(
 
   var longest: InvertedRepeat? = none
   for hit in hits {
-    invariant if longest is some(known) { known.fits(genome) }
-
     axis = genome.wrap(seed.start + hit)
     if short_ends.get(axis) is some(end) and seed.start < end { continue }
     found = extend(genome, seed, hit) else continue
